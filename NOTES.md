@@ -1,0 +1,22 @@
+# Notes
+
+## Open questions about the spec
+- **Is a child of a mirrored branch one appearance, or one for each mirror?** One. A branch's
+  contents are shared, so deleting, moving or collapsing a child does so wherever the branch shows.
+- **Does a task count in its own total?** No. The spec counts it in "any branch above it", so a
+  total covers only what's below. Completing a branch doesn't complete what's in it.
+- **Who are the owners?** They own a whole outline, and not a single branch.
+- **What if two editors change the same thing from the same copy?** The later move or completion
+  wins. The later text is refused, so that nobody overwrites words that they haven't seen.
+- **Does restoring a branch apply the edits that were gathered for it?** No. An owner applies or
+  dismisses each one.
+
+## Rules that must always hold
+1. No branch is ever inside itself, whether by a move, a mirror or a restore.
+2. Deleting one appearance leaves all the others whole.
+3. A task counts exactly once in the total of any branch above it, however many paths lead to it.
+4. An edit to something deleted isn't lost, and changes nothing. It goes to the recovery list.
+5. Nobody overwrites text that they haven't seen.
+6. Only its team sees an outline, only its editors and owners change it, and only its owners restore
+   a branch.
+7. A change that was acknowledged survives a crash.
