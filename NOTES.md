@@ -20,3 +20,7 @@
 6. Only its team sees an outline, only its editors and owners change it, and only its owners restore
    a branch.
 7. A change that was acknowledged survives a crash.
+
+## Other rules
+- An owner adds someone to a team by their account's name, and they aren't asked first.
+- An account can't be deleted.

@@ -1,16 +1,40 @@
-// These tests run the real server on a simulated network, disk and clock.
-import server/scenarios { TestClient, anonymous, as_user }
+// Tests of every route together.
+import server/access_test { Customer }
+import server/request_search
+import server/scenarios { anonymous }
+import ./scenes { sign_up, start_plan, with_server }
 
-fn with_server(scene: fn()) { scenarios.run(main, scene) }
+with scenarios
 
-fn sign_up(name: Str) -> TestClient {
-  as_user(name).with_login(anonymous().post("/join", "name={name}&password={name}+password", :form))
-}
-
-test "someone who is signed in can start an outline" with scenarios {
+test "someone who is signed in can start an outline" {
   with_server(() => {
     expect anonymous().post("/outlines", `{"title":"Plan"}`).status() == 401
     created = sign_up("ann").post("/outlines", `{"title":"Plan"}`)
     expect created.status() == 201 and created.text_at("title") == "Plan"
   })
+}
+
+fn set_up_team(name: Str) -> Customer {
+  owner = start_plan(name)
+  editor = owner.invite("{name}-editor", "editor")
+  viewer = owner.invite("{name}-viewer", "viewer")
+  spare = sign_up("{name}-spare")
+  spare_id = owner.set_role("{name}-spare", "owner").text_at("id")
+  Customer {
+    people: [owner.client, editor.client, viewer.client],
+    leavers: [(spare, owner.client.new_request("DELETE", "{owner.path()}/members/{spare_id}", ""))],
+  }
+}
+
+test "each route keeps teams apart" {
+  set_time_limit(5m)
+
+  // An owner may add anyone to their team by name, and that gives them nothing of that person's.
+  access_test.run(with_server, set_up_team, [
+    :shared_input("POST /outlines/:outline/members", "name"),
+  ])
+}
+
+test "no sequence of requests breaks a rule" (seed: request_search.Seed) {
+  request_search.run(with_server, seed, set_up_team)
 }

@@ -1,10 +1,24 @@
 // The stored data, and the rules that every change to it follows.
 import server/private_rows { Private }
-import server/saved_state
+import server/saved_state { Tx }
 import server/store
 
 // An outline's id, and the id of something in it.
 pub type Key = (Text, Text)
+
+pub data Outline { creator: Text }
+pub data OutlineIndexes { creator: store.Index<Text> }
+
+pub OutlineIndexes is store.Indexes<Text, Outline> {
+  fn add_keys(edit self, _id: Text, outline: Outline) { @creator.add(outline.creator) }
+}
+
+pub type Role = owner | editor | viewer
+pub data RoleIndexes { member: store.Index<Text> }
+
+pub RoleIndexes is store.Indexes<Key, Role> {
+  fn add_keys(edit self, key: Key, _role: Role) { @member.add(key.1) }
+}
 
 pub type ItemText = Text where it.char_count() <= 1_000, "can have at most 1,000 characters"
 
@@ -12,6 +26,9 @@ pub type ItemText = Text where it.char_count() <= 1_000, "can have at most 1,000
 pub data Item { text: ItemText }
 
 pub type State {
+  pub outlines: store.Table<Text, Outline, store.InMemory, OutlineIndexes> = store.Table(),
+  pub roles: store.Table<Key, Role, store.InMemory, RoleIndexes> = store.Table(),
+
   // An outline's root is the item that has the outline's own id. Its text is the title.
   pub items: store.Table<Key, Private<Item>> = store.Table(),
 }
@@ -24,13 +41,65 @@ pub State is saved_state.Stored {
   keeps_members = true
 
   // This runs after every change. If a rule is broken, nothing is saved.
-  fn rules(before: State, after: State, edit tx: saved_state.Tx) {
-    State { items } = after  // A new table won't compile until it's listed here.
+  fn rules(before: State, after: State, edit tx: Tx) {
+    // A new table won't compile until it's listed here.
+    State { outlines: _, roles: _, items: _ } = after
 
-    is_filed_right = items.all_changes(before.items, ((outline, _), _, row) => {
-      row is none or row?.owner == outline
+    guard_permissions(before, after, edit tx)
+    guard_contents(before, after, edit tx)
+    guard_quotas(before, after, edit tx)
+  }
+}
+
+// The role that someone has for a change. Whoever starts an outline acts as its owner.
+fn acting_role(before: State, outline: Str, member: Str) -> Role? {
+  if before.outlines.has(outline) { before.roles.get((outline, member)) } else { :owner }
+}
+
+fn guard_permissions(before: State, after: State, edit tx: Tx) {
+  is_by_owner = after.outlines.all_changes(before.outlines, (outline, _, _) => {
+    acting_role(before, outline, tx.user_id) == :owner
+  })
+    and after.roles.all_changes(before.roles, ((outline, member), _, role) => {
+      is_leaving = member == tx.user_id and role is none
+      is_leaving or acting_role(before, outline, tx.user_id) == :owner
     })
 
-    tx.guard_rule("an item belongs to the outline that it's in", is_filed_right)
-  }
+  tx.guard_rule("only an owner changes the team or removes the outline", is_by_owner)
+
+  is_by_editor = after.items.all_changes(before.items, ((outline, _), _, _) => {
+    acting_role(before, outline, tx.user_id) is some(:owner | :editor)
+  })
+
+  tx.guard_rule("only an editor or an owner changes an outline", is_by_editor)
+
+  has_owner = after.roles.all_changes(before.roles, ((outline, _), old_role, _) => {
+    old_role != :owner
+      or not after.outlines.has(outline)
+      or after.roles.all().under(outline).values().has(:owner)
+  })
+
+  tx.guard_rule("an outline has an owner", has_owner, message: "An outline needs an owner.")
+}
+
+fn guard_contents(before: State, after: State, edit tx: Tx) {
+  is_filed_right = after.items.all_changes(before.items, ((outline, _), _, row) => {
+    row is none or row?.owner == outline
+  })
+
+  tx.guard_rule("an item belongs to the outline that it's in", is_filed_right)
+}
+
+fn guard_quotas(before: State, after: State, edit tx: Tx) {
+  tx.guard_rule(
+    "a member has started at most 100 outlines",
+    after.outlines.count_by(it => it.creator, tx.user_id) <= 100,
+    message: "You have started too many outlines.",
+  )
+
+  team_fits = after.roles.all_changes(before.roles, ((outline, _), _, _) => {
+    after.roles.count_under(outline) <= 1_000
+  })
+
+  tx.guard_rule("a team has at most 1,000 members", team_fits, message: "The team is full.")
 }

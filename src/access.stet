@@ -1,0 +1,44 @@
+// Who may do what. Handlers look inside rows only through these functions, and don't test the
+// caller themselves.
+import error
+import server/private_rows { Private, Reader }
+import ./state { Key, Role, State }
+
+pub type Action = view | change | manage
+
+table may(role: Role, action: Action) -> Bool {
+  :owner  | _       => true
+  :editor | :change => true
+  _       | :view   => true
+  _       | _       => false
+}
+
+// A member who has been let in to one outline.
+pub check Visit { reader: Reader }
+
+// Someone who isn't on the team gets 404, as if the outline didn't exist.
+pub fn enter(state: State, member: Str, outline: Str, action: Action) -> Visit {
+  claim succeeds == (state.roles.get((outline, member)) is some(held) and may(held, action))
+  claim if succeeds { result.reader.owner == outline }
+
+  role = error.found(state.roles.get((outline, member)))
+  if not may(role, action) {
+    fail error.forbidden("Your role doesn't allow that.", code: "not_allowed")
+  }
+
+  Visit { reader: private_rows.read_as(outline) }
+}
+
+// Anyone may leave a team, but it takes an owner to remove someone else.
+pub fn action_to_remove(remover: Str, member: Str) -> Action {
+  if member == remover { :view } else { :manage }
+}
+
+pub fn Visit.outline(self) -> Str { @reader.owner }
+
+pub fn Visit.key(self, id: Str) -> Key { (@outline(), id) }
+
+// Opens a row that was found under the outline's id.
+pub fn Visit.open<T: Copy + Owned>(self, stored: Private<T>) -> T {
+  stored.read(@reader) else panic("a row belongs to the outline that it's in")
+}

@@ -1,0 +1,57 @@
+// These tests break each rule in `State.rules` on purpose. The routes never do, so nothing else
+// would notice if a rule were weakened.
+
+// An outline "plan", whose members are named for their roles.
+fn sample() -> State {
+  var state = State {}
+  state.outlines.put("plan", Outline { creator: "owner" })
+  for role in Role.all { state.roles.put(("plan", role.name), role) }
+  put_item(edit state, "plan", Item { text: "Plan" })
+  state
+}
+
+fn put_item(edit state: State, id: Str, item: Item) {
+  state.items.put(("plan", id), Private("plan", item))
+}
+
+fn is_allowed(member: Str, make_edit: fn(edit State)) -> Bool {
+  before = sample()
+  var after = copy before, tx = saved_state.fake_tx(member, Moment.epoch())
+  make_edit(edit after)
+  saved_state.run_rules(before, after, edit tx)
+  tx.broken_rule is none
+}
+
+const people = ["owner", "editor", "viewer", "stranger"]
+
+fn who_may(make_edit: fn(edit State)) -> Text {
+  people.filter(member => is_allowed(member, make_edit)).join(" ")
+}
+
+test "only an owner changes the team or removes the outline" {
+  expect who_may(state => state.roles.put(("plan", "viewer"), :editor)) == "owner"
+  expect who_may(state => state.roles.remove(("plan", "viewer"))) == "owner viewer"
+  expect who_may(state => state.outlines.remove("plan")) == "owner"
+  expect who_may(state => state.roles.remove(("plan", "owner"))) == ""
+}
+
+test "only an editor or an owner changes an outline" {
+  expect who_may(state => put_item(edit state, "new", Item { text: "" })) == "owner editor"
+}
+
+test "an item belongs to the outline that it's in" {
+  expect who_may(state => state.items.put(("plan", "new"), Private("other", Item { text: "" })))
+    == ""
+}
+
+test "the quotas are exact" {
+  extra = each(0, 1)
+  expect (extra == 0) == is_allowed(
+    "owner",
+    state => for i in 1..100 + extra { state.outlines.put("{i}", Outline { creator: "owner" }) },
+  )
+  expect (extra == 0) == is_allowed(
+    "owner",
+    state => for i in 3..1_000 + extra { state.roles.put(("plan", "{i}"), :viewer) },
+  )
+}
