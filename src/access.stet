@@ -2,7 +2,7 @@
 // caller themselves.
 import error
 import server/private_rows { Private, Reader }
-import ./state { Key, Role, State }
+import ./state { Item, Key, Role, State }
 
 pub type Action = view | change | manage
 
@@ -41,4 +41,9 @@ pub fn Visit.key(self, id: Str) -> Key { (@outline(), id) }
 // Opens a row that was found under the outline's id.
 pub fn Visit.open<T: Copy + Owned>(self, stored: Private<T>) -> T {
   stored.read(@reader) else panic("a row belongs to the outline that it's in")
+}
+
+// Another outline's item gets 404.
+pub fn Visit.item(self, state: State, id: Str) -> Item {
+  @open(error.found(state.items.get(@key(id))))
 }

@@ -12,6 +12,8 @@ import server/private_rows
 import server/saved_state
 import ./access
 import ./accounts
+import ./branches
+import ./editing
 import ./outlines
 import ./state { database }
 import ./team
@@ -23,6 +25,8 @@ fn add_routes(edit router: http.Router<Text>) {
   accounts.add_routes(edit router)
   outlines.add_routes(edit router)
   team.add_routes(edit router)
+  branches.add_routes(edit router)
+  editing.add_routes(edit router)
   router.health("/healthz", () => true)
 }
 

@@ -20,6 +20,8 @@ fn set_up_team(name: Str) -> Customer {
   viewer = owner.invite("{name}-viewer", "viewer")
   spare = sign_up("{name}-spare")
   spare_id = owner.set_role("{name}-spare", "owner").text_at("id")
+  project = editor.add(owner.root, "Project of {name}")
+  _ = editor.add(project.item, "Task of {name}")
   Customer {
     people: [owner.client, editor.client, viewer.client],
     leavers: [(spare, owner.client.new_request("DELETE", "{owner.path()}/members/{spare_id}", ""))],

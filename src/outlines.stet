@@ -31,8 +31,7 @@ fn list(caller: SignedIn<Text>, request: Request, wanted: Wanted) -> Page<Outlin
     rows = state.roles.all_with_key(it => it.member, caller.id)
     Page.of(rows.page(wanted.from, wanted.limit, ((id, _), role) => {
       visit = access.enter(state, caller.id, id, :view)
-      root = state.items.get(visit.key(id)) else panic("an outline has a root")
-      OutlineView { id, title: visit.open(root).text, role }
+      OutlineView { id, title: visit.item(state, id).text, role }
     }))
   })
 }
@@ -43,6 +42,7 @@ fn remove(caller: SignedIn<Text>, request: Request, outline: Str) -> Response {
     state.outlines.remove(outline)
     _ = state.roles.remove_range(:under(outline))
     _ = state.items.remove_range(:under(outline))
+    state.structure.remove_outline(outline)
     http.empty(204)
   })
 }

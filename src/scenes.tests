@@ -1,6 +1,7 @@
 // Helpers for the tests that run the real server on a simulated network, disk and clock.
 import json
 import server/scenarios { Reply, TestClient, anonymous, as_user }
+import ./branches { BranchView }
 import ./main
 
 pub fn with_server(scene: fn()) { scenarios.run(main.main, scene) }
@@ -35,4 +36,45 @@ pub fn Plan.invite(self, name: Str, role: Str) -> Plan {
   client = sign_up(name)
   expect @set_role(name, role).status() == 200
   Plan { client, root: @root }
+}
+
+// Sends a change, with each $ in its JSON replaced by the next value.
+pub fn Plan.send(self, template: Str, values: [Str]) -> Reply {
+  var body = ""
+  for index, piece in template.split('$').list() {
+    if index > 0 { body.add(values[index - 1]) }
+    body.add(piece)
+  }
+
+  @post("/changes", body)
+}
+
+pub data Placed { item: Text, appearance: Text }
+
+// Sends a change to an appearance, which has to be applied.
+pub fn Plan.applied(self, template: Str, values: [Str]) -> Placed {
+  reply = @send(template, values)
+  expect reply.status() == 200
+  Placed { item: reply.text_at("item"), appearance: reply.text_at("appearance") }
+}
+
+pub fn Plan.add(self, parent: Str, text: Str) -> Placed {
+  @applied(`{"type":"add","text":"$","to":{"parent":"$"}}`, [text, parent])
+}
+
+// The outline as a reader would see it, such as "a(b c) d".
+pub fn Plan.drawing(self) -> Text { draw(json.decode<BranchView>(@get("").body), @root) }
+
+fn draw(branch: BranchView, parent: Str) -> Text {
+  top = branch.items.first_where(item => item.id == parent) else panic("the branch lacks an item")
+  var drawn = List<Text>()
+  for child in top.children {
+    item =
+      branch.items.first_where(each => each.id == child.item) else panic("the branch lacks an item")
+    drawn.push(
+      if item.children.is_empty() { item.text } else { "{item.text}({draw(branch, item.id)})" }
+    )
+  }
+
+  drawn.join(" ")
 }

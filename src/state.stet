@@ -2,6 +2,7 @@
 import server/private_rows { Private }
 import server/saved_state { Tx }
 import server/store
+import ./structure { Structure }
 
 // An outline's id, and the id of something in it.
 pub type Key = (Text, Text)
@@ -31,6 +32,7 @@ pub type State {
 
   // An outline's root is the item that has the outline's own id. Its text is the title.
   pub items: store.Table<Key, Private<Item>> = store.Table(),
+  pub structure: Structure = Structure.new(),
 }
 
 pub State is store.Tables
@@ -43,7 +45,7 @@ pub State is saved_state.Stored {
   // This runs after every change. If a rule is broken, nothing is saved.
   fn rules(before: State, after: State, edit tx: Tx) {
     // A new table won't compile until it's listed here.
-    State { outlines: _, roles: _, items: _ } = after
+    State { outlines: _, roles: _, items: _, structure: _ } = after
 
     guard_permissions(before, after, edit tx)
     guard_contents(before, after, edit tx)
@@ -70,7 +72,12 @@ fn guard_permissions(before: State, after: State, edit tx: Tx) {
   is_by_editor = after.items.all_changes(before.items, ((outline, _), _, _) => {
     acting_role(before, outline, tx.user_id) is some(:owner | :editor)
   })
-
+    and after.structure.appearances.all_changes(
+      before.structure.appearances,
+      ((outline, _), _, _) => {
+        acting_role(before, outline, tx.user_id) is some(:owner | :editor)
+      },
+    )
   tx.guard_rule("only an editor or an owner changes an outline", is_by_editor)
 
   has_owner = after.roles.all_changes(before.roles, ((outline, _), old_role, _) => {
@@ -88,6 +95,15 @@ fn guard_contents(before: State, after: State, edit tx: Tx) {
   })
 
   tx.guard_rule("an item belongs to the outline that it's in", is_filed_right)
+
+  joins_own_items = after.structure.appearances.all_changes(
+    before.structure.appearances,
+    ((outline, _), _, row) => {
+      appearance = row else return true
+      after.items.has((outline, appearance.parent)) and after.items.has((outline, appearance.item))
+    },
+  )
+  tx.guard_rule("an appearance joins two items of its own outline", joins_own_items)
 }
 
 fn guard_quotas(before: State, after: State, edit tx: Tx) {
@@ -102,4 +118,16 @@ fn guard_quotas(before: State, after: State, edit tx: Tx) {
   })
 
   tx.guard_rule("a team has at most 1,000 members", team_fits, message: "The team is full.")
+
+  outline_fits = after.structure.appearances.all_changes(
+    before.structure.appearances,
+    ((outline, _), old_row, _) => {
+      old_row is not none or after.structure.appearances.count_under(outline) <= 10_000
+    },
+  )
+  tx.guard_rule(
+    "an outline has at most 10,000 appearances",
+    outline_fits,
+    message: "The outline is full.",
+  )
 }

@@ -1,5 +1,6 @@
 // These tests break each rule in `State.rules` on purpose. The routes never do, so nothing else
 // would notice if a rule were weakened.
+import ./structure { Appearance }
 
 // An outline "plan", whose members are named for their roles.
 fn sample() -> State {
@@ -7,11 +8,17 @@ fn sample() -> State {
   state.outlines.put("plan", Outline { creator: "owner" })
   for role in Role.all { state.roles.put(("plan", role.name), role) }
   put_item(edit state, "plan", Item { text: "Plan" })
+  put_item(edit state, "task", Item { text: "Task" })
+  show(edit state, "first", "task")
   state
 }
 
 fn put_item(edit state: State, id: Str, item: Item) {
   state.items.put(("plan", id), Private("plan", item))
+}
+
+fn show(edit state: State, id: Str, item: Str) {
+  state.structure.place(("plan", id), Appearance { parent: "plan", item }, :last)
 }
 
 fn is_allowed(member: Str, make_edit: fn(edit State)) -> Bool {
@@ -37,6 +44,11 @@ test "only an owner changes the team or removes the outline" {
 
 test "only an editor or an owner changes an outline" {
   expect who_may(state => put_item(edit state, "new", Item { text: "" })) == "owner editor"
+  expect who_may(state => show(edit state, "second", "task")) == "owner editor"
+}
+
+test "an appearance joins two items of its own outline" {
+  expect who_may(state => show(edit state, "second", "missing")) == ""
 }
 
 test "an item belongs to the outline that it's in" {

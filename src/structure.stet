@@ -1,0 +1,74 @@
+// Where items appear. Each appearance puts one item under one parent item, so everything under an
+// item comes with it wherever it appears.
+import server/store
+import ./state { Key }
+
+// What belongs to one appearance of an item, and not to the others.
+pub data Appearance { parent: Text, item: Text, position: Int = 0 }
+
+pub data AppearanceIndexes { parent: store.Index<Text> }
+
+pub AppearanceIndexes is store.Indexes<Key, Appearance> {
+  fn add_keys(edit self, _key: Key, appearance: Appearance) { @parent.add(appearance.parent) }
+}
+
+pub type Structure {
+  pub readonly appearances: store.Table<Key, Appearance, store.InMemory, AppearanceIndexes> =
+    store.Table(),
+}
+
+pub Structure is store.Tables { may edit }
+
+pub fn Structure.new() -> Structure { Structure {} }
+
+// The appearances directly under an item, in order.
+pub fn Structure.children(self, parent: Str) -> List<(Key, Appearance)> {
+  var children = @appearances.all_with_key(it => it.parent, parent).to_list()
+  children.sort_by_int(((_, child)) => child.position)
+  children
+}
+
+// A place among siblings. It names a neighbor, because an index would go stale.
+pub type Spot = last | before(Text) | after(Text)
+
+// Positions start this far apart, so that an insertion seldom has to renumber its siblings.
+const spacing = 1 << 24
+
+// Returns an unused position at the spot, or none if its neighbors have no room between them. If
+// the neighbor that it names is no longer there, the spot is the last.
+fn free_position(siblings: [(Key, Appearance)], spot: Spot) -> Int? {
+  at = match spot {
+    :last => siblings.size
+    :before(id) => siblings.find_where(((key, _)) => key.1 == id) else siblings.size
+    :after(id) => siblings.find_where(((key, _)) => key.1 == id).map(i => i + 1) else siblings.size
+  }
+
+  match (siblings.get(at - 1)?.1.position, siblings.get(at)?.1.position) {
+    (none, none) => 0
+    (some(low), none) => low + spacing
+    (none, some(high)) => high - spacing
+    (some(low), some(high)) => if high - low > 1 { low + (high - low) / 2 } else { none }
+  }
+}
+
+// Returns an unused position at the spot, and spreads the siblings out first if it has to.
+fn Structure.make_room(edit self, parent: Str, spot: Spot) -> Int {
+  siblings = @children(parent)
+  if free_position(siblings, spot) is some(position) { return position }
+
+  for index, (key, _) in siblings {
+    _ = @appearances.update(key, sibling => { sibling.position = index * spacing })
+  }
+
+  free_position(@children(parent), spot) else panic("the siblings were just spread out")
+}
+
+// Saves an appearance at a spot under its parent.
+pub fn Structure.place(edit self, key: Key, appearance: Appearance, spot: Spot) {
+  position = @make_room(appearance.parent, spot)
+  @appearances.put(key, Appearance { ..appearance, position })
+}
+
+pub fn Structure.remove_outline(edit self, outline: Str) {
+  _ = @appearances.remove_range(:under(outline))
+}
