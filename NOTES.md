@@ -24,3 +24,7 @@
 ## Other rules
 - An owner adds someone to a team by their account's name, and they aren't asked first.
 - An account can't be deleted.
+- If `before` or `after` names no appearance under that parent, the change goes last there.
+- An indent or an outdent follows the appearance that it names, even if that has since moved.
+- An item may appear more than once under the same parent.
+- Collapsing is the same for the whole team.

@@ -3,6 +3,7 @@
 import error
 import server/private_rows { Private, Reader }
 import ./state { Item, Key, Role, State }
+import ./structure { Appearance }
 
 pub type Action = view | change | manage
 
@@ -46,4 +47,8 @@ pub fn Visit.open<T: Copy + Owned>(self, stored: Private<T>) -> T {
 // Another outline's item gets 404.
 pub fn Visit.item(self, state: State, id: Str) -> Item {
   @open(error.found(state.items.get(@key(id))))
+}
+
+pub fn Visit.appearance(self, state: State, id: Str) -> Appearance {
+  error.found(state.structure.appearances.get(@key(id)))
 }

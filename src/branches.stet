@@ -11,7 +11,7 @@ pub fn add_routes(edit router: http.Router<Text>) {
   router.read("GET /outlines/:outline/items/:item", show_branch)
 }
 
-pub data ChildView { appearance: Text, item: Text }
+pub data ChildView { appearance: Text, item: Text, collapsed: Bool }
 pub data ItemView { id: Text, text: Text, children: List<ChildView> }
 
 // The branch's own item is first, and the rest follow level by level.
@@ -34,7 +34,11 @@ pub fn view(state: State, visit: Visit, top: Str) -> BranchView {
     var children = List<ChildView>()
     for (key, child) in state.structure.children(id) {
       if seen.add(child.item) { ids.push(child.item) }
-      children.push(ChildView { appearance: key.1, item: child.item })
+      children.push(ChildView {
+        appearance: key.1,
+        item: child.item,
+        collapsed: child.is_collapsed,
+      })
     }
 
     items.push(ItemView { id, text: item.text, children })

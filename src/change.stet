@@ -2,6 +2,7 @@
 // come from a stale copy.
 import json { Json }
 import ./state { ItemText }
+import ./structure { Spot }
 
 pub type Id = Text where 1 <= it.size <= 64, "isn't an id"
 
@@ -9,7 +10,29 @@ pub type Id = Text where 1 <= it.size <= 64, "isn't an id"
 pub data Place { parent: Id, before: Id? = none, after: Id? = none }
   where before is none or after is none, "can't have both `before` and `after`"
 
-pub data Add { text: ItemText, to: Place }
+pub fn Place.spot(self) -> Spot {
+  if @before is some(id) { return :before(id) }
+  if @after is some(id) { :after(id) } else { :last }
+}
 
-pub type Change = add(Add)
+pub data Add { text: ItemText, to: Place }
+pub data Mirror { item: Id, to: Place }
+pub data Move { appearance: Id, to: Place }
+
+// These two name the appearance that the editor saw above it, or around it. So two editors who
+// both indent a line move it once, and a line leaves a mirrored branch where its editor was
+// looking.
+pub data Indent { appearance: Id, under: Id }
+pub data Outdent { appearance: Id, out_of: Id }
+
+pub data Collapse { appearance: Id, collapsed: Bool }
+
+pub type Change =
+  | add(Add)
+  | mirror(Mirror)
+  | move(Move)
+  | indent(Indent)
+  | outdent(Outdent)
+  | collapse(Collapse)
+
 pub Change is Json { tag = :member("type") }

@@ -5,7 +5,7 @@ import server/private_rows { Private }
 import server/saved_state { Tx }
 import server/verbs { Verbs }
 import ./access { Visit }
-import ./change { Change, Place }
+import ./change { Add, Change, Collapse, Indent, Mirror, Move, Outdent, Place }
 import ./state { database, Item, State }
 import ./structure { Appearance, Spot }
 
@@ -26,32 +26,38 @@ pub Applied is Json
 
 pub fn apply(edit state: State, edit tx: Tx, visit: Visit, change: Change) -> Applied {
   match change {
-    :add(add) => {
+    :add(Add { text, to }) => {
       item = tx.new_id()
-      state.items.insert(visit.key(item), Private(visit.outline(), Item { text: add.text }))
-      put(
-        edit state,
-        visit,
-        tx.new_id(),
-        Appearance { parent: add.to.parent, item },
-        spot_of(add.to),
-      )
+      state.items.insert(visit.key(item), Private(visit.outline(), Item { text }))
+      show(edit state, visit, tx.new_id(), item, to)
+    }
+    :mirror(Mirror { item, to }) => show(edit state, visit, tx.new_id(), item, to)
+    :move(Move { appearance, to }) => move(edit state, visit, appearance, to.parent, to.spot())
+    :indent(Indent { appearance, under }) => {
+      move(edit state, visit, appearance, visit.appearance(state, under).item, :last)
+    }
+    :outdent(Outdent { appearance, out_of }) => {
+      move(edit state, visit, appearance, visit.appearance(state, out_of).parent, :after(out_of))
+    }
+    :collapse(Collapse { appearance, collapsed }) => {
+      item = visit.appearance(state, appearance).item
+      state.structure.set_collapsed(visit.key(appearance), collapsed)
+      Applied { item, appearance }
     }
   }
 }
 
-fn spot_of(place: Place) -> Spot {
-  if place.before is some(id) {
-    :before(id)
-  } else if place.after is some(id) {
-    :after(id)
-  } else {
-    :last
-  }
+// Gives an item a new appearance.
+fn show(edit state: State, visit: Visit, id: Str, item: Str, to: Place) -> Applied {
+  _ = visit.item(state, item)
+  _ = visit.item(state, to.parent)
+  state.structure.place(visit.key(id), Appearance { parent: to.parent, item }, to.spot())
+  Applied { item, appearance: id }
 }
 
-fn put(edit state: State, visit: Visit, id: Str, appearance: Appearance, spot: Spot) -> Applied {
-  _ = visit.item(state, appearance.parent)
-  state.structure.place(visit.key(id), appearance, spot)
+fn move(edit state: State, visit: Visit, id: Str, parent: Str, spot: Spot) -> Applied {
+  appearance = visit.appearance(state, id)
+  _ = visit.item(state, parent)
+  state.structure.place(visit.key(id), Appearance { ..appearance, parent }, spot)
   Applied { item: appearance.item, appearance: id }
 }

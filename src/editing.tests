@@ -1,3 +1,4 @@
+import tasks
 import server/scenarios
 import ./scenes { start_plan, with_server }
 
@@ -51,5 +52,99 @@ test "an item is refused if it's malformed, from a viewer, or under another outl
     expect eve.send(add, ["x", ann.root]).status() == 404
     expect eve.get("/items/{ann.root}").status() == 404
     expect ann.drawing() == ""
+  })
+}
+
+test "mirrors share their contents, and each has its own position and folding" {
+  with_server(() => {
+    ann = start_plan("ann")
+    (project, person) = (ann.add(ann.root, "project"), ann.add(ann.root, "person"))
+    launch = ann.add(project.item, "launch")
+    mirror = ann.mirror(launch.item, person.item)
+    _ = ann.add(mirror.item, "test")
+    expect ann.drawing() == "project(launch(test)) person(launch(test))"
+
+    _ = ann.applied(`{"type":"collapse","appearance":"$","collapsed":true}`, [mirror.appearance])
+    expect ann.move(mirror.appearance, ann.root).status() == 200
+    expect ann.drawing() == "project(launch(test)) person launch(test)"
+    expect ann.get("").json_at("items.0.children.2.collapsed") == "true"
+    expect ann.get("/items/{project.item}").json_at("items.0.children.0.collapsed") == "false"
+  })
+}
+
+test "a branch can't go inside itself, even by way of a mirror" {
+  with_server(() => {
+    ann = start_plan("ann")
+    (a, b) = (ann.add(ann.root, "a"), ann.add(ann.root, "b"))
+    c = ann.add(b.item, "c")
+    _ = ann.mirror(b.item, a.item)
+    for inner in [a, b, c] {
+      expect ann.move(a.appearance, inner.item).text_at("error") == "inside_itself"
+      for outer in [a.item, ann.root] {
+        expect ann.send(`{"type":"mirror","item":"$","to":{"parent":"$"}}`, [outer, inner.item])
+            .status()
+          == 409
+      }
+    }
+
+    expect ann.drawing() == "a(b(c)) b(c)"
+  })
+}
+
+test "when two editors move two branches into each other, only one succeeds" {
+  with_server(() => {
+    ann = start_plan("ann")
+    bo = ann.invite("bo", "editor")
+    (a, b) = (ann.add(ann.root, "a"), ann.add(ann.root, "b"))
+    statuses = simulate(
+      only: [],
+      () => tasks.all(
+        () => ann.move(a.appearance, b.item).status(),
+        () => bo.move(b.appearance, a.item).status(),
+      ),
+    )
+    expect (statuses, ann.drawing()) is ((200, 409), "b(a)") | ((409, 200), "a(b)")
+  })
+}
+
+test "an indent or an outdent that's sent twice from the same copy moves the line once" {
+  with_server(() => {
+    ann = start_plan("ann")
+    (a, b) = (ann.add(ann.root, "a"), ann.add(ann.root, "b"))
+    (c, d) = (ann.add(a.item, "c"), ann.add(a.item, "d"))
+    _ = ann.add(c.item, "e")
+    for _ in 0..2 {
+      _ = ann.applied(`{"type":"indent","appearance":"$","under":"$"}`, [
+        d.appearance,
+        c.appearance,
+      ])
+      expect ann.drawing() == "a(c(e d)) b"
+    }
+
+    // The line lands beside the appearance that it was taken out of.
+    mirror = ann.mirror(c.item, b.item)
+    _ = ann.add(b.item, "f")
+    for _ in 0..2 {
+      _ = ann.applied(`{"type":"outdent","appearance":"$","out_of":"$"}`, [
+        d.appearance,
+        mirror.appearance,
+      ])
+      expect ann.drawing() == "a(c(e)) b(c(e) d f)"
+    }
+  })
+}
+
+test "a change goes last if the neighbor that it names has moved away" {
+  with_server(() => {
+    ann = start_plan("ann")
+    (a, b, c) = (ann.add(ann.root, "a"), ann.add(ann.root, "b"), ann.add(ann.root, "c"))
+    _ = ann.add(ann.root, "d")
+    expect ann.move(a.appearance, b.item).status() == 200
+    _ = ann.applied(`{"type":"move","appearance":"$","to":{"parent":"$","before":"$"}}`, [
+      c.appearance,
+      ann.root,
+      a.appearance,
+    ])
+    expect ann.drawing() == "b(a) d c"
   })
 }

@@ -21,7 +21,18 @@ fn set_up_team(name: Str) -> Customer {
   spare = sign_up("{name}-spare")
   spare_id = owner.set_role("{name}-spare", "owner").text_at("id")
   project = editor.add(owner.root, "Project of {name}")
-  _ = editor.add(project.item, "Task of {name}")
+  task = editor.add(project.item, "Task of {name}")
+  mirror = editor.mirror(task.item, owner.root)
+  _ = editor.move(mirror.appearance, project.item)
+  _ = editor.send(`{"type":"outdent","appearance":"$","out_of":"$"}`, [
+    mirror.appearance,
+    project.appearance,
+  ])
+  _ = editor.send(`{"type":"indent","appearance":"$","under":"$"}`, [
+    mirror.appearance,
+    project.appearance,
+  ])
+  _ = editor.send(`{"type":"collapse","appearance":"$","collapsed":true}`, [mirror.appearance])
   Customer {
     people: [owner.client, editor.client, viewer.client],
     leavers: [(spare, owner.client.new_request("DELETE", "{owner.path()}/members/{spare_id}", ""))],

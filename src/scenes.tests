@@ -62,6 +62,14 @@ pub fn Plan.add(self, parent: Str, text: Str) -> Placed {
   @applied(`{"type":"add","text":"$","to":{"parent":"$"}}`, [text, parent])
 }
 
+pub fn Plan.mirror(self, item: Str, parent: Str) -> Placed {
+  @applied(`{"type":"mirror","item":"$","to":{"parent":"$"}}`, [item, parent])
+}
+
+pub fn Plan.move(self, appearance: Str, parent: Str) -> Reply {
+  @send(`{"type":"move","appearance":"$","to":{"parent":"$"}}`, [appearance, parent])
+}
+
 // The outline as a reader would see it, such as "a(b c) d".
 pub fn Plan.drawing(self) -> Text { draw(json.decode<BranchView>(@get("").body), @root) }
 

@@ -1,15 +1,20 @@
 // Where items appear. Each appearance puts one item under one parent item, so everything under an
 // item comes with it wherever it appears.
+import error
+import graph
 import server/store
 import ./state { Key }
 
 // What belongs to one appearance of an item, and not to the others.
-pub data Appearance { parent: Text, item: Text, position: Int = 0 }
+pub data Appearance { parent: Text, item: Text, position: Int = 0, is_collapsed: Bool = false }
 
-pub data AppearanceIndexes { parent: store.Index<Text> }
+pub data AppearanceIndexes { parent: store.Index<Text>, item: store.Index<Text> }
 
 pub AppearanceIndexes is store.Indexes<Key, Appearance> {
-  fn add_keys(edit self, _key: Key, appearance: Appearance) { @parent.add(appearance.parent) }
+  fn add_keys(edit self, _key: Key, appearance: Appearance) {
+    @parent.add(appearance.parent)
+    @item.add(appearance.item)
+  }
 }
 
 pub type Structure {
@@ -26,6 +31,16 @@ pub fn Structure.children(self, parent: Str) -> List<(Key, Appearance)> {
   var children = @appearances.all_with_key(it => it.parent, parent).to_list()
   children.sort_by_int(((_, child)) => child.position)
   children
+}
+
+fn Structure.parents(self, item: Str) -> List<Text> {
+  @appearances.all_with_key(it => it.item, item).values().map(appearance => appearance.parent)
+}
+
+// Whether `item` is `branch`, or is anywhere below it. This searches upward, since an item usually
+// has far fewer items above it than a branch has below.
+pub fn Structure.is_within(self, item: Text, branch: Text) -> Bool {
+  graph.reachable([item], each => @parents(each)).has(branch)
 }
 
 // A place among siblings. It names a neighbor, because an index would go stale.
@@ -63,10 +78,18 @@ fn Structure.make_room(edit self, parent: Str, spot: Spot) -> Int {
   free_position(@children(parent), spot) else panic("the siblings were just spread out")
 }
 
-// Saves an appearance at a spot under its parent.
+// Saves an appearance at a spot under its parent, unless that would put a branch inside itself.
 pub fn Structure.place(edit self, key: Key, appearance: Appearance, spot: Spot) {
+  if @is_within(appearance.parent, appearance.item) {
+    fail error.conflict("That would put a branch inside itself.", code: "inside_itself")
+  }
+
   position = @make_room(appearance.parent, spot)
   @appearances.put(key, Appearance { ..appearance, position })
+}
+
+pub fn Structure.set_collapsed(edit self, key: Key, is_collapsed: Bool) {
+  _ = @appearances.update(key, appearance => { appearance.is_collapsed = is_collapsed })
 }
 
 pub fn Structure.remove_outline(edit self, outline: Str) {
