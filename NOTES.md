@@ -28,3 +28,5 @@
 - An indent or an outdent follows the appearance that it names, even if that has since moved.
 - An item may appear more than once under the same parent.
 - Collapsing is the same for the whole team.
+- A rewrite to the text that an item already has succeeds, whatever its version.
+- A task that's made a heading forgets whether it was done.

@@ -2,7 +2,8 @@
 // caller themselves.
 import error
 import server/private_rows { Private, Reader }
-import ./state { Item, Key, Role, State }
+import ./item { Item }
+import ./state { Key, Role, State }
 import ./structure { Appearance }
 
 pub type Action = view | change | manage

@@ -4,6 +4,7 @@ import json { Json }
 import server/http { Request, SignedIn }
 import server/verbs { Verbs }
 import ./access { Visit }
+import ./item { Status }
 import ./state { database, State }
 
 pub fn add_routes(edit router: http.Router<Text>) {
@@ -12,7 +13,14 @@ pub fn add_routes(edit router: http.Router<Text>) {
 }
 
 pub data ChildView { appearance: Text, item: Text, collapsed: Bool }
-pub data ItemView { id: Text, text: Text, children: List<ChildView> }
+
+pub data ItemView {
+  id: Text,
+  text: Text,
+  text_version: Int,
+  status: Status,
+  children: List<ChildView>,
+}
 
 // The branch's own item is first, and the rest follow level by level.
 pub data BranchView { items: List<ItemView> }
@@ -41,7 +49,13 @@ pub fn view(state: State, visit: Visit, top: Str) -> BranchView {
       })
     }
 
-    items.push(ItemView { id, text: item.text, children })
+    items.push(ItemView {
+      id,
+      text: item.text,
+      text_version: item.text_version,
+      status: item.status,
+      children,
+    })
   }
 
   BranchView { items }

@@ -1,7 +1,7 @@
 // The changes that an editor can send. They name things by id, so that they mean the same when they
 // come from a stale copy.
 import json { Json }
-import ./state { ItemText }
+import ./item { ItemText }
 import ./structure { Spot }
 
 pub type Id = Text where 1 <= it.size <= 64, "isn't an id"
@@ -15,7 +15,7 @@ pub fn Place.spot(self) -> Spot {
   if @after is some(id) { :after(id) } else { :last }
 }
 
-pub data Add { text: ItemText, to: Place }
+pub data Add { text: ItemText, to: Place, task: Bool = true }
 pub data Mirror { item: Id, to: Place }
 pub data Move { appearance: Id, to: Place }
 
@@ -27,6 +27,10 @@ pub data Outdent { appearance: Id, out_of: Id }
 
 pub data Collapse { appearance: Id, collapsed: Bool }
 
+pub data Rewrite { item: Id, text: ItemText, text_version: Int }
+pub data Complete { item: Id, done: Bool }
+pub data Convert { item: Id, task: Bool }
+
 pub type Change =
   | add(Add)
   | mirror(Mirror)
@@ -34,5 +38,8 @@ pub type Change =
   | indent(Indent)
   | outdent(Outdent)
   | collapse(Collapse)
+  | rewrite(Rewrite)
+  | complete(Complete)
+  | convert(Convert)
 
 pub Change is Json { tag = :member("type") }

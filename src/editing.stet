@@ -5,8 +5,11 @@ import server/private_rows { Private }
 import server/saved_state { Tx }
 import server/verbs { Verbs }
 import ./access { Visit }
-import ./change { Add, Change, Collapse, Indent, Mirror, Move, Outdent, Place }
-import ./state { database, Item, State }
+import ./change {
+  Add, Change, Collapse, Complete, Convert, Indent, Mirror, Move, Outdent, Place, Rewrite,
+}
+import ./item { Item }
+import ./state { database, State }
 import ./structure { Appearance, Spot }
 
 pub fn add_routes(edit router: http.Router<Text>) {
@@ -21,14 +24,15 @@ fn submit(caller: SignedIn<Text>, request: Request, outline: Str, change: Change
 }
 
 // What a change was applied to.
-pub data Applied { item: Text, appearance: Text? = none }
+pub data Applied { item: Text, appearance: Text? = none, text_version: Int? = none }
 pub Applied is Json
 
 pub fn apply(edit state: State, edit tx: Tx, visit: Visit, change: Change) -> Applied {
   match change {
-    :add(Add { text, to }) => {
+    :add(Add { text, to, task }) => {
       item = tx.new_id()
-      state.items.insert(visit.key(item), Private(visit.outline(), Item { text }))
+      new = Item { text, status: if task { :open } else { :heading } }
+      state.items.insert(visit.key(item), Private(visit.outline(), new))
       show(edit state, visit, tx.new_id(), item, to)
     }
     :mirror(Mirror { item, to }) => show(edit state, visit, tx.new_id(), item, to)
@@ -44,6 +48,12 @@ pub fn apply(edit state: State, edit tx: Tx, visit: Visit, change: Change) -> Ap
       state.structure.set_collapsed(visit.key(appearance), collapsed)
       Applied { item, appearance }
     }
+    :rewrite(Rewrite { item, text, text_version }) => {
+      edit_item(edit state, visit, item, it => it.rewrite(text, text_version))
+    }
+    :complete(Complete { item, done }) =>
+      edit_item(edit state, visit, item, it => it.set_done(done))
+    :convert(Convert { item, task }) => edit_item(edit state, visit, item, it => it.convert(task))
   }
 }
 
@@ -60,4 +70,16 @@ fn move(edit state: State, visit: Visit, id: Str, parent: Str, spot: Spot) -> Ap
   _ = visit.item(state, parent)
   state.structure.place(visit.key(id), Appearance { ..appearance, parent }, spot)
   Applied { item: appearance.item, appearance: id }
+}
+
+fn edit_item<E>(
+  edit state: State,
+  visit: Visit,
+  id: Str,
+  make_edit: fn(edit Item) fails E,
+) -> Applied {
+  var item = visit.item(state, id)
+  make_edit(edit item)
+  state.items.put(visit.key(id), Private(visit.outline(), item))
+  Applied { item: id, text_version: item.text_version }
 }

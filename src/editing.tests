@@ -148,3 +148,48 @@ test "a change goes last if the neighbor that it names has moved away" {
     expect ann.drawing() == "b(a) d c"
   })
 }
+
+test "a text changes in every appearance, unless its editor hasn't seen the latest" {
+  with_server(() => {
+    ann = start_plan("ann")
+    a = ann.add(ann.root, "a")
+    _ = ann.mirror(a.item, ann.root)
+    _ = ann.complete(a.item)  // This doesn't make anyone's copy of the text stale.
+    expect ann.rewrite(a.item, "b", 1).int_at("text_version") == 2
+    expect ann.rewrite(a.item, "b", 1).int_at("text_version") == 2
+    expect ann.rewrite(a.item, "c", each(1, 3, -1)).text_at("error") == "stale_text"
+    expect ann.drawing() == "b b"
+  })
+}
+
+test "when two editors rewrite the same text, only one succeeds" {
+  with_server(() => {
+    ann = start_plan("ann")
+    bo = ann.invite("bo", "editor")
+    a = ann.add(ann.root, "a")
+    statuses = simulate(
+      only: [],
+      () => tasks.all(
+        () => ann.rewrite(a.item, "ann", 1).status(),
+        () => bo.rewrite(a.item, "bo", 1).status(),
+      ),
+    )
+    expect (statuses, ann.drawing()) is ((200, 409), "ann") | ((409, 200), "bo")
+  })
+}
+
+test "a task can be completed and reopened, and a heading can't" {
+  with_server(() => {
+    ann = start_plan("ann")
+    a = ann.add(ann.root, "a")
+    for _ in 0..2 { expect ann.complete(a.item).status() == 200 }
+    expect ann.convert(a.item, task: true).status() == 200
+    expect ann.get("").text_at("items.1.status") == "done"
+    expect ann.complete(a.item, done: false).status() == 200
+    expect ann.get("").text_at("items.1.status") == "open"
+
+    expect ann.convert(a.item, task: false).status() == 200
+    expect ann.complete(a.item).text_at("error") == "not_a_task"
+    expect ann.get("").text_at("items.1.status") == "heading"
+  })
+}

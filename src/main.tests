@@ -33,6 +33,9 @@ fn set_up_team(name: Str) -> Customer {
     project.appearance,
   ])
   _ = editor.send(`{"type":"collapse","appearance":"$","collapsed":true}`, [mirror.appearance])
+  _ = editor.rewrite(task.item, "First task of {name}", 1)
+  _ = editor.complete(task.item)
+  _ = editor.convert(project.item, task: false)
   Customer {
     people: [owner.client, editor.client, viewer.client],
     leavers: [(spare, owner.client.new_request("DELETE", "{owner.path()}/members/{spare_id}", ""))],

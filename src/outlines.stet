@@ -4,8 +4,9 @@ import server/http { Created, Reply, Request, Response, SignedIn }
 import server/private_rows { Private }
 import server/verbs { Verbs }
 import ./access
+import ./item { Item, ItemText }
 import ./paging { Page, Wanted }
-import ./state { database, Item, ItemText, Outline, Role }
+import ./state { database, Outline, Role }
 
 pub fn add_routes(edit router: http.Router<Text>) {
   router.write("POST /outlines", create)

@@ -70,6 +70,18 @@ pub fn Plan.move(self, appearance: Str, parent: Str) -> Reply {
   @send(`{"type":"move","appearance":"$","to":{"parent":"$"}}`, [appearance, parent])
 }
 
+pub fn Plan.rewrite(self, item: Str, text: Str, version: Int) -> Reply {
+  @send(`{"type":"rewrite","item":"$","text":"$","text_version":$}`, [item, text, "{version}"])
+}
+
+pub fn Plan.complete(self, item: Str, done: Bool = true) -> Reply {
+  @send(`{"type":"complete","item":"$","done":$}`, [item, "{done}"])
+}
+
+pub fn Plan.convert(self, item: Str, task: Bool) -> Reply {
+  @send(`{"type":"convert","item":"$","task":$}`, [item, "{task}"])
+}
+
 // The outline as a reader would see it, such as "a(b c) d".
 pub fn Plan.drawing(self) -> Text { draw(json.decode<BranchView>(@get("").body), @root) }
 

@@ -2,6 +2,7 @@
 import server/private_rows { Private }
 import server/saved_state { Tx }
 import server/store
+import ./item { Item }
 import ./structure { Structure }
 
 // An outline's id, and the id of something in it.
@@ -20,11 +21,6 @@ pub data RoleIndexes { member: store.Index<Text> }
 pub RoleIndexes is store.Indexes<Key, Role> {
   fn add_keys(edit self, key: Key, _role: Role) { @member.add(key.1) }
 }
-
-pub type ItemText = Text where it.char_count() <= 1_000, "can have at most 1,000 characters"
-
-// What all the appearances of an item share.
-pub data Item { text: ItemText }
 
 pub type State {
   pub outlines: store.Table<Text, Outline, store.InMemory, OutlineIndexes> = store.Table(),
