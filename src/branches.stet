@@ -1,10 +1,12 @@
 // Reading a branch. It's sent flat, with each item once, since a nested copy would double in size
 // with each level of mirrors.
+import graph { Graph }
 import json { Json }
 import server/http { Request, SignedIn }
 import server/verbs { Verbs }
 import ./access { Visit }
-import ./item { Status }
+import ./item { Item, Status }
+import ./progress { Progress }
 import ./state { database, State }
 
 pub fn add_routes(edit router: http.Router<Text>) {
@@ -19,6 +21,7 @@ pub data ItemView {
   text: Text,
   text_version: Int,
   status: Status,
+  progress: Progress,
   children: List<ChildView>,
 }
 
@@ -35,13 +38,18 @@ fn show_branch(caller: SignedIn<Text>, request: Request, outline: Str, item: Str
 }
 
 pub fn view(state: State, visit: Visit, top: Str) -> BranchView {
-  var ids: List<Text> = [top], seen = Set.of(ids), items = List<ItemView>()
-  while items.size < ids.size {
-    id = ids[items.size]
+  // Items are numbered as they're found, so `ids` is also the queue of those to visit.
+  var ids: List<Text> = [top], numbers = Map<Text, Int>(), contents = Graph.new()
+  numbers[top] = 0
+  var found = List<(Item, List<ChildView>)>()
+  while found.size < ids.size {
+    id = ids[found.size]
     item = visit.item(state, id)
     var children = List<ChildView>()
     for (key, child) in state.structure.children(id) {
-      if seen.add(child.item) { ids.push(child.item) }
+      number = numbers.get_or_insert(child.item, ids.size)
+      if number == ids.size { ids.push(child.item) }
+      contents.add(number)
       children.push(ChildView {
         appearance: key.1,
         item: child.item,
@@ -49,13 +57,15 @@ pub fn view(state: State, visit: Visit, top: Str) -> BranchView {
       })
     }
 
-    items.push(ItemView {
-      id,
-      text: item.text,
-      text_version: item.text_version,
-      status: item.status,
-      children,
-    })
+    contents.end_node()
+    found.push((item, children))
+  }
+
+  statuses = found.map(((item, _)) => item.status)
+  var items = List<ItemView>()
+  for number, (Item { text, text_version, status }, children) in take found {
+    counts = progress.count_below(contents, statuses, number)
+    items.push(ItemView { id: ids[number], text, text_version, status, progress: counts, children })
   }
 
   BranchView { items }
