@@ -30,3 +30,6 @@
 - Collapsing is the same for the whole team.
 - A rewrite to the text that an item already has succeeds, whatever its version.
 - A task that's made a heading forgets whether it was done.
+- Deleting what's in the trash already succeeds, and does nothing. An appearance in the trash still
+  marks a place for `before` and `after`.
+- `delete_everywhere` also deletes the item's appearances that are inside deleted branches.

@@ -38,6 +38,9 @@ pub fn action_to_remove(remover: Str, member: Str) -> Action {
 
 pub fn Visit.outline(self) -> Str { @reader.owner }
 
+// The root item has the outline's own id.
+pub fn Visit.root(self) -> Str { @outline() }
+
 pub fn Visit.key(self, id: Str) -> Key { (@outline(), id) }
 
 // Opens a row that was found under the outline's id.

@@ -8,6 +8,7 @@ import ./access { Visit }
 import ./item { Item, Status }
 import ./progress { Progress }
 import ./state { database, State }
+import ./targets
 
 pub fn add_routes(edit router: http.Router<Text>) {
   router.read("GET /outlines/:outline", show_outline)
@@ -26,7 +27,7 @@ pub data ItemView {
 }
 
 // The branch's own item is first, and the rest follow level by level.
-pub data BranchView { items: List<ItemView> }
+pub data BranchView { deleted: Bool, items: List<ItemView> }
 pub BranchView is Json
 
 fn show_outline(caller: SignedIn<Text>, request: Request, outline: Str) -> BranchView {
@@ -68,5 +69,5 @@ pub fn view(state: State, visit: Visit, top: Str) -> BranchView {
     items.push(ItemView { id: ids[number], text, text_version, status, progress: counts, children })
   }
 
-  BranchView { items }
+  BranchView { deleted: targets.is_deleted(state, visit, :item(top)), items }
 }

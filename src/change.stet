@@ -31,6 +31,9 @@ pub data Rewrite { item: Id, text: ItemText, text_version: Int }
 pub data Complete { item: Id, done: Bool }
 pub data Convert { item: Id, task: Bool }
 
+pub data Delete { appearance: Id }
+pub data DeleteEverywhere { item: Id }
+
 pub type Change =
   | add(Add)
   | mirror(Mirror)
@@ -41,5 +44,7 @@ pub type Change =
   | rewrite(Rewrite)
   | complete(Complete)
   | convert(Convert)
+  | delete(Delete)
+  | delete_everywhere(DeleteEverywhere)
 
 pub Change is Json { tag = :member("type") }

@@ -1,4 +1,5 @@
 // Applies an editor's change to the shared item, or to the one appearance.
+import error
 import json { Json }
 import server/http { Request, Response, SignedIn }
 import server/private_rows { Private }
@@ -6,11 +7,14 @@ import server/saved_state { Tx }
 import server/verbs { Verbs }
 import ./access { Visit }
 import ./change {
-  Add, Change, Collapse, Complete, Convert, Indent, Mirror, Move, Outdent, Place, Rewrite,
+  Add, Change, Collapse, Complete, Convert, Delete, DeleteEverywhere, Indent, Mirror, Move, Outdent,
+  Place, Rewrite,
 }
 import ./item { Item }
 import ./state { database, State }
-import ./structure { Appearance, Spot }
+import ./structure { Appearance, Deletion, Spot }
+import ./targets
+import ./team
 
 pub fn add_routes(edit router: http.Router<Text>) {
   router.write("POST /outlines/:outline/changes", submit)
@@ -19,6 +23,10 @@ pub fn add_routes(edit router: http.Router<Text>) {
 fn submit(caller: SignedIn<Text>, request: Request, outline: Str, change: Change) -> Response {
   database.write(request, caller, (state, tx) => {
     visit = access.enter(state, tx.user_id, outline, :change)
+    if targets.has_deleted_target(state, visit, change) {
+      fail error.conflict("That has been deleted.", code: "deleted")
+    }
+
     http.json_of(200, apply(edit state, edit tx, visit, change))
   })
 }
@@ -54,7 +62,28 @@ pub fn apply(edit state: State, edit tx: Tx, visit: Visit, change: Change) -> Ap
     :complete(Complete { item, done }) =>
       edit_item(edit state, visit, item, it => it.set_done(done))
     :convert(Convert { item, task }) => edit_item(edit state, visit, item, it => it.convert(task))
+    :delete(Delete { appearance }) => {
+      item = visit.appearance(state, appearance).item
+      state.structure.delete(visit.key(appearance), deletion_by(tx))
+      Applied { item, appearance }
+    }
+    :delete_everywhere(DeleteEverywhere { item }) => {
+      _ = visit.item(state, item)
+      if item == visit.root() {
+        fail error.conflict("The root can't be deleted.", code: "is_root")
+      }
+
+      for key in state.structure.appearances_of(item) {
+        state.structure.delete(key, deletion_by(tx))
+      }
+
+      Applied { item }
+    }
   }
+}
+
+fn deletion_by(tx: Tx) -> Deletion {
+  Deletion { by: team.name_of(tx.members, tx.user_id), at: tx.now }
 }
 
 // Gives an item a new appearance.

@@ -193,3 +193,53 @@ test "a task can be completed and reopened, and a heading can't" {
     expect ann.get("").text_at("items.1.status") == "heading"
   })
 }
+
+test "deleting one appearance leaves the other whole, even if it was the first" {
+  with_server(() => {
+    ann = start_plan("ann")
+    (project, person) = (ann.add(ann.root, "project"), ann.add(ann.root, "person"))
+    launch = ann.add(project.item, "launch")
+    step = ann.add(launch.item, "step")
+    mirror = ann.mirror(launch.item, person.item)
+    for _ in 0..2 { expect ann.remove(launch.appearance).status() == 200 }
+    expect ann.drawing() == "project person(launch(step))"
+    expect ann.complete(step.item).status() == 200
+    expect ann.get("/items/{step.item}").json_at("deleted") == "false"
+
+    expect ann.remove(mirror.appearance).status() == 200
+    expect ann.drawing() == "project person"
+    expect ann.get("").json_at("items.0.progress") == `{"done":0,"total":2}`
+    expect ann.get("/items/{step.item}").json_at("deleted") == "true"
+    expect ann.complete(step.item).text_at("error") == "deleted"
+  })
+}
+
+test "deleting an item everywhere leaves what's under it wherever else that appears" {
+  with_server(() => {
+    ann = start_plan("ann")
+    (a, b) = (ann.add(ann.root, "a"), ann.add(ann.root, "b"))
+    _ = ann.mirror(ann.add(a.item, "c").item, b.item)
+    _ = ann.mirror(a.item, b.item)
+    expect start_plan("eve").remove_everywhere(a.item).status() == 404
+    for _ in 0..2 { expect ann.remove_everywhere(a.item).status() == 200 }
+    expect ann.remove_everywhere(ann.root).text_at("error") == "is_root"
+    expect ann.drawing() == "b(c)"
+  })
+}
+
+test "a deleted appearance still marks a place, but no longer blocks a move" {
+  with_server(() => {
+    ann = start_plan("ann")
+    (a, b) = (ann.add(ann.root, "a"), ann.add(ann.root, "b"))
+    _ = ann.remove(ann.mirror(b.item, a.item).appearance)
+    expect ann.move(a.appearance, b.item).status() == 200
+
+    _ = ann.add(ann.root, "d")
+    _ = ann.remove(b.appearance)
+    _ = ann.applied(`{"type":"add","text":"c","to":{"parent":"$","after":"$"}}`, [
+      ann.root,
+      b.appearance,
+    ])
+    expect ann.drawing() == "c d"
+  })
+}

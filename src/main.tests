@@ -36,6 +36,8 @@ fn set_up_team(name: Str) -> Customer {
   _ = editor.rewrite(task.item, "First task of {name}", 1)
   _ = editor.complete(task.item)
   _ = editor.convert(project.item, task: false)
+  _ = editor.remove(mirror.appearance)
+  _ = editor.remove_everywhere(editor.add(owner.root, "Old task of {name}").item)
   Customer {
     people: [owner.client, editor.client, viewer.client],
     leavers: [(spare, owner.client.new_request("DELETE", "{owner.path()}/members/{spare_id}", ""))],

@@ -82,6 +82,14 @@ pub fn Plan.convert(self, item: Str, task: Bool) -> Reply {
   @send(`{"type":"convert","item":"$","task":$}`, [item, "{task}"])
 }
 
+pub fn Plan.remove(self, appearance: Str) -> Reply {
+  @send(`{"type":"delete","appearance":"$"}`, [appearance])
+}
+
+pub fn Plan.remove_everywhere(self, item: Str) -> Reply {
+  @send(`{"type":"delete_everywhere","item":"$"}`, [item])
+}
+
 // The outline as a reader would see it, such as "a(b c) d".
 pub fn Plan.drawing(self) -> Text { draw(json.decode<BranchView>(@get("").body), @root) }
 

@@ -5,15 +5,27 @@ import graph
 import server/store
 import ./state { Key }
 
+// `by` is the name of whoever deleted it.
+pub data Deletion { by: Text, at: Moment }
+
 // What belongs to one appearance of an item, and not to the others.
-pub data Appearance { parent: Text, item: Text, position: Int = 0, is_collapsed: Bool = false }
+pub data Appearance {
+  parent: Text,
+  item: Text,
+  position: Int = 0,
+  is_collapsed: Bool = false,
+  deletion: Deletion? = none,
+}
+
+// A deleted appearance keeps its position and all that's under it, so that it can be restored.
+pub fn Appearance.is_in_trash(self) -> Bool { @deletion is not none }
 
 pub data AppearanceIndexes { parent: store.Index<Text>, item: store.Index<Text> }
 
 pub AppearanceIndexes is store.Indexes<Key, Appearance> {
   fn add_keys(edit self, _key: Key, appearance: Appearance) {
     @parent.add(appearance.parent)
-    @item.add(appearance.item)
+    if not appearance.is_in_trash() { @item.add(appearance.item) }
   }
 }
 
@@ -26,11 +38,21 @@ pub Structure is store.Tables { may edit }
 
 pub fn Structure.new() -> Structure { Structure {} }
 
-// The appearances directly under an item, in order.
+// The appearances directly under an item, in order, including those in the trash.
+fn Structure.siblings(self, parent: Str) -> List<(Key, Appearance)> {
+  var siblings = @appearances.all_with_key(it => it.parent, parent).to_list()
+  siblings.sort_by_int(((_, sibling)) => sibling.position)
+  siblings
+}
+
+// The same, without those in the trash.
 pub fn Structure.children(self, parent: Str) -> List<(Key, Appearance)> {
-  var children = @appearances.all_with_key(it => it.parent, parent).to_list()
-  children.sort_by_int(((_, child)) => child.position)
-  children
+  @siblings(parent).filter(((_, child)) => not child.is_in_trash())
+}
+
+// An item's appearances, apart from those in the trash.
+pub fn Structure.appearances_of(self, item: Str) -> List<Key> {
+  @appearances.all_with_key(it => it.item, item).keys()
 }
 
 fn Structure.parents(self, item: Str) -> List<Text> {
@@ -68,14 +90,14 @@ fn free_position(siblings: [(Key, Appearance)], spot: Spot) -> Int? {
 
 // Returns an unused position at the spot, and spreads the siblings out first if it has to.
 fn Structure.make_room(edit self, parent: Str, spot: Spot) -> Int {
-  siblings = @children(parent)
+  siblings = @siblings(parent)
   if free_position(siblings, spot) is some(position) { return position }
 
   for index, (key, _) in siblings {
     _ = @appearances.update(key, sibling => { sibling.position = index * spacing })
   }
 
-  free_position(@children(parent), spot) else panic("the siblings were just spread out")
+  free_position(@siblings(parent), spot) else panic("the siblings were just spread out")
 }
 
 // Saves an appearance at a spot under its parent, unless that would put a branch inside itself.
@@ -90,6 +112,13 @@ pub fn Structure.place(edit self, key: Key, appearance: Appearance, spot: Spot) 
 
 pub fn Structure.set_collapsed(edit self, key: Key, is_collapsed: Bool) {
   _ = @appearances.update(key, appearance => { appearance.is_collapsed = is_collapsed })
+}
+
+// Puts one appearance in the trash, unless it's there already.
+pub fn Structure.delete(edit self, key: Key, deletion: Deletion) {
+  _ = @appearances.update(key, appearance => {
+    if not appearance.is_in_trash() { appearance.deletion = deletion }
+  })
 }
 
 pub fn Structure.remove_outline(edit self, outline: Str) {
