@@ -33,3 +33,5 @@
 - Deleting what's in the trash already succeeds, and does nothing. An appearance in the trash still
   marks a place for `before` and `after`.
 - `delete_everywhere` also deletes the item's appearances that are inside deleted branches.
+- A restore is refused if the old parent is deleted, or is now inside the branch. The owner can then
+  name another place. An item that was deleted everywhere is restored one appearance at a time.

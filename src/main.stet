@@ -17,6 +17,7 @@ import ./editing
 import ./outlines
 import ./state { database }
 import ./team
+import ./trash
 
 // An outline's text can only be read for someone on its team.
 claim never uses private_rows.read_as except [access.enter]
@@ -27,6 +28,7 @@ fn add_routes(edit router: http.Router<Text>) {
   team.add_routes(edit router)
   branches.add_routes(edit router)
   editing.add_routes(edit router)
+  trash.add_routes(edit router)
   router.health("/healthz", () => true)
 }
 

@@ -90,6 +90,15 @@ pub fn Plan.remove_everywhere(self, item: Str) -> Reply {
   @send(`{"type":"delete_everywhere","item":"$"}`, [item])
 }
 
+pub fn Plan.restore(self, appearance: Str, under: Str? = none) -> Reply {
+  var body = json.object()
+  if under is some(parent) {
+    body = body.object("to", json.object().put("parent", parent))
+  }
+
+  @post("/trash/{appearance}/restore", body.finish())
+}
+
 // The outline as a reader would see it, such as "a(b c) d".
 pub fn Plan.drawing(self) -> Text { draw(json.decode<BranchView>(@get("").body), @root) }
 

@@ -76,6 +76,15 @@ fn guard_permissions(before: State, after: State, edit tx: Tx) {
     )
   tx.guard_rule("only an editor or an owner changes an outline", is_by_editor)
 
+  is_undone_by_owner = after.structure.appearances.all_changes(
+    before.structure.appearances,
+    ((outline, _), old_row, row) => {
+      is_restored = old_row?.deletion is not none and row?.deletion is none
+      not (is_restored or row is none) or acting_role(before, outline, tx.user_id) == :owner
+    },
+  )
+  tx.guard_rule("only an owner restores an appearance or removes it for good", is_undone_by_owner)
+
   has_owner = after.roles.all_changes(before.roles, ((outline, _), old_role, _) => {
     old_role != :owner
       or not after.outlines.has(outline)

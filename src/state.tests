@@ -1,6 +1,6 @@
 // These tests break each rule in `State.rules` on purpose. The routes never do, so nothing else
 // would notice if a rule were weakened.
-import ./structure { Appearance }
+import ./structure { Appearance, Deletion }
 
 // An outline "plan", whose members are named for their roles.
 fn sample() -> State {
@@ -10,6 +10,8 @@ fn sample() -> State {
   put_item(edit state, "plan", Item { text: "Plan" })
   put_item(edit state, "task", Item { text: "Task" })
   show(edit state, "first", "task")
+  show(edit state, "deleted", "task")
+  state.structure.delete(("plan", "deleted"), Deletion { by: "editor", at: Moment.epoch() })
   state
 }
 
@@ -45,6 +47,11 @@ test "only an owner changes the team or removes the outline" {
 test "only an editor or an owner changes an outline" {
   expect who_may(state => put_item(edit state, "new", Item { text: "" })) == "owner editor"
   expect who_may(state => show(edit state, "second", "task")) == "owner editor"
+}
+
+test "only an owner restores an appearance or removes it for good" {
+  expect who_may(state => show(edit state, "deleted", "task")) == "owner"
+  expect who_may(state => state.structure.remove(("plan", "first"))) == "owner"
 }
 
 test "an appearance joins two items of its own outline" {

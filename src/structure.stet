@@ -20,12 +20,20 @@ pub data Appearance {
 // A deleted appearance keeps its position and all that's under it, so that it can be restored.
 pub fn Appearance.is_in_trash(self) -> Bool { @deletion is not none }
 
-pub data AppearanceIndexes { parent: store.Index<Text>, item: store.Index<Text> }
+pub data AppearanceIndexes {
+  parent: store.Index<Text>,
+  item: store.Index<Text>,
+  trash: store.Index<(Text, Moment)>,
+}
 
 pub AppearanceIndexes is store.Indexes<Key, Appearance> {
-  fn add_keys(edit self, _key: Key, appearance: Appearance) {
+  fn add_keys(edit self, key: Key, appearance: Appearance) {
     @parent.add(appearance.parent)
-    if not appearance.is_in_trash() { @item.add(appearance.item) }
+    if appearance.deletion is some(deletion) {
+      @trash.add((key.0, deletion.at))
+    } else {
+      @item.add(appearance.item)
+    }
   }
 }
 
@@ -63,6 +71,11 @@ fn Structure.parents(self, item: Str) -> List<Text> {
 // has far fewer items above it than a branch has below.
 pub fn Structure.is_within(self, item: Text, branch: Text) -> Bool {
   graph.reachable([item], each => @parents(each)).has(branch)
+}
+
+// The branch, and all that's below it.
+pub fn Structure.items_within(self, branch: Text) -> Set<Text> {
+  graph.reachable([branch], each => @children(each).map(((_, child)) => child.item))
 }
 
 // A place among siblings. It names a neighbor, because an index would go stale.
@@ -120,6 +133,8 @@ pub fn Structure.delete(edit self, key: Key, deletion: Deletion) {
     if not appearance.is_in_trash() { appearance.deletion = deletion }
   })
 }
+
+pub fn Structure.remove(edit self, key: Key) { @appearances.remove(key) }
 
 pub fn Structure.remove_outline(edit self, outline: Str) {
   _ = @appearances.remove_range(:under(outline))

@@ -1,0 +1,76 @@
+import server/scenarios
+import ./scenes { start_plan, with_server }
+
+with scenarios
+
+test "an owner restores a branch whole, in its old place" {
+  with_server(() => {
+    ann = start_plan("ann")
+    bo = ann.invite("bo", "editor")
+    (_, b, _) = (ann.add(ann.root, "a"), ann.add(ann.root, "b"), ann.add(ann.root, "c"))
+    _ = ann.add(b.item, "inner")
+    _ = bo.remove(b.appearance)
+    _ = ann.remove(b.appearance)
+    trash = bo.get("/trash")
+    expect trash.int_at("entries.size") == 1
+    expect trash.text_at("entries.0.text") == "b" and trash.text_at("entries.0.by") == "bo"
+
+    expect bo.restore(b.appearance).status() == 403
+    expect ann.restore(b.appearance).status() == 200
+    expect ann.restore(b.appearance).text_at("error") == "not_in_trash"
+    expect ann.drawing() == "a b(inner) c"
+    expect ann.get("/trash").int_at("entries.size") == 0
+  })
+}
+
+test "a branch whose old place is gone, or is now inside it, can be restored elsewhere" {
+  with_server(() => {
+    ann = start_plan("ann")
+    a = ann.add(ann.root, "a")
+    b = ann.add(a.item, "b")
+    _ = ann.mirror(b.item, ann.root)
+    _ = ann.remove(b.appearance)
+    _ = ann.remove(a.appearance)
+    expect ann.restore(b.appearance).text_at("error") == "parent_deleted"
+
+    expect ann.restore(a.appearance, under: b.item).status() == 200
+    expect ann.restore(b.appearance).text_at("error") == "inside_itself"
+    expect ann.restore(b.appearance, under: ann.root).status() == 200
+    expect ann.drawing() == "b(a) b(a)"
+  })
+}
+
+test "emptying the trash keeps what still appears somewhere" {
+  with_server(() => {
+    ann = start_plan("ann")
+    a = ann.add(ann.root, "a")
+    (kept, lost) = (ann.add(a.item, "kept"), ann.add(a.item, "lost"))
+    _ = ann.add(kept.item, "inner")
+    _ = ann.mirror(kept.item, ann.root)
+    _ = ann.remove(a.appearance)
+    expect ann.invite("bo", "editor").delete("/trash").status() == 403
+    expect ann.delete("/trash").status() == 204
+
+    expect ann.drawing() == "kept(inner)"
+    expect ann.get("/trash").int_at("entries.size") == 0
+    expect ann.restore(a.appearance).status() == 404
+    expect ann.get("/items/{lost.item}").status() == 404
+    expect ann.move(kept.appearance, ann.root).status() == 404
+  })
+}
+
+test "the trash comes in pages, with the latest first" {
+  with_server(() => {
+    ann = start_plan("ann")
+    (a, b) = (ann.add(ann.root, "a"), ann.add(ann.root, "b"))
+    for each in [b, a] {
+      _ = ann.remove(each.appearance)
+      scenarios.wait(1s)
+    }
+
+    first = ann.get("/trash?limit=1")
+    second = ann.get("/trash?limit=1&from={first.text_at("next")}")
+    expect first.text_at("entries.0.text") == "a" and second.text_at("entries.0.text") == "b"
+    expect second.json_at("next") == "null"
+  })
+}
