@@ -10,6 +10,8 @@
   wins. The later text is refused, so that nobody overwrites words that they haven't seen.
 - **Does restoring a branch apply the edits that were gathered for it?** No. An owner applies or
   dismisses each one.
+- **How long is something deleted kept?** Until an owner empties the trash. After that its id is
+  unknown, so an edit to it gets 404 and isn't gathered.
 
 ## Rules that must always hold
 1. No branch is ever inside itself, whether by a move, a mirror or a restore.
@@ -35,3 +37,5 @@
 - `delete_everywhere` also deletes the item's appearances that are inside deleted branches.
 - A restore is refused if the old parent is deleted, or is now inside the branch. The owner can then
   name another place. An item that was deleted everywhere is restored one appearance at a time.
+- A move or a mirror into a deleted branch is gathered, so a live branch never vanishes into one.
+- A gathered change stays in the list if it's refused when applied, or its sender leaves the team.

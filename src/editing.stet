@@ -11,7 +11,7 @@ import ./change {
   Place, Rewrite,
 }
 import ./item { Item }
-import ./state { database, State }
+import ./state { database, Gathered, State }
 import ./structure { Appearance, Deletion, Spot }
 import ./targets
 import ./team
@@ -23,18 +23,34 @@ pub fn add_routes(edit router: http.Router<Text>) {
 fn submit(caller: SignedIn<Text>, request: Request, outline: Str, change: Change) -> Response {
   database.write(request, caller, (state, tx) => {
     visit = access.enter(state, tx.user_id, outline, :change)
-    if targets.has_deleted_target(state, visit, change) {
-      fail error.conflict("That has been deleted.", code: "deleted")
+    match apply_or_gather(edit state, edit tx, visit, change) {
+      :applied(applied) => http.json_of(200, applied)
+      :gathered(recovery) => http.json_of(202, Receipt { recovery })
     }
-
-    http.json_of(200, apply(edit state, edit tx, visit, change))
   })
+}
+
+data Receipt is Json { recovery: Text }
+
+// `gathered` has the id of the change's entry in the recovery list.
+pub type Outcome = applied(Applied) | gathered(Text)
+
+pub fn apply_or_gather(edit state: State, edit tx: Tx, visit: Visit, change: Change) -> Outcome {
+  if not targets.has_deleted_target(state, visit, change) {
+    return :applied(apply(edit state, edit tx, visit, change))
+  }
+
+  id = tx.new_id()
+  entry = Gathered { by: team.name_of(tx.members, tx.user_id), at: tx.now, change }
+  state.recovery.insert(visit.key(id), Private(visit.outline(), entry))
+  :gathered(id)
 }
 
 // What a change was applied to.
 pub data Applied { item: Text, appearance: Text? = none, text_version: Int? = none }
 pub Applied is Json
 
+// The caller has checked that none of the change's targets is deleted.
 pub fn apply(edit state: State, edit tx: Tx, visit: Visit, change: Change) -> Applied {
   match change {
     :add(Add { text, to, task }) => {

@@ -210,7 +210,7 @@ test "deleting one appearance leaves the other whole, even if it was the first" 
     expect ann.drawing() == "project person"
     expect ann.get("").json_at("items.0.progress") == `{"done":0,"total":2}`
     expect ann.get("/items/{step.item}").json_at("deleted") == "true"
-    expect ann.complete(step.item).text_at("error") == "deleted"
+    expect ann.complete(step.item).status() == 202
   })
 }
 

@@ -15,6 +15,7 @@ import ./accounts
 import ./branches
 import ./editing
 import ./outlines
+import ./recovery
 import ./state { database }
 import ./team
 import ./trash
@@ -29,6 +30,7 @@ fn add_routes(edit router: http.Router<Text>) {
   branches.add_routes(edit router)
   editing.add_routes(edit router)
   trash.add_routes(edit router)
+  recovery.add_routes(edit router)
   router.health("/healthz", () => true)
 }
 

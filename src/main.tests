@@ -37,6 +37,7 @@ fn set_up_team(name: Str) -> Customer {
   _ = editor.complete(task.item)
   _ = editor.convert(project.item, task: false)
   _ = editor.remove(mirror.appearance)
+  for _ in 0..3 { _ = editor.move(mirror.appearance, owner.root) }
   _ = owner.restore(mirror.appearance, under: project.item)
   _ = editor.remove_everywhere(editor.add(owner.root, "Old task of {name}").item)
   Customer {

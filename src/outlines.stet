@@ -44,6 +44,7 @@ fn remove(caller: SignedIn<Text>, request: Request, outline: Str) -> Response {
     _ = state.roles.remove_range(:under(outline))
     _ = state.items.remove_range(:under(outline))
     state.structure.remove_outline(outline)
+    _ = state.recovery.remove_range(:under(outline))
     http.empty(204)
   })
 }

@@ -2,6 +2,7 @@
 import server/private_rows { Private }
 import server/saved_state { Tx }
 import server/store
+import ./change { Change }
 import ./item { Item }
 import ./structure { Structure }
 
@@ -22,6 +23,9 @@ pub RoleIndexes is store.Indexes<Key, Role> {
   fn add_keys(edit self, key: Key, _role: Role) { @member.add(key.1) }
 }
 
+// A change that came for something deleted. `by` is the name of whoever sent it.
+pub data Gathered { by: Text, at: Moment, change: Change }
+
 pub type State {
   pub outlines: store.Table<Text, Outline, store.InMemory, OutlineIndexes> = store.Table(),
   pub roles: store.Table<Key, Role, store.InMemory, RoleIndexes> = store.Table(),
@@ -29,6 +33,7 @@ pub type State {
   // An outline's root is the item that has the outline's own id. Its text is the title.
   pub items: store.Table<Key, Private<Item>> = store.Table(),
   pub structure: Structure = Structure.new(),
+  pub recovery: store.Table<Key, Private<Gathered>> = store.Table(),
 }
 
 pub State is store.Tables
@@ -41,7 +46,7 @@ pub State is saved_state.Stored {
   // This runs after every change. If a rule is broken, nothing is saved.
   fn rules(before: State, after: State, edit tx: Tx) {
     // A new table won't compile until it's listed here.
-    State { outlines: _, roles: _, items: _, structure: _ } = after
+    State { outlines: _, roles: _, items: _, structure: _, recovery: _ } = after
 
     guard_permissions(before, after, edit tx)
     guard_contents(before, after, edit tx)
@@ -85,6 +90,13 @@ fn guard_permissions(before: State, after: State, edit tx: Tx) {
   )
   tx.guard_rule("only an owner restores an appearance or removes it for good", is_undone_by_owner)
 
+  is_kept_for_owner = after.recovery.all_changes(before.recovery, ((outline, _), old_row, row) => {
+    role = acting_role(before, outline, tx.user_id)
+    if old_row is none { role is some(:owner | :editor) } else { row is none and role == :owner }
+  })
+
+  tx.guard_rule("an editor's gathered change stays until an owner removes it", is_kept_for_owner)
+
   has_owner = after.roles.all_changes(before.roles, ((outline, _), old_role, _) => {
     old_role != :owner
       or not after.outlines.has(outline)
@@ -98,8 +110,11 @@ fn guard_contents(before: State, after: State, edit tx: Tx) {
   is_filed_right = after.items.all_changes(before.items, ((outline, _), _, row) => {
     row is none or row?.owner == outline
   })
+    and after.recovery.all_changes(before.recovery, ((outline, _), _, row) => {
+      row is none or row?.owner == outline
+    })
 
-  tx.guard_rule("an item belongs to the outline that it's in", is_filed_right)
+  tx.guard_rule("a row belongs to the outline that it's in", is_filed_right)
 
   joins_own_items = after.structure.appearances.all_changes(
     before.structure.appearances,
@@ -134,5 +149,15 @@ fn guard_quotas(before: State, after: State, edit tx: Tx) {
     "an outline has at most 10,000 appearances",
     outline_fits,
     message: "The outline is full.",
+  )
+
+  recovery_fits = after.recovery.all_changes(before.recovery, ((outline, _), _, _) => {
+    after.recovery.count_under(outline) <= 10_000
+  })
+
+  tx.guard_rule(
+    "a recovery list has at most 10,000 entries",
+    recovery_fits,
+    message: "The recovery list is full.",
   )
 }

@@ -1,5 +1,6 @@
 // These tests break each rule in `State.rules` on purpose. The routes never do, so nothing else
 // would notice if a rule were weakened.
+import ./change { Delete }
 import ./structure { Appearance, Deletion }
 
 // An outline "plan", whose members are named for their roles.
@@ -12,6 +13,7 @@ fn sample() -> State {
   show(edit state, "first", "task")
   show(edit state, "deleted", "task")
   state.structure.delete(("plan", "deleted"), Deletion { by: "editor", at: Moment.epoch() })
+  gather(edit state, "late", "editor")
   state
 }
 
@@ -21,6 +23,11 @@ fn put_item(edit state: State, id: Str, item: Item) {
 
 fn show(edit state: State, id: Str, item: Str) {
   state.structure.place(("plan", id), Appearance { parent: "plan", item }, :last)
+}
+
+fn gather(edit state: State, id: Str, by: Str, owner: Str = "plan") {
+  entry = Gathered { by, at: Moment.epoch(), change: :delete(Delete { appearance: "first" }) }
+  state.recovery.put(("plan", id), Private(owner, entry))
 }
 
 fn is_allowed(member: Str, make_edit: fn(edit State)) -> Bool {
@@ -58,7 +65,14 @@ test "an appearance joins two items of its own outline" {
   expect who_may(state => show(edit state, "second", "missing")) == ""
 }
 
-test "an item belongs to the outline that it's in" {
+test "an editor's gathered change stays until an owner removes it" {
+  expect who_may(state => gather(edit state, "new", "editor")) == "owner editor"
+  expect who_may(state => gather(edit state, "late", "someone else")) == ""
+  expect who_may(state => state.recovery.remove(("plan", "late"))) == "owner"
+}
+
+test "a row belongs to the outline that it's in" {
+  expect who_may(state => gather(edit state, "new", "editor", owner: "other")) == ""
   expect who_may(state => state.items.put(("plan", "new"), Private("other", Item { text: "" })))
     == ""
 }
@@ -72,5 +86,9 @@ test "the quotas are exact" {
   expect (extra == 0) == is_allowed(
     "owner",
     state => for i in 3..1_000 + extra { state.roles.put(("plan", "{i}"), :viewer) },
+  )
+  expect (extra == 0) == is_allowed(
+    "owner",
+    state => for i in 1..10_000 + extra { gather(edit state, "{i}", "owner") },
   )
 }
