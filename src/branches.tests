@@ -1,0 +1,152 @@
+// Takes random steps on both the server and the model, and compares them after each one. A step may
+// name anything that ever existed, as one from a stale copy would.
+import random { Rng }
+import server/scenarios { Reply, kill, start }
+import ./model { Beside, Model, Step, Thing }
+import ./scenes { Plan, start_plan, with_server }
+
+// The server's id for each of the model's numbers.
+data Ids { items: List<Text>, lines: List<Text> = [] }
+
+fn draw_step(edit rng: Rng, ids: Ids) -> Step {
+  if ids.lines.size < 4 { return :add(rng.below(ids.items.size), :nothing, true) }
+
+  (item, parent) = (rng.below(ids.items.size), rng.below(ids.items.size))
+  (line, other) = (rng.below(ids.lines.size), rng.below(ids.lines.size))
+  beside: Beside = match rng.below(3) {
+    0 => :nothing
+    1 => :before(other)
+    else => :after(other)
+  }
+
+  is_on = rng.below(4) > 0
+  match rng.below(16) {
+    0 | 1 => :add(parent, beside, is_on)
+    2..=4 => :mirror(item, parent, beside)
+    5 | 6 => :move(line, parent, beside)
+    7 => :indent(line, other)
+    8 => :outdent(line, other)
+    9 => :collapse(line, is_on)
+    10 => :rewrite(item, "text {rng.below(3)}", 1 + rng.below(2))
+    11 | 12 => :complete(item, is_on)
+    13 => :convert(item, is_on)
+    14 => :delete(line)
+    else => if is_on { :delete(line) } else { :delete_everywhere(item) }
+  }
+}
+
+fn Ids.place(self, parent: Int, beside: Beside) -> Text {
+  place = json.object().put("parent", @items[parent])
+  match beside {
+    :nothing => place.finish()
+    :before(line) => place.put("before", @lines[line]).finish()
+    :after(line) => place.put("after", @lines[line]).finish()
+  }
+}
+
+fn send(plan: Plan, ids: Ids, step: Step) -> Reply {
+  match step {
+    :add(parent, beside, is_task) => plan.send(`{"type":"add","text":"new","to":$,"task":$}`, [
+      ids.place(parent, beside),
+      "{is_task}",
+    ])
+    :mirror(item, parent, beside) =>
+      plan.send(`{"type":"mirror","item":"$","to":$}`, [ids.items[item], ids.place(parent, beside)])
+    :move(line, parent, beside) => plan.send(`{"type":"move","appearance":"$","to":$}`, [
+      ids.lines[line],
+      ids.place(parent, beside),
+    ])
+    :indent(line, under) => plan.send(`{"type":"indent","appearance":"$","under":"$"}`, [
+      ids.lines[line],
+      ids.lines[under],
+    ])
+    :outdent(line, out_of) => plan.send(`{"type":"outdent","appearance":"$","out_of":"$"}`, [
+      ids.lines[line],
+      ids.lines[out_of],
+    ])
+    :collapse(line, is_on) =>
+      plan.send(`{"type":"collapse","appearance":"$","collapsed":$}`, [ids.lines[line], "{is_on}"])
+    :rewrite(item, text, version) => plan.rewrite(ids.items[item], text, version)
+    :complete(item, is_on) => plan.complete(ids.items[item], is_on)
+    :convert(item, is_on) => plan.convert(ids.items[item], is_on)
+    :delete(line) => plan.remove(ids.lines[line])
+    :delete_everywhere(item) => plan.remove_everywhere(ids.items[item])
+  }
+}
+
+fn Ids.record(edit self, step: Step, reply: Reply) {
+  if step is :add(_, _, _) { @items.push(reply.text_at("item")) }
+  if step is :add(_, _, _) | :mirror(_, _, _) { @lines.push(reply.text_at("appearance")) }
+}
+
+fn expect_same(plan: Plan, ids: Ids, model: Model, top: Int) {
+  branch = json.decode<BranchView>(plan.get("/items/{ids.items[top]}").body)
+  numbers = Set.of([top] + model.below(top))
+  expect branch.deleted == not model.shows(top)
+  expect branch.items[0].id == ids.items[top] and branch.items.size == numbers.size
+  for number in numbers {
+    thing = model.things[number]
+    tasks = Set.of(model.below(number).filter(each => model.things[each].is_task))
+    expect branch.items.has(ItemView {
+      id: ids.items[number],
+      text: thing.text,
+      text_version: thing.version,
+      status: if thing.is_done { :done } else if thing.is_task { :open } else { :heading },
+      progress: Progress {
+        done: tasks.count(each => model.things[each].is_done),
+        total: tasks.size,
+      },
+      children: model.children(number).map(line => ChildView {
+        appearance: ids.lines[line.number],
+        item: ids.items[line.item],
+        collapsed: line.is_collapsed,
+      }),
+    })
+  }
+}
+
+test "the server agrees with the model" with scenarios {
+  set_time_limit(120s)
+  var rng = random.new(u64(each(0..40)))
+  with_server(() => {
+    ann = start_plan("ann")
+    var model = Model { things: [Thing { text: "Plan of ann", is_task: false }] }
+    var ids = Ids { items: [ann.root] }, gathered = List<(Text, Step)>()
+    for turn in 0..150 {
+      deleted = model.lines.filter(line => line.is_deleted)
+      choice = rng.below(8)
+      if choice == 0 and rng.choice(deleted) is some(line) {
+        expect ann.restore(ids.lines[line.number]).status() == model.restore(line.number)
+      } else if choice == 1 and not gathered.is_empty() {
+        at = rng.below(gathered.size)
+        (entry, step) = gathered[at]
+        reply = ann.post("/recovery/{entry}/apply", "")
+        expect reply.status() == if model.perform(step) == 200 { 200 } else { 409 }
+        if reply.status() == 200 {
+          ids.record(step, reply)
+          _ = gathered.remove(at)
+        }
+      } else {
+        step = draw_step(edit rng, ids)
+        reply = send(ann, ids, step)
+        expect reply.status() == model.perform(step)
+        if reply.status() == 200 { ids.record(step, reply) }
+        if reply.status() == 202 { gathered.push((reply.text_at("recovery"), step)) }
+      }
+
+      if turn == 100 {
+        kill()
+        start([])
+      }
+
+      expect_same(ann, ids, model, 0)
+      expect_same(ann, ids, model, rng.below(ids.items.size))
+    }
+
+    expect ann.get("/recovery?limit=200").int_at("entries.size") == gathered.size
+    expect ann.get("/trash?limit=200").int_at("entries.size")
+      == model.lines.count(line => line.is_deleted)
+    expect ann.delete("/trash").status() == 204
+    expect_same(ann, ids, model, 0)
+  })
+}

@@ -1,0 +1,150 @@
+// A slow, plain outline, written from the spec and the README. It calls nothing of the server's.
+// Items and appearances are numbered in the order that they were made, and item 0 is the root.
+
+pub data Thing { text: Text, version: Int = 1, is_task: Bool, is_done: Bool = false }
+
+pub data Line {
+  number: Int,
+  parent: Int,
+  item: Int,
+  is_collapsed: Bool = false,
+  is_deleted: Bool = false,
+}
+
+// `lines` is in reading order, among those with the same parent.
+pub data Model { things: List<Thing>, lines: List<Line> = [] }
+
+pub type Beside = nothing | before(Int) | after(Int)
+
+pub type Step =
+  | add(parent: Int, beside: Beside, is_task: Bool)
+  | mirror(item: Int, parent: Int, beside: Beside)
+  | move(line: Int, parent: Int, beside: Beside)
+  | indent(line: Int, under: Int)
+  | outdent(line: Int, out_of: Int)
+  | collapse(line: Int, is_on: Bool)
+  | rewrite(item: Int, text: Text, version: Int)
+  | complete(item: Int, is_on: Bool)
+  | convert(item: Int, is_on: Bool)
+  | delete(line: Int)
+  | delete_everywhere(item: Int)
+
+// Follows every path, so an item is listed once for each.
+pub fn Model.below(self, item: Int) -> List<Int> {
+  var found = List<Int>()
+  for line in @children(item) { found += [line.item] + @below(line.item) }
+  found
+}
+
+pub fn Model.children(self, item: Int) -> List<Line> {
+  @lines.filter(line => line.parent == item and not line.is_deleted)
+}
+
+pub fn Model.shows(self, item: Int) -> Bool { item == 0 or @below(0).has(item) }
+
+fn Model.index_of(self, number: Int) -> Int {
+  @lines.find_where(line => line.number == number) else panic("no such line")
+}
+
+fn Model.line(self, number: Int) -> Line { @lines[@index_of(number)] }
+
+fn Model.shows_line(self, number: Int) -> Bool {
+  not @line(number).is_deleted and @shows(@line(number).parent)
+}
+
+fn Model.put(edit self, line: Line, beside: Beside) -> Int {
+  if not @shows(line.parent) { return 202 }
+  if line.item == line.parent or @below(line.item).has(line.parent) { return 409 }
+
+  at = match beside {
+    :before(other) if @line(other).parent == line.parent => @index_of(other)
+    :after(other) if @line(other).parent == line.parent => @index_of(other) + 1
+    else => @lines.size
+  }
+
+  for edit each in @lines {
+    if each.number == line.number { each.number = -1 }
+  }
+
+  @lines.insert(at, line)
+  @lines.retain(each => each.number != -1)
+  200
+}
+
+fn Model.move(edit self, number: Int, parent: Int, beside: Beside) -> Int {
+  if @shows_line(number) { @put(Line { ..@line(number), parent }, beside) } else { 202 }
+}
+
+// This and `perform` return the status that the server should answer with.
+pub fn Model.restore(edit self, number: Int) -> Int {
+  line = @line(number)
+  if not line.is_deleted or not @shows(line.parent) { return 409 }
+  @put(Line { ..line, is_deleted: false }, :before(number))
+}
+
+pub fn Model.perform(edit self, step: Step) -> Int {
+  match step {
+    :add(parent, beside, is_task) => {
+      if not @shows(parent) { return 202 }
+      @things.push(Thing { text: "new", is_task })
+      return @put(Line { number: @lines.size, parent, item: @things.size - 1 }, beside)
+    }
+    :mirror(item, parent, beside) => {
+      return if @shows(item) {
+        @put(Line { number: @lines.size, parent, item }, beside)
+      } else {
+        202
+      }
+    }
+    :move(line, parent, beside) => return @move(line, parent, beside)
+    :indent(line, under) => {
+      return if @shows_line(under) { @move(line, @line(under).item, :nothing) } else { 202 }
+    }
+    :outdent(line, out_of) => {
+      return if @shows_line(out_of) {
+        @move(line, @line(out_of).parent, :after(out_of))
+      } else {
+        202
+      }
+    }
+    :collapse(line, is_on) => {
+      if not @shows_line(line) { return 202 }
+      @lines[@index_of(line)].is_collapsed = is_on
+    }
+    :rewrite(item, text, version) => {
+      if not @shows(item) { return 202 }
+      if text == @things[item].text { return 200 }
+      if version != @things[item].version { return 409 }
+      @things[item] = Thing { ..@things[item], text, version: version + 1 }
+    }
+    :complete(item, is_on) => {
+      if not @shows(item) { return 202 }
+      if not @things[item].is_task { return 409 }
+      @things[item].is_done = is_on
+    }
+    :convert(item, is_on) => {
+      if not @shows(item) { return 202 }
+      @things[item] = Thing {
+        ..@things[item],
+        is_task: is_on,
+        is_done: is_on and @things[item].is_done,
+      }
+    }
+    :delete(line) => {
+      if not @line(line).is_deleted and not @shows_line(line) { return 202 }
+      @lines[@index_of(line)].is_deleted = true
+    }
+    :delete_everywhere(item) => {
+      if item == 0 { return 409 }
+      if not @shows(item) and @lines.any(line => line.item == item and not line.is_deleted) {
+        return 202
+      }
+
+      for edit line in @lines {
+        if line.item == item { line.is_deleted = true }
+      }
+    }
+  }
+
+  200
+}
