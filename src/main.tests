@@ -1,8 +1,9 @@
 // Tests of every route together.
+import tasks
 import server/access_test { Customer }
 import server/request_search
-import server/scenarios { anonymous }
-import ./scenes { sign_up, start_plan, with_server }
+import server/scenarios { Reply, anonymous }
+import ./scenes { Plan, sign_up, start_plan, with_server }
 
 with scenarios
 
@@ -11,6 +12,70 @@ test "someone who is signed in can start an outline" {
     expect anonymous().post("/outlines", `{"title":"Plan"}`).status() == 401
     created = sign_up("ann").post("/outlines", `{"title":"Plan"}`)
     expect created.status() == 201 and created.text_at("title") == "Plan"
+  })
+}
+
+fn add_once(plan: Plan, parent: Str, key: Int) -> Reply {
+  keyed = Plan { ..plan, client: plan.client.with_header("idempotency-key", "key-{key}") }
+  keyed.send(`{"type":"add","text":"new","to":{"parent":"$"}}`, [parent])
+}
+
+// This runs many times, with a crash, a power loss, a full disk or a failed sync at each write.
+test "whatever fails, an acknowledged change is kept and a retry doesn't repeat it" {
+  with_server(() => {
+    ann = start_plan("ann")
+    old_branch = ann.add(ann.root, "old")
+    _ = ann.remove(old_branch.appearance)
+    parents = [ann.root, old_branch.item, ann.root]
+    replies = simulate(() => tasks.map_index(3, i => add_once(ann, parents[i], i)))
+    for reply in replies {
+      if reply.end is :status(200) { expect ann.get("").contains(reply.text_at("item")) }
+      if reply.end is :status(202) {
+        expect ann.get("/recovery").contains(reply.text_at("recovery"))
+      }
+    }
+
+    expect tasks.map_index(3, i => add_once(ann, parents[i], i).status()) == [200, 202, 200]
+    expect ann.drawing() == "new new" and ann.get("/recovery").int_at("entries.size") == 1
+  })
+}
+
+// ITEM and LINE stand for the ids of another team's item and appearance, and $ for the sender's
+// own.
+const trespasses = [
+  `{"type":"add","text":"","to":{"parent":"ITEM"}}`,
+  `{"type":"mirror","item":"ITEM","to":{"parent":"$item"}}`,
+  `{"type":"mirror","item":"$item","to":{"parent":"ITEM"}}`,
+  `{"type":"move","appearance":"LINE","to":{"parent":"$item"}}`,
+  `{"type":"move","appearance":"$line","to":{"parent":"ITEM"}}`,
+  `{"type":"indent","appearance":"LINE","under":"$line"}`,
+  `{"type":"indent","appearance":"$line","under":"LINE"}`,
+  `{"type":"outdent","appearance":"LINE","out_of":"$line"}`,
+  `{"type":"outdent","appearance":"$line","out_of":"LINE"}`,
+  `{"type":"collapse","appearance":"LINE","collapsed":true}`,
+  `{"type":"rewrite","item":"ITEM","text":"","text_version":1}`,
+  `{"type":"complete","item":"ITEM","done":true}`,
+  `{"type":"convert","item":"ITEM","task":false}`,
+  `{"type":"delete","appearance":"LINE"}`,
+  `{"type":"delete_everywhere","item":"ITEM"}`,
+]
+
+test "no change reaches another team's outline, even beside an id that's deleted" {
+  with_server(() => {
+    (ann, eve) = (start_plan("ann"), start_plan("eve"))
+    (theirs, own) = (ann.add(ann.root, "a"), eve.add(eve.root, "e"))
+    if each(false, true) { _ = eve.remove(own.appearance) }
+    before = ann.get("").body
+    for template in trespasses {
+      body = template
+        .replace("ITEM", theirs.item)
+        .replace("LINE", theirs.appearance)
+        .replace("$item", own.item)
+        .replace("$line", own.appearance)
+      expect eve.post("/changes", body).status() == 404
+    }
+
+    expect ann.get("").body == before
   })
 }
 
@@ -42,6 +107,11 @@ fn set_up_team(name: Str) -> Customer {
   _ = editor.remove_everywhere(editor.add(owner.root, "Old task of {name}").item)
   Customer {
     people: [owner.client, editor.client, viewer.client],
+    refused: [
+      (viewer.client, "POST /outlines/:outline/*"),
+      (editor.client, "POST DELETE /outlines/:outline/trash/*"),
+      (editor.client, "POST DELETE /outlines/:outline/recovery/*"),
+    ],
     leavers: [(spare, owner.client.new_request("DELETE", "{owner.path()}/members/{spare_id}", ""))],
   }
 }
