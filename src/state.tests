@@ -79,6 +79,8 @@ test "a row belongs to the outline that it's in" {
 
 test "the quotas are exact" {
   extra = each(0, 1)
+  expect (extra == 0)
+    == is_allowed("owner", state => for i in 2..10_000 + extra { show(edit state, "{i}", "task") })
   expect (extra == 0) == is_allowed(
     "owner",
     state => for i in 1..100 + extra { state.outlines.put("{i}", Outline { creator: "owner" }) },

@@ -21,14 +21,14 @@ pub data Appearance {
 pub fn Appearance.is_in_trash(self) -> Bool { @deletion is not none }
 
 pub data AppearanceIndexes {
-  parent: store.Index<Text>,
+  order: store.Index<(Text, Int)>,
   item: store.Index<Text>,
   trash: store.Index<(Text, Moment)>,
 }
 
 pub AppearanceIndexes is store.Indexes<Key, Appearance> {
   fn add_keys(edit self, key: Key, appearance: Appearance) {
-    @parent.add(appearance.parent)
+    @order.add((appearance.parent, appearance.position))
     if appearance.deletion is some(deletion) {
       @trash.add((key.0, deletion.at))
     } else {
@@ -46,16 +46,11 @@ pub Structure is store.Tables { may edit }
 
 pub fn Structure.new() -> Structure { Structure {} }
 
-// The appearances directly under an item, in order, including those in the trash.
-fn Structure.siblings(self, parent: Str) -> List<(Key, Appearance)> {
-  var siblings = @appearances.all_with_key(it => it.parent, parent).to_list()
-  siblings.sort_by_int(((_, sibling)) => sibling.position)
-  siblings
-}
-
-// The same, without those in the trash.
+// The appearances directly under an item, in order, apart from those in the trash.
 pub fn Structure.children(self, parent: Str) -> List<(Key, Appearance)> {
-  @siblings(parent).filter(((_, child)) => not child.is_in_trash())
+  var children = @appearances.all_by(it => it.order).under(parent).to_list()
+  children.retain(((_, child)) => not child.is_in_trash())
+  children
 }
 
 // An item's appearances, apart from those in the trash.
@@ -84,16 +79,27 @@ pub type Spot = last | before(Text) | after(Text)
 // Positions start this far apart, so that an insertion seldom has to renumber its siblings.
 const spacing = 1 << 24
 
-// Returns an unused position at the spot, or none if its neighbors have no room between them. If
-// the neighbor that it names is no longer there, the spot is the last.
-fn free_position(siblings: [(Key, Appearance)], spot: Spot) -> Int? {
-  at = match spot {
-    :last => siblings.size
-    :before(id) => siblings.find_where(((key, _)) => key.1 == id) else siblings.size
-    :after(id) => siblings.find_where(((key, _)) => key.1 == id).map(i => i + 1) else siblings.size
+// The positions on either side of a spot. If the neighbor that it names is no longer under that
+// parent, the spot is the last.
+fn Structure.neighbors(self, outline: Str, parent: Str, spot: Spot) -> (Int?, Int?) {
+  siblings = @appearances.all_by(it => it.order).under(parent)
+  if spot is :before(id) | :after(id)
+      and @appearances.get((outline, id)) is some(named)
+      and named.parent == parent {
+    at = (parent, named.position)
+    if spot is :before(_) {
+      return (siblings.before(at).reversed().next()?.value().position, named.position)
+    }
+
+    return (named.position, siblings.after(at).next()?.value().position)
   }
 
-  match (siblings.get(at - 1)?.1.position, siblings.get(at)?.1.position) {
+  (siblings.reversed().next()?.value().position, none)
+}
+
+// Returns none if there's no room between the two.
+fn position_between(neighbors: (Int?, Int?)) -> Int? {
+  match neighbors {
     (none, none) => 0
     (some(low), none) => low + spacing
     (none, some(high)) => high - spacing
@@ -102,15 +108,15 @@ fn free_position(siblings: [(Key, Appearance)], spot: Spot) -> Int? {
 }
 
 // Returns an unused position at the spot, and spreads the siblings out first if it has to.
-fn Structure.make_room(edit self, parent: Str, spot: Spot) -> Int {
-  siblings = @siblings(parent)
-  if free_position(siblings, spot) is some(position) { return position }
+fn Structure.make_room(edit self, outline: Str, parent: Str, spot: Spot) -> Int {
+  if position_between(@neighbors(outline, parent, spot)) is some(position) { return position }
 
-  for index, (key, _) in siblings {
+  for index, key in @appearances.all_by(it => it.order).under(parent).keys() {
     _ = @appearances.update(key, sibling => { sibling.position = index * spacing })
   }
 
-  free_position(@siblings(parent), spot) else panic("the siblings were just spread out")
+  position_between(@neighbors(outline, parent, spot))
+    else panic("the siblings were just spread out")
 }
 
 // Saves an appearance at a spot under its parent, unless that would put a branch inside itself.
@@ -119,7 +125,7 @@ pub fn Structure.place(edit self, key: Key, appearance: Appearance, spot: Spot) 
     fail error.conflict("That would put a branch inside itself.", code: "inside_itself")
   }
 
-  position = @make_room(appearance.parent, spot)
+  position = @make_room(key.0, appearance.parent, spot)
   @appearances.put(key, Appearance { ..appearance, position })
 }
 

@@ -1,0 +1,123 @@
+#!/usr/bin/env python3
+"""Runs the widest and the deepest outlines that the quotas allow through the built server.
+
+With --mirrors it also runs the most mirrored one, which takes about a minute.
+"""
+import http.client
+import json
+import os
+import subprocess
+import sys
+import threading
+import time
+from concurrent.futures import ThreadPoolExecutor
+
+LIMIT = 10_000
+LONGEST_TEXT = "\U0001F600" * 1_000
+local = threading.local()
+headers = {"content-type": "application/json"}
+
+
+def start():
+    server = subprocess.Popen([os.environ["PROGRAM"]], stdout=subprocess.PIPE, stderr=open("log", "a"))
+    assert server.stdout.readline(), "the server didn't start"
+    return server
+
+
+def call(method, path, body=None, status=200):
+    if getattr(local, "server", None) is not server:
+        local.server = server
+        local.connection = http.client.HTTPConnection("127.0.0.1", int(os.environ["PORT"]), timeout=60)
+    began = time.monotonic()
+    local.connection.request(method, path, None if body is None else json.dumps(body), headers)
+    response = local.connection.getresponse()
+    data = response.read()
+    assert response.status == status, (method, path, response.status, data[:200])
+    if threading.current_thread() is threading.main_thread() and time.monotonic() - began > 0.1:
+        print(f"{method} {path} took {time.monotonic() - began:.2f} s for {len(data)} bytes")
+    return json.loads(data) if data else None
+
+
+def in_parallel(count, work):
+    with ThreadPoolExecutor(16) as pool:
+        return list(pool.map(work, range(count)))
+
+
+class Outline:
+    def __init__(self):
+        self.root = call("POST", "/outlines", {"title": "Plan"}, 201)["id"]
+        self.path = f"/outlines/{self.root}"
+
+    def change(self, kind, status=200, **fields):
+        return call("POST", f"{self.path}/changes", {"type": kind, **fields}, status)
+
+    def add(self, parent, text="step", status=200):
+        return self.change("add", status, text=text, to={"parent": parent})
+
+    def totals(self):
+        return [item["progress"]["total"] for item in call("GET", self.path)["items"]]
+
+
+def widest():
+    outline = Outline()
+    added = in_parallel(LIMIT - 30, lambda _: outline.add(outline.root, LONGEST_TEXT))
+    for _ in range(30):  # These use up the room between two positions, so all are renumbered.
+        outline.change("add", text=LONGEST_TEXT, to={"parent": outline.root, "after": added[0]["appearance"]})
+    outline.add(outline.root, status=409)
+    assert outline.totals() == [LIMIT] + [0] * LIMIT
+    call("DELETE", outline.path, status=204)
+
+
+def deepest():
+    outline = Outline()
+
+    def add_chain(_):
+        first = last = outline.add(outline.root)
+        for _ in range(99):
+            last = outline.add(last["item"])
+        return first, last
+
+    chains = in_parallel(LIMIT // 100, add_chain)
+    for (_, last), (first, _) in zip(chains, chains[1:]):
+        outline.change("move", appearance=first["appearance"], to={"parent": last["item"]})
+    top, bottom = chains[0][0], chains[-1][1]
+    outline.change("move", 409, appearance=top["appearance"], to={"parent": bottom["item"]})
+    outline.change("delete", appearance=top["appearance"])
+    outline.change("complete", 202, item=bottom["item"], done=True)
+    call("POST", f"{outline.path}/trash/{top['appearance']}/restore", {})
+    call("DELETE", f"{outline.path}/trash", status=204)
+    return outline
+
+
+def most_mirrored():
+    outline = Outline()
+    item = outline.add(outline.root)["item"]
+    in_parallel(LIMIT - 1, lambda _: outline.change("mirror", item=item, to={"parent": outline.root}))
+    assert outline.totals() == [1, 0]
+    outline.change("delete_everywhere", item=item)
+    in_parallel(LIMIT, lambda _: outline.change("rewrite", 202, item=item, text=LONGEST_TEXT, text_version=1))
+    outline.change("complete", 409, item=item, done=True)
+    for name in ["trash", "recovery"]:
+        assert call("GET", f"{outline.path}/{name}?limit=200")["next"]
+    call("DELETE", f"{outline.path}/trash", status=204)
+    outline.add(outline.root)
+    call("DELETE", outline.path, status=204)
+
+
+server = start()
+try:
+    token = call("POST", "/join", {"name": "ann", "password": "a long password"})["token"]
+    headers["authorization"] = f"Bearer {token}"
+    widest()
+    if "--mirrors" in sys.argv:
+        most_mirrored()
+    deep = deepest()
+
+    server.kill()
+    server.wait()
+    server = start()
+    assert deep.totals() == list(range(LIMIT, -1, -1))
+    server.terminate()
+    assert server.wait(20) == 0
+finally:
+    server.kill()
