@@ -38,6 +38,8 @@ pub type State {
 
 pub State is store.Tables
 
+pub proof fn new_state_has_no_loop() { claim State {}.structure.has_no_loop() }
+
 pub const database = saved_state.Database<State>.new()
 
 pub State is saved_state.Stored {
@@ -51,6 +53,11 @@ pub State is saved_state.Stored {
     guard_permissions(before, after, edit tx)
     guard_contents(before, after, edit tx)
     guard_quotas(before, after, edit tx)
+
+    // No route, including any that's added later, puts a branch inside itself.
+    if not tx.skips_proof {
+      proved require if before.structure.has_no_loop() { after.structure.has_no_loop() }
+    }
   }
 }
 

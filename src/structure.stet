@@ -1,5 +1,7 @@
 // Where items appear. Each appearance puts one item under one parent item, so everything under an
 // item comes with it wherever it appears.
+part proofs/structure
+
 import error
 import graph
 import server/store
@@ -44,7 +46,49 @@ pub type Structure {
 
 pub Structure is store.Tables { may edit }
 
-pub fn Structure.new() -> Structure { Structure {} }
+pub fn Structure.new() -> Structure {
+  claim result.has_no_loop()
+
+  Structure {}
+}
+
+// ## The terms that the claims use
+
+pub spec fn Structure.has_child(self, parent: Text, child: Text) -> Bool {
+  any key: Key {
+    @appearances.row(key) is some(row)
+      and row.deletion is none
+      and row.parent == parent
+      and row.item == child
+  }
+}
+
+// Whether `item` is `top`, or is at most that many levels below it.
+pub spec fn Structure.leads_to(self, top: Text, item: Text, levels: Int) -> Bool {
+  decreases levels
+
+  item == top
+    or (levels > 0 and any parent: Text {
+      @has_child(parent, item) and @leads_to(top, parent, levels - 1)
+    })
+}
+
+pub spec data Levels { count: Int }
+
+// Whether `item` is `top`, or is below it at any depth.
+pub spec fn Structure.contains(self, top: Text, item: Text) -> Bool {
+  any levels: Levels { @leads_to(top, item, levels.count) }
+}
+
+// Whether no branch is inside itself.
+pub spec fn Structure.has_no_loop(self) -> Bool {
+  opaque
+  every parent: Text {
+    every child: Text { not (@has_child(parent, child) and @contains(child, parent)) }
+  }
+}
+
+// ## Reading
 
 // The appearances directly under an item, in order, apart from those in the trash.
 pub fn Structure.children(self, parent: Str) -> List<(Key, Appearance)> {
@@ -59,19 +103,36 @@ pub fn Structure.appearances_of(self, item: Str) -> List<Key> {
 }
 
 fn Structure.parents(self, item: Str) -> List<Text> {
+  claim every parent: Text { result.has(parent) == @has_child(parent, item) }
+
   @appearances.all_with_key(it => it.item, item).values().map(appearance => appearance.parent)
 }
 
 // Whether `item` is `branch`, or is anywhere below it. This searches upward, since an item usually
 // has far fewer items above it than a branch has below.
 pub fn Structure.is_within(self, item: Text, branch: Text) -> Bool {
-  graph.reachable([item], each => @parents(each)).has(branch)
+  claim result == @contains(branch, item)
+
+  above = graph.reachable([item], each => @parents(each))
+  prove every levels: Levels {
+    if @leads_to(branch, item, levels.count) { above.has(branch) }
+  } by {
+    search_misses_nothing(self, above, branch, item, levels.count)
+  }
+
+  prove every at in 0..above.size { @contains(above.keys()[at], item) } by {
+    search_adds_nothing(self, above.keys(), item, at)
+  }
+
+  above.has(branch)
 }
 
 // The branch, and all that's below it.
 pub fn Structure.items_within(self, branch: Text) -> Set<Text> {
   graph.reachable([branch], each => @children(each).map(((_, child)) => child.item))
 }
+
+// ## Changing
 
 // A place among siblings. It names a neighbor, because an index would go stale.
 pub type Spot = last | before(Text) | after(Text)
@@ -109,9 +170,13 @@ fn position_between(neighbors: (Int?, Int?)) -> Int? {
 
 // Returns an unused position at the spot, and spreads the siblings out first if it has to.
 fn Structure.make_room(edit self, outline: Str, parent: Str, spot: Spot) -> Int {
+  claim gains_nothing(old self, self)
+
   if position_between(@neighbors(outline, parent, spot)) is some(position) { return position }
 
   for index, key in @appearances.all_by(it => it.order).under(parent).keys() {
+    invariant gains_nothing(old self, self)
+
     _ = @appearances.update(key, sibling => { sibling.position = index * spacing })
   }
 
@@ -121,27 +186,50 @@ fn Structure.make_room(edit self, outline: Str, parent: Str, spot: Spot) -> Int 
 
 // Saves an appearance at a spot under its parent, unless that would put a branch inside itself.
 pub fn Structure.place(edit self, key: Key, appearance: Appearance, spot: Spot) {
+  claim if (old self).has_no_loop() { @has_no_loop() }
+  claim fails == (old self).contains(appearance.item, appearance.parent)
+  claim if succeeds {
+    @appearances.row(key) is some(row)
+      and row == Appearance { ..appearance, position: row.position }
+  }
+
   if @is_within(appearance.parent, appearance.item) {
     fail error.conflict("That would put a branch inside itself.", code: "inside_itself")
   }
 
   position = @make_room(key.0, appearance.parent, spot)
   @appearances.put(key, Appearance { ..appearance, position })
+  proof link_makes_no_loop(old self, self, appearance.parent, appearance.item)
 }
 
 pub fn Structure.set_collapsed(edit self, key: Key, is_collapsed: Bool) {
+  claim if (old self).has_no_loop() { @has_no_loop() }
+
   _ = @appearances.update(key, appearance => { appearance.is_collapsed = is_collapsed })
+  proof no_link_makes_no_loop(old self, self)
 }
 
 // Puts one appearance in the trash, unless it's there already.
 pub fn Structure.delete(edit self, key: Key, deletion: Deletion) {
+  claim if (old self).has_no_loop() { @has_no_loop() }
+
   _ = @appearances.update(key, appearance => {
     if not appearance.is_in_trash() { appearance.deletion = deletion }
   })
+
+  proof no_link_makes_no_loop(old self, self)
 }
 
-pub fn Structure.remove(edit self, key: Key) { @appearances.remove(key) }
+pub fn Structure.remove(edit self, key: Key) {
+  claim if (old self).has_no_loop() { @has_no_loop() }
+
+  @appearances.remove(key)
+  proof no_link_makes_no_loop(old self, self)
+}
 
 pub fn Structure.remove_outline(edit self, outline: Str) {
+  claim if (old self).has_no_loop() { @has_no_loop() }
+
   _ = @appearances.remove_range(:under(outline))
+  proof no_link_makes_no_loop(old self, self)
 }

@@ -1,0 +1,202 @@
+// The lemmas about paths that src/structure.stet's claims rest on.
+part of structure
+
+proof fn contains_itself(structure: Structure, item: Text) {
+  claim structure.contains(item, item)
+
+  has_levels(structure, item, item, Levels { count: 0 })
+}
+
+proof fn has_levels(structure: Structure, top: Text, item: Text, levels: Levels) {
+  require structure.leads_to(top, item, levels.count)
+  claim structure.contains(top, item)
+}
+
+proof fn contains_child(structure: Structure, top: Text, parent: Text, child: Text) {
+  claim if structure.contains(top, parent) and structure.has_child(parent, child) {
+    structure.contains(top, child)
+  }
+
+  prove every levels: Levels {
+    if structure.leads_to(top, parent, levels.count) and structure.has_child(parent, child) {
+      structure.contains(top, child)
+    }
+  } by {
+    prove structure.leads_to(top, parent, max(levels.count, 0))
+    has_levels(structure, top, child, Levels { count: max(levels.count, 0) + 1 })
+  }
+}
+
+proof fn path_extends(structure: Structure, top: Text, middle: Text, item: Text, levels: Int) {
+  decreases levels
+  claim if structure.contains(top, middle) and structure.leads_to(middle, item, levels) {
+    structure.contains(top, item)
+  }
+
+  if levels > 0 {
+    prove every parent: Text {
+      if structure.contains(top, middle)
+          and structure.has_child(parent, item)
+          and structure.leads_to(middle, parent, levels - 1) {
+        structure.contains(top, item)
+      }
+    } by {
+      path_extends(structure, top, middle, parent, levels - 1)
+      contains_child(structure, top, parent, item)
+    }
+  }
+}
+
+proof fn contains_is_transitive(structure: Structure, top: Text, middle: Text, item: Text) {
+  claim if structure.contains(top, middle) and structure.contains(middle, item) {
+    structure.contains(top, item)
+  }
+
+  prove every levels: Levels {
+    if structure.contains(top, middle) and structure.leads_to(middle, item, levels.count) {
+      structure.contains(top, item)
+    }
+  } by {
+    path_extends(structure, top, middle, item, levels.count)
+  }
+}
+
+// Whether the only link that `now` may have gained is from `parent` to `child`.
+spec fn gains_only(was: Structure, now: Structure, parent: Text, child: Text) -> Bool {
+  every a: Text {
+    every b: Text {
+      if now.has_child(a, b) { was.has_child(a, b) or (a == parent and b == child) }
+    }
+  }
+}
+
+// A new path goes through the new link.
+proof fn new_path(
+  was: Structure,
+  now: Structure,
+  parent: Text,
+  child: Text,
+  top: Text,
+  item: Text,
+  levels: Int,
+) {
+  require gains_only(was, now, parent, child)
+  decreases levels
+  claim if now.leads_to(top, item, levels) {
+    was.contains(top, item) or (was.contains(top, parent) and was.contains(child, item))
+  }
+
+  contains_itself(was, item)
+  if levels > 0 {
+    prove every above: Text {
+      if now.has_child(above, item) and now.leads_to(top, above, levels - 1) {
+        was.contains(top, item) or (was.contains(top, parent) and was.contains(child, item))
+      }
+    } by {
+      new_path(was, now, parent, child, top, above, levels - 1)
+      contains_child(was, top, above, item)
+      contains_child(was, child, above, item)
+    }
+  }
+}
+
+proof fn link_makes_no_loop(was: Structure, now: Structure, parent: Text, child: Text) {
+  require gains_only(was, now, parent, child), not was.contains(child, parent)
+  claim if was.has_no_loop() { now.has_no_loop() }
+
+  prove every a: Text {
+    every b: Text {
+      every levels: Levels {
+        if was.has_no_loop() and now.has_child(a, b) { not now.leads_to(b, a, levels.count) }
+      }
+    }
+  } by {
+    new_path(was, now, parent, child, b, a, levels.count)
+    contains_child(was, child, a, b)
+    contains_is_transitive(was, child, b, parent)
+  }
+}
+
+spec fn gains_nothing(was: Structure, now: Structure) -> Bool {
+  every a: Text {
+    every b: Text {
+      if now.has_child(a, b) { was.has_child(a, b) }
+    }
+  }
+}
+
+proof fn old_path(was: Structure, now: Structure, top: Text, item: Text, levels: Int) {
+  require gains_nothing(was, now)
+  decreases levels
+  claim if now.leads_to(top, item, levels) { was.leads_to(top, item, levels) }
+
+  if levels > 0 {
+    prove every above: Text {
+      if now.leads_to(top, above, levels - 1) { was.leads_to(top, above, levels - 1) }
+    } by {
+      old_path(was, now, top, above, levels - 1)
+    }
+  }
+}
+
+proof fn no_link_makes_no_loop(was: Structure, now: Structure) {
+  require gains_nothing(was, now)
+  claim if was.has_no_loop() { now.has_no_loop() }
+
+  prove every a: Text {
+    every b: Text {
+      every levels: Levels {
+        if was.has_no_loop() and now.has_child(a, b) { not now.leads_to(b, a, levels.count) }
+      }
+    }
+  } by {
+    old_path(was, now, b, a, levels.count)
+  }
+}
+
+// A set that has all its members' parents has all that's above them.
+proof fn search_misses_nothing(
+  structure: Structure,
+  found: Set<Text>,
+  top: Text,
+  item: Text,
+  levels: Int,
+) {
+  require every each in found {
+    every parent: Text {
+      if structure.has_child(parent, each) { found.has(parent) }
+    }
+  }
+
+  decreases levels
+  claim if found.has(item) and structure.leads_to(top, item, levels) { found.has(top) }
+
+  if levels > 0 {
+    prove every parent: Text {
+      if found.has(parent) and structure.leads_to(top, parent, levels - 1) { found.has(top) }
+    } by {
+      search_misses_nothing(structure, found, top, parent, levels - 1)
+    }
+  }
+}
+
+spec fn is_search_from(structure: Structure, found: [Text], item: Text) -> Bool {
+  every i in 0..found.size {
+    found[i] == item or any j in 0..i { structure.has_child(found[i], found[j]) }
+  }
+}
+
+proof fn search_adds_nothing(structure: Structure, found: [Text], item: Text, at: Int) {
+  require is_search_from(structure, found, item), 0 <= at < found.size
+  decreases at
+  claim structure.contains(found[at], item)
+
+  contains_itself(structure, found[at])
+  prove every j in 0..at {
+    if structure.has_child(found[at], found[j]) { structure.contains(found[at], item) }
+  } by {
+    search_adds_nothing(structure, found, item, j)
+    contains_child(structure, found[at], found[at], found[j])
+    contains_is_transitive(structure, found[at], found[j], item)
+  }
+}
