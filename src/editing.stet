@@ -36,6 +36,12 @@ data Receipt is Json { recovery: Text }
 pub type Outcome = applied(Applied) | gathered(Text)
 
 pub fn apply_or_gather(edit state: State, edit tx: Tx, visit: Visit, change: Change) -> Outcome {
+  claim if succeeds and result is :gathered(id) {
+    identical(state.items, old state.items)
+      and identical(state.structure, old state.structure)
+      and state.recovery.row(visit.key(id)) is not none
+  }
+
   if not targets.has_deleted_target(state, visit, change) {
     return :applied(apply(edit state, edit tx, visit, change))
   }

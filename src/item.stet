@@ -11,6 +11,14 @@ pub data Item { text: ItemText, text_version: Int = 1, status: Status = :heading
 
 // `seen_version` is the version in the editor's copy.
 pub fn Item.rewrite(edit self, text: ItemText, seen_version: Int) {
+  claim fails == (text != old @text and seen_version != old @text_version)
+  claim if succeeds { @text == text and @status == old @status } else { self == old self }
+
+  // New text makes every earlier copy stale.
+  claim if @text != old @text {
+    seen_version == old @text_version and @text_version > seen_version
+  }
+
   if text == @text { return }
   if seen_version != @text_version {
     fail error.conflict("Someone has changed that text since you read it.", code: "stale_text")

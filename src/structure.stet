@@ -212,12 +212,41 @@ pub fn Structure.set_collapsed(edit self, key: Key, is_collapsed: Bool) {
 // Puts one appearance in the trash, unless it's there already.
 pub fn Structure.delete(edit self, key: Key, deletion: Deletion) {
   claim if (old self).has_no_loop() { @has_no_loop() }
+  claim if (old @appearances).row(key) is some(was) {
+    @appearances.row(key) == Appearance { ..was, deletion: was.deletion else deletion }
+  }
+
+  // No other appearance changes.
+  claim every other: Key {
+    other == key or @appearances.row(other) == (old @appearances).row(other)
+  }
+
+  // The item keeps all that was below it.
+  claim if (old @appearances).row(key) is some(deleted) {
+    every item: Text {
+      if (old self).contains(deleted.item, item) { @contains(deleted.item, item) }
+    }
+  }
+
+  // Wherever else the item appears, that place can still be reached from all that was above it.
+  claim if (old self).has_no_loop() and (old @appearances).row(key) is some(deleted) {
+    every parent: Text {
+      every top: Text {
+        if @has_child(parent, deleted.item) and (old self).contains(top, parent) {
+          @contains(top, parent)
+        }
+      }
+    }
+  }
 
   _ = @appearances.update(key, appearance => {
     if not appearance.is_in_trash() { appearance.deletion = deletion }
   })
 
   proof no_link_makes_no_loop(old self, self)
+  proof if (old @appearances).row(key) is some(deleted) {
+    cut_leaves_the_rest(old self, self, deleted.parent, deleted.item)
+  }
 }
 
 pub fn Structure.remove(edit self, key: Key) {

@@ -200,3 +200,31 @@ proof fn search_adds_nothing(structure: Structure, found: [Text], item: Text, at
     contains_is_transitive(structure, found[at], found[j], item)
   }
 }
+
+// Cutting a link is adding one, seen backward.
+proof fn cut_leaves_the_rest(was: Structure, now: Structure, parent: Text, child: Text) {
+  require gains_only(now, was, parent, child)
+  claim every item: Text {
+    if was.contains(child, item) { now.contains(child, item) }
+  }
+
+  claim every other: Text {
+    every top: Text {
+      if now.has_no_loop() and now.has_child(other, child) and was.contains(top, other) {
+        now.contains(top, other)
+      }
+    }
+  }
+
+  prove every top: Text {
+    every item: Text {
+      every levels: Levels {
+        if was.leads_to(top, item, levels.count) {
+          now.contains(top, item) or now.contains(child, item)
+        }
+      }
+    }
+  } by {
+    new_path(now, was, parent, child, top, item, levels.count)
+  }
+}
