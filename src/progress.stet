@@ -1,21 +1,58 @@
-// Completion counts, in which each task counts once.
+// Completion counts, in which each task counts once. A branch's items are numbered, and a Graph
+// leads from each to its children.
+part proofs/progress
+
 import graph { Graph }
 import ./item { Status }
+import ./structure { Levels }
 
 pub data Progress { done: Int, total: Int }
 
-// Counts the tasks below the item `top`. Items are numbered, and `contents` leads from each to its
-// children. Adding up the children's counts would be quicker, but would count a mirrored task
-// twice.
+// Counts the tasks below the item `top`. Adding up its children's counts would be quicker, but
+// would count a mirrored task twice.
 pub fn count_below(contents: Graph, statuses: [Status], top: Size) -> Progress {
   require top < contents.node_count and statuses.size == contents.node_count
 
-  var progress = Progress { done: 0, total: 0 }
-  for node in contents.reachable([top]) {
-    if Int(node) == top { continue }
-    if statuses[node] != :heading { progress.total += 1 }
-    if statuses[node] == :done { progress.done += 1 }
-  }
+  // These count items, and not the paths to them.
+  claim result.total == range_list(0, statuses.size)
+    .count(node => { is_below(contents, top, node) and statuses[node] != :heading })
+  claim result.done == range_list(0, statuses.size)
+    .count(node => { is_below(contents, top, node) and statuses[node] == :done })
+  claim 0 <= result.done <= result.total
 
-  progress
+  found = contents.reachable([top])
+  proof search_is_exact(contents, found, top)
+  proof counts_each_once(
+    found,
+    range_list(0, statuses.size).map(node => node != top and statuses[node] != :heading),
+  )
+  proof counts_each_once(
+    found,
+    range_list(0, statuses.size).map(node => node != top and statuses[node] == :done),
+  )
+  Progress {
+    done: found.count(node => Int(node) != top and statuses[node] == :done),
+    total: found.count(node => Int(node) != top and statuses[node] != :heading),
+  }
+}
+
+// ## The terms that the claims use
+
+pub spec fn has_child(contents: Graph, parent: Int, child: Int) -> Bool {
+  0 <= parent < contents.node_count
+    and any each in contents.successors(parent) { Int(each) == child }
+}
+
+// Whether `node` is `top`, or is at most that many levels below it.
+pub spec fn leads_to(contents: Graph, top: Int, node: Int, levels: Int) -> Bool {
+  decreases levels
+
+  node == top
+    or (levels > 0 and any parent in 0..contents.node_count {
+      has_child(contents, parent, node) and leads_to(contents, top, parent, levels - 1)
+    })
+}
+
+pub spec fn is_below(contents: Graph, top: Int, node: Int) -> Bool {
+  node != top and any levels: Levels { leads_to(contents, top, node, levels.count) }
 }
