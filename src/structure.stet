@@ -175,8 +175,6 @@ fn Structure.make_room(edit self, outline: Str, parent: Str, spot: Spot) -> Int 
   if position_between(@neighbors(outline, parent, spot)) is some(position) { return position }
 
   for index, key in @appearances.all_by(it => it.order).under(parent).keys() {
-    invariant gains_nothing(old self, self)
-
     _ = @appearances.update(key, sibling => { sibling.position = index * spacing })
   }
 

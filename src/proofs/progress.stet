@@ -42,11 +42,6 @@ proof fn search_adds_nothing(contents: Graph, found: [u32], top: Int, at: Int, l
   }
 }
 
-proof fn has_levels(contents: Graph, top: Int, node: Int, levels: Levels) {
-  require leads_to(contents, top, node, levels.count)
-  claim node == top or is_below(contents, top, node)
-}
-
 proof fn search_is_exact(contents: Graph, found: [u32], top: Int) {
   require is_listed(found, top),
     has_all_children(contents, found),
@@ -67,7 +62,6 @@ proof fn search_is_exact(contents: Graph, found: [u32], top: Int) {
     Int(found[at]) == top or is_below(contents, top, Int(found[at]))
   } by {
     search_adds_nothing(contents, found, top, at, at)
-    has_levels(contents, top, Int(found[at]), Levels { count: at })
   }
 }
 

@@ -1,12 +1,6 @@
 // The lemmas about paths that src/structure.stet's claims rest on.
 part of structure
 
-proof fn contains_itself(structure: Structure, item: Text) {
-  claim structure.contains(item, item)
-
-  has_levels(structure, item, item, Levels { count: 0 })
-}
-
 proof fn has_levels(structure: Structure, top: Text, item: Text, levels: Levels) {
   require structure.leads_to(top, item, levels.count)
   claim structure.contains(top, item)
@@ -86,7 +80,6 @@ proof fn new_path(
     was.contains(top, item) or (was.contains(top, parent) and was.contains(child, item))
   }
 
-  contains_itself(was, item)
   if levels > 0 {
     prove every above: Text {
       if now.has_child(above, item) and now.leads_to(top, above, levels - 1) {
@@ -94,6 +87,8 @@ proof fn new_path(
       }
     } by {
       new_path(was, now, parent, child, top, above, levels - 1)
+
+      // The last link extends the path from `top`, or else the one from the new link's child.
       contains_child(was, top, above, item)
       contains_child(was, child, above, item)
     }
@@ -191,7 +186,6 @@ proof fn search_adds_nothing(structure: Structure, found: [Text], item: Text, at
   decreases at
   claim structure.contains(found[at], item)
 
-  contains_itself(structure, found[at])
   prove every j in 0..at {
     if structure.has_child(found[at], found[j]) { structure.contains(found[at], item) }
   } by {
