@@ -1,4 +1,5 @@
 // Tests of every route together.
+import json
 import tasks
 import server/access_test { Customer }
 import server/request_search
@@ -99,6 +100,13 @@ fn set_up_team(name: Str) -> Customer {
   ])
   _ = editor.send(`{"type":"collapse","appearance":"$","collapsed":true}`, [mirror.appearance])
   _ = editor.rewrite(task.item, "First task of {name}", 1)
+  for side in ["before", "after"] {
+    to = json.object().put("parent", project.item).put(side, task.appearance).finish()
+    _ = editor.applied(`{"type":"add","text":"$","task":false,"to":$}`, ["Heading of {name}", to])
+    _ = editor.applied(`{"type":"mirror","item":"$","to":$}`, [task.item, to])
+    _ = editor.applied(`{"type":"move","appearance":"$","to":$}`, [mirror.appearance, to])
+  }
+
   _ = editor.complete(task.item)
   _ = editor.convert(project.item, task: false)
   _ = editor.remove(mirror.appearance)
@@ -126,5 +134,6 @@ test "each route keeps teams apart" {
 }
 
 test "no sequence of requests breaks a rule" (seed: request_search.Seed) {
+  set_time_limit(5m)
   request_search.run(with_server, seed, set_up_team)
 }
