@@ -89,11 +89,14 @@ fn set_up_team(name: Str) -> Customer {
   project = editor.add(owner.root, "Project of {name}")
   task = editor.add(project.item, "Task of {name}")
   mirror = editor.mirror(task.item, owner.root)
-  _ = editor.move(mirror.appearance, project.item)
-  _ = editor.send(`{"type":"outdent","appearance":"$","out_of":"$"}`, [
+
+  // Keep the outdent among the first four changes. The access test doesn't copy a later one, and
+  // can't guess that `out_of` takes an appearance.
+  _ = editor.applied(`{"type":"outdent","appearance":"$","out_of":"$"}`, [
     mirror.appearance,
     project.appearance,
   ])
+  _ = editor.move(mirror.appearance, project.item)
   _ = editor.send(`{"type":"indent","appearance":"$","under":"$"}`, [
     mirror.appearance,
     project.appearance,
