@@ -8,17 +8,21 @@ import ./scenes { Plan, start_plan, with_server }
 // The server's id for each of the model's numbers.
 data Ids { items: List<Text>, lines: List<Text> = [] }
 
+fn draw_beside(edit rng: Rng, ids: Ids) -> Beside {
+  other = rng.below(ids.lines.size)
+  match rng.below(3) {
+    0 => :nothing
+    1 => :before(other)
+    else => :after(other)
+  }
+}
+
 fn draw_step(edit rng: Rng, ids: Ids) -> Step {
   if ids.lines.size < 4 { return :add(rng.below(ids.items.size), :nothing, true) }
 
   (item, parent) = (rng.below(ids.items.size), rng.below(ids.items.size))
   (line, other) = (rng.below(ids.lines.size), rng.below(ids.lines.size))
-  beside: Beside = match rng.below(3) {
-    0 => :nothing
-    1 => :before(other)
-    else => :after(other)
-  }
-
+  beside = draw_beside(edit rng, ids)
   is_on = rng.below(4) > 0
   match rng.below(16) {
     0 | 1 => :add(parent, beside, is_on)
@@ -33,6 +37,16 @@ fn draw_step(edit rng: Rng, ids: Ids) -> Step {
     14 => :delete(line)
     else => if is_on { :delete(line) } else { :delete_everywhere(item) }
   }
+}
+
+// Once the trash has been emptied, most steps would otherwise just get 404.
+fn draw_likely_step(edit rng: Rng, ids: Ids, model: Model) -> Step {
+  for _ in 0..3 {
+    step = draw_step(edit rng, ids)
+    if not model.names_something_gone(step) { return step }
+  }
+
+  draw_step(edit rng, ids)
 }
 
 fn Ids.place(self, parent: Int, beside: Beside) -> Text {
@@ -80,7 +94,11 @@ fn Ids.record(edit self, step: Step, reply: Reply) {
 }
 
 fn expect_same(plan: Plan, ids: Ids, model: Model, top: Int) {
-  branch = json.decode<BranchView>(plan.get("/items/{ids.items[top]}").body)
+  reply = plan.get("/items/{ids.items[top]}")
+  expect reply.status() == if model.things[top].is_gone { 404 } else { 200 }
+  if model.things[top].is_gone { return }
+
+  branch = json.decode<BranchView>(reply.body)
   numbers = Set.of([top] + model.below(top))
   expect branch.deleted == not model.shows(top)
   expect branch.items[0].id == ids.items[top] and branch.items.size == numbers.size
@@ -105,29 +123,58 @@ fn expect_same(plan: Plan, ids: Ids, model: Model, top: Int) {
   }
 }
 
+// The values of one field in a list's entries.
+fn listed(plan: Plan, list: Str, field: Str) -> List<Text> {
+  reply = plan.get("/{list}?limit=200")
+  List.filled_by(Size(reply.int_at("entries.size")), at => reply.text_at("entries.{at}.{field}"))
+}
+
+fn expect_same_lists(plan: Plan, ids: Ids, model: Model, gathered: [(Text, Step)]) {
+  expect listed(plan, "recovery", "id") == gathered.map(((entry, _)) => entry)
+  expect listed(plan, "trash", "appearance").sorted()
+    == model.trash().map(line => ids.lines[line.number]).sorted()
+}
+
 test "the server agrees with the model" with scenarios {
   set_time_limit(120s)
-  var rng = random.new(u64(each(0..40)))
+  seed = each(0..60)
+  var rng = random.new(u64(seed))
+
+  // The other runs let the trash pile up until the end.
+  empties_often = seed >= 40
   with_server(() => {
     ann = start_plan("ann")
     var model = Model { things: [Thing { text: "Plan of ann", is_task: false }] }
     var ids = Ids { items: [ann.root] }, gathered = List<(Text, Step)>()
-    for turn in 0..150 {
-      deleted = model.lines.filter(line => line.is_deleted)
+    for turn in 0..=150 {
       choice = rng.below(8)
-      if choice == 0 and rng.choice(deleted) is some(line) {
+      if turn == 150 or (empties_often and rng.below(20) == 0) {
+        expect_same_lists(ann, ids, model, gathered)
+        expect ann.delete("/trash").status() == 204
+        model.empty_trash()
+        expect_same_lists(ann, ids, model, gathered)
+        for item in 0..ids.items.size { expect_same(ann, ids, model, item) }
+      } else if choice == 0 and rng.choice(model.trash()) is some(line) {
         expect ann.restore(ids.lines[line.number]).status() == model.restore(line.number)
       } else if choice == 1 and not gathered.is_empty() {
         at = rng.below(gathered.size)
         (entry, step) = gathered[at]
         reply = ann.post("/recovery/{entry}/apply", "")
-        expect reply.status() == if model.perform(step) == 200 { 200 } else { 409 }
+        status = model.perform(step)
+        expect reply.status() == if status == 202 { 409 } else { status }
         if reply.status() == 200 {
           ids.record(step, reply)
           _ = gathered.remove(at)
         }
+      } else if choice == 2
+          and rng.below(2) == 0
+          and rng.choice(model.lines.filter(line => line.is_deleted)) is some(line) {
+        (parent, beside) = (rng.below(ids.items.size), draw_beside(edit rng, ids))
+        body = "\{\"to\":{ids.place(parent, beside)}}"
+        expect ann.post("/trash/{ids.lines[line.number]}/restore", body).status()
+          == model.restore_to(line.number, parent, beside)
       } else {
-        step = draw_step(edit rng, ids)
+        step = draw_likely_step(edit rng, ids, model)
         reply = send(ann, ids, step)
         expect reply.status() == model.perform(step)
         if reply.status() == 200 { ids.record(step, reply) }
@@ -142,11 +189,5 @@ test "the server agrees with the model" with scenarios {
       expect_same(ann, ids, model, 0)
       expect_same(ann, ids, model, rng.below(ids.items.size))
     }
-
-    expect ann.get("/recovery?limit=200").int_at("entries.size") == gathered.size
-    expect ann.get("/trash?limit=200").int_at("entries.size")
-      == model.lines.count(line => line.is_deleted)
-    expect ann.delete("/trash").status() == 204
-    expect_same(ann, ids, model, 0)
   })
 }

@@ -1,7 +1,14 @@
 // A slow, plain outline, written from the spec and the README. It calls nothing of the server's.
 // Items and appearances are numbered in the order that they were made, and item 0 is the root.
 
-pub data Thing { text: Text, version: Int = 1, is_task: Bool, is_done: Bool = false }
+// What was removed with the trash stays here as `is_gone`, so that the numbers don't change.
+pub data Thing {
+  text: Text,
+  version: Int = 1,
+  is_task: Bool,
+  is_done: Bool = false,
+  is_gone: Bool = false,
+}
 
 pub data Line {
   number: Int,
@@ -9,6 +16,7 @@ pub data Line {
   item: Int,
   is_collapsed: Bool = false,
   is_deleted: Bool = false,
+  is_gone: Bool = false,
 }
 
 // `lines` is in reading order, among those with the same parent.
@@ -52,13 +60,21 @@ fn Model.shows_line(self, number: Int) -> Bool {
   not @line(number).is_deleted and @shows(@line(number).parent)
 }
 
+pub fn Model.trash(self) -> List<Line> {
+  @lines.filter(line => line.is_deleted and not line.is_gone)
+}
+
+fn Model.is_under(self, number: Int, parent: Int) -> Bool {
+  @line(number).parent == parent and not @line(number).is_gone
+}
+
 fn Model.put(edit self, line: Line, beside: Beside) -> Int {
   if not @shows(line.parent) { return 202 }
   if line.item == line.parent or @below(line.item).has(line.parent) { return 409 }
 
   at = match beside {
-    :before(other) if @line(other).parent == line.parent => @index_of(other)
-    :after(other) if @line(other).parent == line.parent => @index_of(other) + 1
+    :before(other) if @is_under(other, line.parent) => @index_of(other)
+    :after(other) if @is_under(other, line.parent) => @index_of(other) + 1
     else => @lines.size
   }
 
@@ -75,14 +91,47 @@ fn Model.move(edit self, number: Int, parent: Int, beside: Beside) -> Int {
   if @shows_line(number) { @put(Line { ..@line(number), parent }, beside) } else { 202 }
 }
 
-// This and `perform` return the status that the server should answer with.
+pub fn Model.empty_trash(edit self) {
+  was = copy self
+  for edit line in @lines {
+    if not was.shows_line(line.number) { line = Line { ..line, is_deleted: true, is_gone: true } }
+  }
+
+  for item in 0..@things.size { @things[item].is_gone = not was.shows(item) }
+}
+
+// This and those below return the status that the server should answer with.
 pub fn Model.restore(edit self, number: Int) -> Int {
+  @restore_to(number, @line(number).parent, :before(number))
+}
+
+pub fn Model.restore_to(edit self, number: Int, parent: Int, beside: Beside) -> Int {
   line = @line(number)
-  if not line.is_deleted or not @shows(line.parent) { return 409 }
-  @put(Line { ..line, is_deleted: false }, :before(number))
+  if line.is_gone { return 404 }
+  if not line.is_deleted { return 409 }
+  if @things[parent].is_gone { return 404 }
+  if not @shows(parent) { return 409 }
+  @put(Line { ..line, parent, is_deleted: false }, beside)
+}
+
+// A neighbor doesn't count.
+pub fn Model.names_something_gone(self, step: Step) -> Bool {
+  match step {
+    :mirror(item, parent, _) => @things[item].is_gone or @things[parent].is_gone
+    :move(line, parent, _) => @line(line).is_gone or @things[parent].is_gone
+    :indent(line, other) | :outdent(line, other) => @line(line).is_gone or @line(other).is_gone
+    :collapse(line, _) | :delete(line) => @line(line).is_gone
+    :add(item, _, _)
+      | :rewrite(item, _, _)
+      | :complete(item, _)
+      | :convert(item, _)
+      | :delete_everywhere(item) => @things[item].is_gone
+  }
 }
 
 pub fn Model.perform(edit self, step: Step) -> Int {
+  if @names_something_gone(step) { return 404 }
+
   match step {
     :add(parent, beside, is_task) => {
       if not @shows(parent) { return 202 }
