@@ -123,15 +123,9 @@ fn expect_same(plan: Plan, ids: Ids, model: Model, top: Int) {
   }
 }
 
-// The values of one field in a list's entries.
-fn listed(plan: Plan, list: Str, field: Str) -> List<Text> {
-  reply = plan.get("/{list}?limit=200")
-  List.filled_by(Size(reply.int_at("entries.size")), at => reply.text_at("entries.{at}.{field}"))
-}
-
 fn expect_same_lists(plan: Plan, ids: Ids, model: Model, gathered: [(Text, Step)]) {
-  expect listed(plan, "recovery", "id") == gathered.map(((entry, _)) => entry)
-  expect listed(plan, "trash", "appearance").sorted()
+  expect plan.listed("recovery", "id") == gathered.map(((entry, _)) => entry)
+  expect plan.listed("trash", "appearance").sorted()
     == model.trash().map(line => ids.lines[line.number]).sorted()
 }
 

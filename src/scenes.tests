@@ -99,6 +99,12 @@ pub fn Plan.restore(self, appearance: Str, under: Str? = none) -> Reply {
   @post("/trash/{appearance}/restore", body.finish())
 }
 
+// The values of one field in the entries of the trash or the recovery list.
+pub fn Plan.listed(self, list: Str, field: Str) -> List<Text> {
+  reply = @get("/{list}?limit=200")
+  List.filled_by(Size(reply.int_at("entries.size")), at => reply.text_at("entries.{at}.{field}"))
+}
+
 // The outline as a reader would see it, such as "a(b c) d".
 pub fn Plan.drawing(self) -> Text { draw(json.decode<BranchView>(@get("").body), @root) }
 

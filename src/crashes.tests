@@ -1,0 +1,97 @@
+// Sends each kind of write many times, with a crash, a power loss, a full disk or a failed sync at
+// each step of saving it.
+import server/scenarios { Reply, power_loss, start }
+import ./scenes { Placed, Plan, start_plan, with_server }
+
+with scenarios
+
+// `entry` is a gathered change that adds "late" under a.
+data Sample {
+  ann: Plan,
+  a: Placed,
+  b: Placed,
+  c: Placed,
+  old_branch: Placed,
+  inner: Placed,
+  entry: Text,
+}
+
+const at_first = "a(c) b(c) | done: 0 | trash: old | recovery: 1 | inner: 200"
+
+fn sample() -> Sample {
+  ann = start_plan("ann")
+  (a, b) = (ann.add(ann.root, "a"), ann.add(ann.root, "b"))
+  c = ann.add(a.item, "c")
+  _ = ann.mirror(c.item, b.item)
+  old_branch = ann.add(ann.root, "old")
+  inner = ann.add(old_branch.item, "inner")
+  _ = ann.mirror(c.item, old_branch.item)
+  _ = ann.remove(old_branch.appearance)
+
+  _ = ann.remove(a.appearance)
+  late = ann.send(`{"type":"add","text":"late","to":{"parent":"$"}}`, [a.item])
+  _ = ann.restore(a.appearance)
+  Sample { ann, a, b, c, old_branch, inner, entry: late.text_at("recovery") }
+}
+
+// All that a write could change, so that one that's half saved shows.
+fn Sample.summary(self) -> Text {
+  done = @ann.get("").int_at("items.0.progress.done")
+  trash = @ann.listed("trash", "text").sorted().join(" ")
+  gathered = @ann.listed("recovery", "id").size
+  inner = @ann.get("/items/{@inner.item}").status()
+  "{@ann.drawing()} | done: {done} | trash: {trash} | recovery: {gathered} | inner: {inner}"
+}
+
+table Write         | status: Int | outcome: Str {
+  mirror            | 200         | "a(c) b(c) c | done: 0 | trash: old | recovery: 1 | inner: 200"
+  move              | 200         | "b(c a(c)) | done: 0 | trash: old | recovery: 1 | inner: 200"
+  rewrite           | 200         | "a(new) b(new) | done: 0 | trash: old | recovery: 1 | inner: 200"
+  complete          | 200         | "a(c) b(c) | done: 1 | trash: old | recovery: 1 | inner: 200"
+  delete            | 200         | "a b(c) | done: 0 | trash: c old | recovery: 1 | inner: 200"
+  delete_everywhere | 200         | "a b | done: 0 | trash: c c c old | recovery: 1 | inner: 200"
+  gather            | 202         | "a(c) b(c) | done: 0 | trash: old | recovery: 2 | inner: 200"
+  restore           | 200         | "a(c) b(c) old(inner c) | done: 0 | trash:  | recovery: 1 | inner: 200"
+  apply_entry       | 200         | "a(c late) b(c) | done: 0 | trash: old | recovery: 0 | inner: 200"
+  dismiss_entry     | 204         | "a(c) b(c) | done: 0 | trash: old | recovery: 0 | inner: 200"
+  empty_trash       | 204         | "a(c) b(c) | done: 0 | trash:  | recovery: 1 | inner: 404"
+}
+
+// It has the same idempotency key each time.
+fn Sample.send(self, write: Write) -> Reply {
+  ann = Plan { ..@ann, client: @ann.client.with_header("idempotency-key", "the-key") }
+  match write {
+    :mirror => ann.send(`{"type":"mirror","item":"$","to":{"parent":"$"}}`, [@c.item, ann.root])
+    :move => ann.move(@a.appearance, @b.item)
+    :rewrite => ann.rewrite(@c.item, "new", 1)
+    :complete => ann.complete(@c.item)
+    :delete => ann.remove(@c.appearance)
+    :delete_everywhere => ann.remove_everywhere(@c.item)
+    :gather => ann.rewrite(@inner.item, "new", 1)
+    :restore => ann.restore(@old_branch.appearance)
+    :apply_entry => ann.post("/recovery/{@entry}/apply", "")
+    :dismiss_entry => ann.delete("/recovery/{@entry}")
+    :empty_trash => ann.delete("/trash")
+  }
+}
+
+test "a write is saved whole or not at all, is kept once acknowledged, and isn't repeated" {
+  set_time_limit(5m)
+  write = each(Write.all)
+  with_server(() => {
+    sent_to = sample()
+    expect sent_to.summary() == at_first
+
+    reply = simulate(() => sent_to.send(write))
+    if reply.end is :status(status) and status < 300 {
+      expect status == write.status and sent_to.summary() == write.outcome
+    } else {
+      expect [at_first, write.outcome].has(sent_to.summary())
+    }
+
+    expect sent_to.send(write).status() == write.status
+    power_loss()
+    start([])
+    expect sent_to.summary() == write.outcome
+  })
+}
