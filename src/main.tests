@@ -4,7 +4,8 @@ import tasks
 import server/access_test { Customer }
 import server/request_search
 import server/scenarios { Reply, anonymous }
-import ./scenes { Plan, sign_up, start_plan, with_server }
+import server/two_worlds
+import ./scenes { Placed, Plan, sign_up, start_plan, with_server }
 
 with scenarios
 
@@ -61,6 +62,14 @@ const trespasses = [
   `{"type":"delete_everywhere","item":"ITEM"}`,
 ]
 
+fn trespass(template: Str, theirs: Placed, own: Placed) -> Text {
+  template
+    .replace("ITEM", theirs.item)
+    .replace("LINE", theirs.appearance)
+    .replace("$item", own.item)
+    .replace("$line", own.appearance)
+}
+
 test "no change reaches another team's outline, even beside an id that's deleted" {
   with_server(() => {
     (ann, eve) = (start_plan("ann"), start_plan("eve"))
@@ -68,15 +77,33 @@ test "no change reaches another team's outline, even beside an id that's deleted
     if each(false, true) { _ = eve.remove(own.appearance) }
     before = ann.get("").body
     for template in trespasses {
-      body = template
-        .replace("ITEM", theirs.item)
-        .replace("LINE", theirs.appearance)
-        .replace("$item", own.item)
-        .replace("$line", own.appearance)
-      expect eve.post("/changes", body).status() == 404
+      expect eve.post("/changes", trespass(template, theirs, own)).status() == 404
     }
 
     expect ann.get("").body == before
+  })
+}
+
+// Eve knows the ids in Ann's outline, and tries them in her own.
+test "no reply to an outsider depends on what's in an outline" {
+  set_time_limit(5m)
+  is_about_deleting = each(false, true)
+  two_worlds.run(with_server, worlds => {
+    (ann, eve) = (start_plan("ann"), start_plan("eve"))
+    (theirs, own) = (ann.add(ann.root, "a"), eve.add(eve.root, "e"))
+    _ = worlds.secretly(owner: ann.client, outsiders: [eve.client, anonymous()], () => {
+      if is_about_deleting {
+        ann.remove(theirs.appearance)
+      } else {
+        ann.rewrite(theirs.item, "secret", 1)
+      }
+    })
+
+    for template in trespasses { _ = eve.post("/changes", trespass(template, theirs, own)) }
+    _ = eve.restore(theirs.appearance)
+    _ = eve.remove(own.appearance)
+    _ = eve.restore(own.appearance, under: theirs.item)
+    _ = Plan { ..ann, client: eve.client }.restore(theirs.appearance)
   })
 }
 
