@@ -36,10 +36,18 @@ data Receipt is Json { recovery: Text }
 pub type Outcome = applied(Applied) | gathered(Text)
 
 pub fn apply_or_gather(edit state: State, edit tx: Tx, visit: Visit, change: Change) -> Outcome {
+  spec is_late = targets.is_too_late((old state).structure, visit.outline(), change)
+
+  // A change is gathered exactly when it's about something deleted.
+  claim if succeeds { (result is :gathered(_)) == is_late }
+  claim if is_late and targets.has_known_ids(old state, visit.outline(), change) { succeeds }
+
+  // It's kept whole, in an entry of its own, and nothing else changes.
   claim if succeeds and result is :gathered(id) {
-    identical(state.items, old state.items)
-      and identical(state.structure, old state.structure)
-      and state.recovery.row(visit.key(id)) is not none
+    (old state).recovery.row(visit.key(id)) is none
+      and state.entry_at(visit.key(id))?.change == change
+      and state.recovery.differs_only_at((old state).recovery, visit.key(id))
+      and identical(state, State { ..old state, recovery: state.recovery })
   }
 
   if not targets.has_deleted_target(state, visit, change) {
@@ -56,8 +64,10 @@ pub fn apply_or_gather(edit state: State, edit tx: Tx, visit: Visit, change: Cha
 pub data Applied { item: Text, appearance: Text? = none, text_version: Int? = none }
 pub Applied is Json
 
-// The caller has checked that none of the change's targets is deleted.
 pub fn apply(edit state: State, edit tx: Tx, visit: Visit, change: Change) -> Applied {
+  proved require not targets.is_too_late(state.structure, visit.outline(), change)
+  claim identical(state.recovery, old state.recovery)
+
   match change {
     :add(Add { text, to, task }) => {
       item = tx.new_id()

@@ -38,6 +38,17 @@ pub type State {
 
 pub State is store.Tables
 
+// These two let a claim look inside a row. Code has to go through src/access.stet.
+pub spec fn State.item_at(self, key: Key) -> Item? {
+  stored = try @items.row(key)
+  stored.read(private_rows.read_as(stored.owner))
+}
+
+pub spec fn State.entry_at(self, key: Key) -> Gathered? {
+  stored = try @recovery.row(key)
+  stored.read(private_rows.read_as(stored.owner))
+}
+
 pub proof fn new_state_has_no_loop() { claim State {}.structure.has_no_loop() }
 
 pub const database = saved_state.Database<State>.new()

@@ -99,7 +99,19 @@ pub fn Structure.children(self, parent: Str) -> List<(Key, Appearance)> {
 
 // An item's appearances, apart from those in the trash.
 pub fn Structure.appearances_of(self, item: Str) -> List<Key> {
-  @appearances.all_with_key(it => it.item, item).keys()
+  claim every key: Key {
+    result.has(key)
+      == (@appearances.row(key) is some(row) and row.deletion is none and row.item == item)
+  }
+
+  claim result.is_empty() == not any parent: Text { @has_child(parent, item) }
+
+  keys = @appearances.all_with_key(it => it.item, item).keys()
+  prove if keys.first() is some(key) {
+    @appearances.row(key) is some(row) and @has_child(row.parent, item)
+  }
+
+  keys
 }
 
 fn Structure.parents(self, item: Str) -> List<Text> {
