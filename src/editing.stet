@@ -10,6 +10,7 @@ import ./change {
   Add, Change, Collapse, Complete, Convert, Delete, DeleteEverywhere, Indent, Mirror, Move, Outdent,
   Place, Rewrite,
 }
+import ./effects
 import ./item { Item }
 import ./state { database, Gathered, State }
 import ./structure { Appearance, Deletion, Spot }
@@ -66,7 +67,27 @@ pub Applied is Json
 
 pub fn apply(edit state: State, edit tx: Tx, visit: Visit, change: Change) -> Applied {
   proved require not targets.is_too_late(state.structure, visit.outline(), change)
-  claim identical(state.recovery, old state.recovery)
+  claim identical(state, State { ..old state, items: state.items, structure: state.structure })
+  claim effects.is_as_asked(old state, state, visit.outline(), change)
+
+  // A deletion of any appearance that the outline has succeeds, and does nothing else.
+  claim if change is :delete(it)
+      and (old state).structure.appearances.row(visit.key(it.appearance)) is not none {
+    succeeds and effects.is_one_deletion(old state, state, visit.key(it.appearance))
+  }
+
+  // A rewrite from the latest copy succeeds.
+  claim if change is :rewrite(it)
+      and (old state).item_at(visit.key(it.item))?.text_version == it.text_version {
+    succeeds and state.item_at(visit.key(it.item))?.text == it.text
+  }
+
+  // A change is to the shared item or to its appearances, and only `add` is to both.
+  claim match change {
+    :add(_) => true
+    :rewrite(_) | :complete(_) | :convert(_) => identical(state.structure, old state.structure)
+    else => identical(state.items, old state.items)
+  }
 
   match change {
     :add(Add { text, to, task }) => {

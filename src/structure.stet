@@ -88,6 +88,35 @@ pub spec fn Structure.has_no_loop(self) -> Bool {
   }
 }
 
+// Whether a row is as it was, though it may have been renumbered to make room for a sibling.
+pub spec fn is_at_most_renumbered(was: Appearance?, now: Appearance?) -> Bool {
+  row = now else return was is none
+  was is some(old_row) and row == Appearance { ..old_row, position: row.position }
+}
+
+// Whether deleting the appearance `key` has left all the others whole.
+pub spec fn leaves_others_whole(was: Structure, now: Structure, key: Key) -> Bool {
+  changes_no_other = every other: Key {
+    other == key or now.appearances.row(other) == was.appearances.row(other)
+  }
+
+  deleted = was.appearances.row(key) else return changes_no_other
+  keeps_its_contents = every item: Text {
+    if was.contains(deleted.item, item) { now.contains(deleted.item, item) }
+  }
+
+  // Wherever else the item appears, that place can still be reached from all that was above it.
+  keeps_other_places = every parent: Text {
+    every top: Text {
+      if was.has_no_loop() and now.has_child(parent, deleted.item) and was.contains(top, parent) {
+        now.contains(top, parent)
+      }
+    }
+  }
+
+  changes_no_other and keeps_its_contents and keeps_other_places
+}
+
 // ## Reading
 
 // The appearances directly under an item, in order, apart from those in the trash.
@@ -183,6 +212,9 @@ fn position_between(neighbors: (Int?, Int?)) -> Int? {
 // Returns an unused position at the spot, and spreads the siblings out first if it has to.
 fn Structure.make_room(edit self, outline: Str, parent: Str, spot: Spot) -> Int {
   claim gains_nothing(old self, self)
+  claim every key: Key {
+    is_at_most_renumbered((old @appearances).row(key), @appearances.row(key))
+  }
 
   if position_between(@neighbors(outline, parent, spot)) is some(position) { return position }
 
@@ -203,6 +235,11 @@ pub fn Structure.place(edit self, key: Key, appearance: Appearance, spot: Spot) 
       and row == Appearance { ..appearance, position: row.position }
   }
 
+  claim if fails { identical(self, old self) }
+  claim every other: Key {
+    other == key or is_at_most_renumbered((old @appearances).row(other), @appearances.row(other))
+  }
+
   if @is_within(appearance.parent, appearance.item) {
     fail error.conflict("That would put a branch inside itself.", code: "inside_itself")
   }
@@ -214,6 +251,11 @@ pub fn Structure.place(edit self, key: Key, appearance: Appearance, spot: Spot) 
 
 pub fn Structure.set_collapsed(edit self, key: Key, is_collapsed: Bool) {
   claim if (old self).has_no_loop() { @has_no_loop() }
+  claim @appearances.row(key)
+    == (old @appearances).row(key).map(was => Appearance { ..was, is_collapsed })
+  claim every other: Key {
+    other == key or @appearances.row(other) == (old @appearances).row(other)
+  }
 
   _ = @appearances.update(key, appearance => { appearance.is_collapsed = is_collapsed })
   proof no_link_makes_no_loop(old self, self)
@@ -222,32 +264,9 @@ pub fn Structure.set_collapsed(edit self, key: Key, is_collapsed: Bool) {
 // Puts one appearance in the trash, unless it's there already.
 pub fn Structure.delete(edit self, key: Key, deletion: Deletion) {
   claim if (old self).has_no_loop() { @has_no_loop() }
-  claim if (old @appearances).row(key) is some(was) {
-    @appearances.row(key) == Appearance { ..was, deletion: was.deletion else deletion }
-  }
-
-  // No other appearance changes.
-  claim every other: Key {
-    other == key or @appearances.row(other) == (old @appearances).row(other)
-  }
-
-  // The item keeps all that was below it.
-  claim if (old @appearances).row(key) is some(deleted) {
-    every item: Text {
-      if (old self).contains(deleted.item, item) { @contains(deleted.item, item) }
-    }
-  }
-
-  // Wherever else the item appears, that place can still be reached from all that was above it.
-  claim if (old self).has_no_loop() and (old @appearances).row(key) is some(deleted) {
-    every parent: Text {
-      every top: Text {
-        if @has_child(parent, deleted.item) and (old self).contains(top, parent) {
-          @contains(top, parent)
-        }
-      }
-    }
-  }
+  claim @appearances.row(key) == (old @appearances).row(key)
+    .map(was => Appearance { ..was, deletion: was.deletion else deletion })
+  claim leaves_others_whole(old self, self, key)
 
   _ = @appearances.update(key, appearance => {
     if not appearance.is_in_trash() { appearance.deletion = deletion }

@@ -1,0 +1,61 @@
+// What each change may do to the stored data, in the terms that the claims use. Nothing here runs.
+import ./change { Change }
+import ./state { Key, State }
+import ./structure { Appearance }
+
+// Whether `change` is a `delete`'s whole effect: that appearance is in the trash, and is otherwise
+// as it was, like everything else.
+pub spec fn is_one_deletion(was: State, now: State, key: Key) -> Bool {
+  was.structure.appearances.row(key) is some(old_row)
+    and now.structure.appearances.row(key) is some(row)
+    and row.deletion is not none
+    and row == Appearance { ..old_row, deletion: row.deletion }
+    and structure.leaves_others_whole(was.structure, now.structure, key)
+    and identical(now, State { ..was, structure: now.structure })
+}
+
+// Whether the appearance at `key` has gone to the trash.
+pub spec fn is_trashed(was: State, now: State, key: Key) -> Bool {
+  was.structure.appearances.row(key) is some(old_row)
+    and old_row.deletion is none
+    and now.structure.appearances.row(key)?.deletion is not none
+}
+
+pub spec fn asks_to_trash(was: State, outline: Text, change: Change, key: Key) -> Bool {
+  match change {
+    :delete(it) => key == (outline, it.appearance)
+    :delete_everywhere(it) => was.structure.appearances.row(key)?.item == it.item
+    else => false
+  }
+}
+
+// Whether the item at `key` has another text, or another version of it.
+pub spec fn is_reworded(was: State, now: State, key: Key) -> Bool {
+  was.item_at(key) is some(old_item)
+    and now.item_at(key) is some(item)
+    and (item.text != old_item.text or item.text_version != old_item.text_version)
+}
+
+// Whether `change` rewrote that item from its latest text, and has made every earlier copy stale.
+pub spec fn is_fair_rewrite(
+  was: State,
+  now: State,
+  outline: Text,
+  change: Change,
+  key: Key,
+) -> Bool {
+  change is :rewrite(it)
+    and key == (outline, it.item)
+    and was.item_at(key)?.text_version == it.text_version
+    and now.item_at(key) is some(item)
+    and item.text == it.text
+    and item.text_version > it.text_version
+}
+
+// Whether all the texts and deletions between two states are ones that `change` asked for.
+pub spec fn is_as_asked(was: State, now: State, outline: Text, change: Change) -> Bool {
+  every key: Key {
+    (if is_reworded(was, now, key) { is_fair_rewrite(was, now, outline, change, key) })
+      and (if is_trashed(was, now, key) { asks_to_trash(was, outline, change, key) })
+  }
+}
