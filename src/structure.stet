@@ -63,6 +63,17 @@ pub spec fn Structure.has_child(self, parent: Text, child: Text) -> Bool {
   }
 }
 
+// Whether `children` are stored appearances under `parent`, with none of its items left out.
+pub spec fn Structure.has_children(self, parent: Text, children: [(Key, Appearance)]) -> Bool {
+  are_stored = every (key, child) in children {
+    @appearances.row(key) == child and child.parent == parent and child.deletion is none
+  }
+
+  are_stored and every item: Text {
+    @has_child(parent, item) == any (_, child) in children { child.item == item }
+  }
+}
+
 // Whether `item` is `top`, or is at most that many levels below it.
 pub spec fn Structure.leads_to(self, top: Text, item: Text, levels: Int) -> Bool {
   decreases levels
@@ -78,6 +89,11 @@ pub spec data Levels { count: Int }
 // Whether `item` is `top`, or is below it at any depth.
 pub spec fn Structure.contains(self, top: Text, item: Text) -> Bool {
   any levels: Levels { @leads_to(top, item, levels.count) }
+}
+
+// Whether the appearance at `key` can be reached from its outline's root.
+pub spec fn Structure.is_live(self, key: Key) -> Bool {
+  @appearances.row(key) is some(row) and row.deletion is none and @contains(key.0, row.parent)
 }
 
 // Whether no branch is inside itself.
@@ -121,9 +137,20 @@ pub spec fn leaves_others_whole(was: Structure, now: Structure, key: Key) -> Boo
 
 // The appearances directly under an item, in order, apart from those in the trash.
 pub fn Structure.children(self, parent: Str) -> List<(Key, Appearance)> {
-  var children = @appearances.all_by(it => it.order).under(parent).to_list()
+  claim @has_children(parent, result)
+
+  var children = @all_under(parent)
   children.retain(((_, child)) => not child.is_in_trash())
   children
+}
+
+fn Structure.all_under(self, parent: Str) -> List<(Key, Appearance)> {
+  claim every (key, row) in result { @appearances.row(key) == row and row.parent == parent }
+  claim every key: Key {
+    if @appearances.row(key)?.parent == parent { result.map(row => row.0).has(key) }
+  }
+
+  @appearances.all_by(it => it.order).under(parent).to_list()
 }
 
 // An item's appearances, apart from those in the trash.
@@ -168,9 +195,54 @@ pub fn Structure.is_within(self, item: Text, branch: Text) -> Bool {
   above.has(branch)
 }
 
-// The branch, and all that's below it.
-pub fn Structure.items_within(self, branch: Text) -> Set<Text> {
-  graph.reachable([branch], each => @children(each).map(((_, child)) => child.item))
+// An item and all that's below it, level by level. An item's number is its position in `items`, and
+// `children` has the appearances under each.
+pub data Branch { items: Set<Text>, children: List<List<(Key, Appearance)>> }
+
+pub fn Structure.branch(self, top: Text) -> Branch {
+  claim every item: Text { result.items.has(item) == @contains(top, item) }
+  claim result.items.keys().first() == top
+  claim result.children.size == result.items.size
+  claim every number, item in result.items.keys() { @has_children(item, result.children[number]) }
+
+  // The items are also the queue of those to visit.
+  var items = Set.of([top]), children = List<List<(Key, Appearance)>>()
+  proof has_levels(self, top, top, Levels { count: 0 })
+  while children.size < items.size {
+    invariant children.size <= items.size and items.keys().first() == top
+    invariant every item in items { @contains(top, item) }
+    invariant every number, under in children { @has_children(items.keys()[number], under) }
+    invariant every under in children {
+      every (_, child) in under { items.has(child.item) }
+    }
+
+    spec parent = items.keys()[children.size]
+    spec earlier = items.keys()
+    under = @children(items.key_at(children.size))
+    prove every (_, child) in under { @contains(top, child.item) } by {
+      contains_child(self, top, parent, child.item)
+    }
+
+    for done, (_, child) in under {
+      invariant earlier.is_prefix_of(items.keys())
+      invariant every item in items { @contains(top, item) }
+      invariant every i in 0..done { items.has(under[i].1.item) }
+
+      items.add(child.item)
+    }
+
+    children.push(under)
+  }
+
+  prove every item: Text {
+    every levels: Levels {
+      if @leads_to(top, item, levels.count) { items.keys().has(item) }
+    }
+  } by {
+    descent_misses_nothing(self, items.keys(), top, item, levels.count)
+  }
+
+  Branch { items, children }
 }
 
 // ## Changing
@@ -280,6 +352,9 @@ pub fn Structure.delete(edit self, key: Key, deletion: Deletion) {
 
 pub fn Structure.remove(edit self, key: Key) {
   claim if (old self).has_no_loop() { @has_no_loop() }
+  claim every each: Key {
+    @appearances.row(each) == if each == key { none } else { (old @appearances).row(each) }
+  }
 
   @appearances.remove(key)
   proof no_link_makes_no_loop(old self, self)
@@ -287,6 +362,9 @@ pub fn Structure.remove(edit self, key: Key) {
 
 pub fn Structure.remove_outline(edit self, outline: Str) {
   claim if (old self).has_no_loop() { @has_no_loop() }
+  claim every key: Key {
+    @appearances.row(key) == if key.0 == outline { none } else { (old @appearances).row(key) }
+  }
 
   _ = @appearances.remove_range(:under(outline))
   proof no_link_makes_no_loop(old self, self)

@@ -7,7 +7,7 @@ import ./access
 import ./change { Place }
 import ./editing { Applied }
 import ./paging { Page, Wanted }
-import ./state { database }
+import ./state { database, Key, State }
 import ./structure { Appearance }
 import ./targets
 
@@ -69,19 +69,69 @@ fn restore(
   })
 }
 
-// Removes all that's deleted for good, which makes room in the outline.
 fn empty(caller: SignedIn<Text>, request: Request, outline: Str) -> Response {
   database.write(request, caller, (state, tx) => {
-    visit = access.enter(state, tx.user_id, outline, :manage)
-    live = state.structure.items_within(visit.root())
-    for (key, appearance) in state.structure.appearances.all().under(outline).to_list() {
-      if appearance.is_in_trash() or not live.has(appearance.parent) { state.structure.remove(key) }
-    }
-
-    for key in state.items.all().under(outline).keys() {
-      if not live.has(key.1) { state.items.remove(key) }
-    }
-
+    _ = access.enter(state, tx.user_id, outline, :manage)
+    remove_deleted(edit state, outline)
     http.empty(204)
   })
+}
+
+// Removes all that's deleted for good, which makes room in the outline. Its root has its own id.
+fn remove_deleted(edit state: State, outline: Str) {
+  // All that's live, or is in another outline, stays as it was. The rest goes.
+  claim every key: Key {
+    state.structure.appearances.row(key)
+      == if key.0 != outline or (old state).structure.is_live(key) {
+        (old state).structure.appearances.row(key)
+      } else {
+        none
+      }
+  }
+
+  claim every key: Key {
+    if key.0 != outline or (old state).structure.contains(outline, key.1) {
+      identical(state.items.row(key), (old state).items.row(key))
+    } else {
+      state.items.row(key) is none
+    }
+  }
+
+  // What could be reached from the root still can be.
+  claim every item: Text {
+    if (old state).structure.contains(outline, item) { state.structure.contains(outline, item) }
+  }
+
+  claim identical(state, State { ..old state, items: state.items, structure: state.structure })
+  claim if (old state).structure.has_no_loop() { state.structure.has_no_loop() }
+
+  live = state.structure.branch(outline).items
+  rows = state.structure.appearances.all().under(outline).to_list()
+  for done, (key, appearance) in rows {
+    invariant every each: Key {
+      state.structure.appearances.row(each) == (old state).structure.appearances.row(each)
+        or (state.structure.appearances.row(each) is none
+          and each.0 == outline
+          and not (old state).structure.is_live(each))
+    }
+
+    invariant every i in 0..done {
+      (old state).structure.is_live(rows[i].0) or state.structure.appearances.row(rows[i].0) is none
+    }
+
+    if appearance.is_in_trash() or not live.has(appearance.parent) { state.structure.remove(key) }
+  }
+
+  proof structure.kept_links_keep_branch((old state).structure, state.structure, outline)
+  keys = state.items.all().under(outline).keys()
+  for done, key in keys {
+    invariant every each: Key {
+      identical(state.items.row(each), (old state).items.row(each))
+        or (state.items.row(each) is none and each.0 == outline and not live.has(each.1))
+    }
+
+    invariant every i in 0..done { live.has(keys[i].1) or state.items.row(keys[i]) is none }
+
+    if not live.has(key.1) { state.items.remove(key) }
+  }
 }

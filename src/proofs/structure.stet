@@ -6,7 +6,7 @@ proof fn has_levels(structure: Structure, top: Text, item: Text, levels: Levels)
   claim structure.contains(top, item)
 }
 
-proof fn contains_child(structure: Structure, top: Text, parent: Text, child: Text) {
+pub proof fn contains_child(structure: Structure, top: Text, parent: Text, child: Text) {
   claim if structure.contains(top, parent) and structure.has_child(parent, child) {
     structure.contains(top, child)
   }
@@ -220,5 +220,74 @@ proof fn cut_leaves_the_rest(was: Structure, now: Structure, parent: Text, child
     }
   } by {
     new_path(now, was, parent, child, top, item, levels.count)
+  }
+}
+
+// Whether a list has all its members' children.
+spec fn is_closed(structure: Structure, found: [Text]) -> Bool {
+  every parent in found {
+    every child: Text {
+      if structure.has_child(parent, child) { found.has(child) }
+    }
+  }
+}
+
+proof fn descent_misses_nothing(
+  structure: Structure,
+  found: [Text],
+  top: Text,
+  item: Text,
+  levels: Int,
+) {
+  require is_closed(structure, found), found.has(top)
+  decreases levels
+  claim if structure.leads_to(top, item, levels) { found.has(item) }
+
+  if levels > 0 {
+    prove every parent: Text {
+      if structure.leads_to(top, parent, levels - 1) { found.has(parent) }
+    } by {
+      descent_misses_nothing(structure, found, top, parent, levels - 1)
+    }
+  }
+}
+
+spec fn keeps_links_below(was: Structure, now: Structure, top: Text) -> Bool {
+  every parent: Text {
+    every child: Text {
+      if was.contains(top, parent) and was.has_child(parent, child) { now.has_child(parent, child) }
+    }
+  }
+}
+
+proof fn kept_path(was: Structure, now: Structure, top: Text, item: Text, levels: Int) {
+  require keeps_links_below(was, now, top)
+  decreases levels
+  claim if was.leads_to(top, item, levels) { now.leads_to(top, item, levels) }
+
+  if levels > 0 {
+    prove every above: Text {
+      if was.leads_to(top, above, levels - 1) {
+        was.contains(top, above) and now.leads_to(top, above, levels - 1)
+      }
+    } by {
+      kept_path(was, now, top, above, levels - 1)
+      has_levels(was, top, above, Levels { count: levels - 1 })
+    }
+  }
+}
+
+pub proof fn kept_links_keep_branch(was: Structure, now: Structure, top: Text) {
+  require keeps_links_below(was, now, top)
+  claim every item: Text {
+    if was.contains(top, item) { now.contains(top, item) }
+  }
+
+  prove every item: Text {
+    every levels: Levels {
+      if was.leads_to(top, item, levels.count) { now.leads_to(top, item, levels.count) }
+    }
+  } by {
+    kept_path(was, now, top, item, levels.count)
   }
 }
