@@ -4,7 +4,7 @@ import server/saved_state { Tx }
 import server/store
 import ./change { Change }
 import ./item { Item }
-import ./structure { Structure }
+import ./structure { Appearance, Structure }
 
 // An outline's id, and the id of something in it.
 pub type Key = (Text, Text)
@@ -49,7 +49,31 @@ pub spec fn State.entry_at(self, key: Key) -> Gathered? {
   stored.read(private_rows.read_as(stored.owner))
 }
 
-pub proof fn new_state_has_no_loop() { claim State {}.structure.has_no_loop() }
+// Whether every appearance, even one in the trash, joins two items that its outline has.
+pub spec fn State.has_no_loose_end(self) -> Bool {
+  every key: Key {
+    if @structure.appearances.row(key) is some(row) {
+      @items.row((key.0, row.parent)) is not none and @items.row((key.0, row.item)) is not none
+    }
+  }
+}
+
+// Whether all that was live still exists, if its outline does.
+spec fn keeps_whats_live(before: State, after: State) -> Bool {
+  every key: Key {
+    if after.outlines.row(key.0) is not none {
+      (if before.structure.is_live(key) { after.structure.appearances.row(key) is not none })
+        and if before.structure.contains(key.0, key.1) and before.items.row(key) is not none {
+          after.items.row(key) is not none
+        }
+    }
+  }
+}
+
+pub proof fn new_state_is_sound() {
+  claim State {}.structure.has_no_loop()
+  claim State {}.has_no_loose_end()
+}
 
 pub const database = saved_state.Database<State>.new()
 
@@ -65,9 +89,11 @@ pub State is saved_state.Stored {
     guard_contents(before, after, edit tx)
     guard_quotas(before, after, edit tx)
 
-    // No route, including any that's added later, puts a branch inside itself.
+    // These hold for every route, including any that's added later.
     if not tx.skips_proof {
       proved require if before.structure.has_no_loop() { after.structure.has_no_loop() }
+      proved require if before.has_no_loose_end() { after.has_no_loose_end() }
+      proved require keeps_whats_live(before, after)
     }
   }
 }
@@ -138,10 +164,30 @@ fn guard_contents(before: State, after: State, edit tx: Tx) {
     before.structure.appearances,
     ((outline, _), _, row) => {
       appearance = row else return true
-      after.items.has((outline, appearance.parent)) and after.items.has((outline, appearance.item))
+      after.has_both_ends(outline, appearance)
     },
   )
   tx.guard_rule("an appearance joins two items of its own outline", joins_own_items)
+
+  // Each outline that has lost an item is searched once, however many it has lost.
+  var shrunk = Set<Text>()
+  _ = after.items.all_changes(before.items, ((outline, _), _, row) => {
+    if row is none { shrunk.add(outline) }
+    true
+  })
+
+  keeps_named_items = shrunk.all(outline => {
+    after.structure.appearances.all()
+      .under(outline)
+      .values()
+      .all(it => after.has_both_ends(outline, it))
+  })
+
+  tx.guard_rule("an item stays while an appearance names it", keeps_named_items)
+}
+
+fn State.has_both_ends(self, outline: Str, appearance: Appearance) -> Bool {
+  @items.has((outline, appearance.parent)) and @items.has((outline, appearance.item))
 }
 
 fn guard_quotas(before: State, after: State, edit tx: Tx) {

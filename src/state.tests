@@ -1,7 +1,7 @@
 // These tests break each rule in `State.rules` on purpose. The routes never do, so nothing else
 // would notice if a rule were weakened.
 import ./change { Delete }
-import ./structure { Appearance, Deletion }
+import ./structure { Deletion }
 
 // An outline "plan", whose members are named for their roles.
 fn sample() -> State {
@@ -63,6 +63,17 @@ test "only an owner restores an appearance or removes it for good" {
 
 test "an appearance joins two items of its own outline" {
   expect who_may(state => show(edit state, "second", "missing")) == ""
+}
+
+test "an item stays while an appearance names it, even from the trash" {
+  expect who_may(state => state.items.remove(("plan", each("plan", "task")))) == ""
+  expect who_may(state => remove_task(edit state, ["first"])) == ""
+  expect who_may(state => remove_task(edit state, ["first", "deleted"])) == "owner"
+}
+
+fn remove_task(edit state: State, appearances: [Str]) {
+  state.items.remove(("plan", "task"))
+  for id in appearances { state.structure.remove(("plan", id)) }
 }
 
 test "an editor's gathered change stays until an owner removes it" {

@@ -104,8 +104,21 @@ fn remove_deleted(edit state: State, outline: Str) {
 
   claim identical(state, State { ..old state, items: state.items, structure: state.structure })
   claim if (old state).structure.has_no_loop() { state.structure.has_no_loop() }
+  claim if (old state).has_no_loose_end() { state.has_no_loose_end() }
 
   live = state.structure.branch(outline).items
+  prove every key: Key {
+    if key.0 == outline
+        and state.structure.is_live(key)
+        and state.structure.appearances.row(key) is some(row) {
+      live.has(row.item)
+    }
+  } by {
+    if state.structure.appearances.row(key) is some(row) {
+      structure.contains_child(state.structure, outline, row.parent, row.item)
+    }
+  }
+
   rows = state.structure.appearances.all().under(outline).to_list()
   for done, (key, appearance) in rows {
     invariant every each: Key {
