@@ -23,6 +23,8 @@ pub fn add_routes(edit router: http.Router<Text>) {
 
 fn submit(caller: SignedIn<Text>, request: Request, outline: Str, change: Change) -> Response {
   database.write(request, caller, (state, tx) => {
+    claim effects.is_as_asked(old state, state, outline, change)
+
     visit = access.enter(state, tx.user_id, outline, :change)
     match apply_or_gather(edit state, edit tx, visit, change) {
       :applied(applied) => http.json_of(200, applied)
@@ -43,7 +45,13 @@ pub fn apply_or_gather(edit state: State, edit tx: Tx, visit: Visit, change: Cha
   claim if succeeds { (result is :gathered(_)) == is_late }
   claim if is_late and targets.has_known_ids(old state, visit.outline(), change) { succeeds }
 
-  // It's kept whole, in an entry of its own, and nothing else changes.
+  // Applying one does just what it asks.
+  claim effects.is_as_asked(old state, state, visit.outline(), change)
+  claim if succeeds and not is_late and change is :delete(it) {
+    effects.is_one_deletion(old state, state, visit.key(it.appearance))
+  }
+
+  // A change that's gathered is kept whole, in an entry of its own, and nothing else changes.
   claim if succeeds and result is :gathered(id) {
     (old state).recovery.row(visit.key(id)) is none
       and state.entry_at(visit.key(id))?.change == change

@@ -59,3 +59,9 @@ pub spec fn is_as_asked(was: State, now: State, outline: Text, change: Change) -
       and (if is_trashed(was, now, key) { asks_to_trash(was, outline, change, key) })
   }
 }
+
+pub spec fn rewords_and_trashes_nothing(was: State, now: State) -> Bool {
+  every key: Key {
+    not is_reworded(was, now, key) and not is_trashed(was, now, key)
+  }
+}

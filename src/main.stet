@@ -16,12 +16,18 @@ import ./branches
 import ./editing
 import ./outlines
 import ./recovery
+import ./saving
 import ./state { database }
 import ./team
 import ./trash
 
 // An outline's text can only be read for someone on its team.
 claim never uses private_rows.read_as except [access.enter]
+
+// Only the two routes that apply an editor's change may alter a text or put something in the trash.
+// Each claims that it does so only as the change asks.
+claim never uses saved_state.Database.write except [saving.write, editing.submit, recovery.apply]
+claim never uses saved_state.Database.change
 
 fn add_routes(edit router: http.Router<Text>) {
   accounts.add_routes(edit router)

@@ -6,6 +6,7 @@ import server/verbs { Verbs }
 import ./access
 import ./item { Item, ItemText }
 import ./paging { Page, Wanted }
+import ./saving
 import ./state { database, Outline, Role }
 
 pub fn add_routes(edit router: http.Router<Text>) {
@@ -18,7 +19,7 @@ data NewOutline is Json { title: ItemText }
 data OutlineView is Json { id: Text, title: Text, role: Role }
 
 fn create(caller: SignedIn<Text>, request: Request, new: NewOutline) -> Response {
-  database.write(request, caller, (state, tx) => {
+  saving.write(request, caller, (state, tx) => {
     id = tx.new_id()
     state.outlines.insert(id, Outline { creator: tx.user_id })
     state.roles.insert((id, tx.user_id), :owner)
@@ -38,7 +39,7 @@ fn list(caller: SignedIn<Text>, request: Request, wanted: Wanted) -> Page<Outlin
 }
 
 fn remove(caller: SignedIn<Text>, request: Request, outline: Str) -> Response {
-  database.write(request, caller, (state, tx) => {
+  saving.write(request, caller, (state, tx) => {
     _ = access.enter(state, tx.user_id, outline, :manage)
     state.outlines.remove(outline)
     _ = state.roles.remove_range(:under(outline))

@@ -6,7 +6,9 @@ import server/verbs { Verbs }
 import ./access { Visit }
 import ./change { Change }
 import ./editing
+import ./effects
 import ./paging { Page, Wanted }
+import ./saving
 import ./state { database, Gathered, State }
 import ./targets
 
@@ -34,6 +36,11 @@ fn list(caller: SignedIn<Text>, request: Request, outline: Str, wanted: Wanted) 
 // If the change is refused, nothing is saved, so it stays in the list.
 fn apply(caller: SignedIn<Text>, request: Request, outline: Str, entry: Str) -> Response {
   database.write(request, caller, (state, tx) => {
+    claim if succeeds {
+      (old state).entry_at((outline, entry)) is some(gathered)
+        and effects.is_as_asked(old state, state, outline, gathered.change)
+    }
+
     visit = access.enter(state, tx.user_id, outline, :manage)
     change = take_entry(edit state, visit, entry).change
     if targets.has_deleted_target(state, visit, change) {
@@ -45,7 +52,7 @@ fn apply(caller: SignedIn<Text>, request: Request, outline: Str, entry: Str) -> 
 }
 
 fn dismiss(caller: SignedIn<Text>, request: Request, outline: Str, entry: Str) -> Response {
-  database.write(request, caller, (state, tx) => {
+  saving.write(request, caller, (state, tx) => {
     visit = access.enter(state, tx.user_id, outline, :manage)
     _ = take_entry(edit state, visit, entry)
     http.empty(204)

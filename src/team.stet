@@ -5,6 +5,7 @@ import server/http { Request, Response, SignedIn }
 import server/members { Members }
 import server/verbs { Verbs }
 import ./access
+import ./saving
 import ./state { database, Role }
 
 pub fn add_routes(edit router: http.Router<Text>) {
@@ -36,7 +37,7 @@ data NewRole is Json { name: Text, role: Role }
 
 // Adds someone to the team, or gives them another role.
 fn set_role(caller: SignedIn<Text>, request: Request, outline: Str, new: NewRole) -> Response {
-  database.write(request, caller, (state, tx) => {
+  saving.write(request, caller, (state, tx) => {
     _ = access.enter(state, tx.user_id, outline, :manage)
     member = tx.members.by_name(new.name) else fail error.not_found("Nobody has that name.")
     state.roles.put((outline, member.id), new.role)
@@ -45,7 +46,7 @@ fn set_role(caller: SignedIn<Text>, request: Request, outline: Str, new: NewRole
 }
 
 fn remove(caller: SignedIn<Text>, request: Request, outline: Str, member: Str) -> Response {
-  database.write(request, caller, (state, tx) => {
+  saving.write(request, caller, (state, tx) => {
     _ = access.enter(state, tx.user_id, outline, access.action_to_remove(tx.user_id, member))
     _ = error.found(state.roles.get((outline, member)))
     state.roles.remove((outline, member))

@@ -7,6 +7,7 @@ import ./access
 import ./change { Place }
 import ./editing { Applied }
 import ./paging { Page, Wanted }
+import ./saving
 import ./state { database, Key, State }
 import ./structure { Appearance }
 import ./targets
@@ -51,7 +52,7 @@ fn restore(
   appearance: Str,
   body: Restore,
 ) -> Response {
-  database.write(request, caller, (state, tx) => {
+  saving.write(request, caller, (state, tx) => {
     visit = access.enter(state, tx.user_id, outline, :manage)
     deleted = visit.appearance(state, appearance)
     if not deleted.is_in_trash() {
@@ -70,7 +71,7 @@ fn restore(
 }
 
 fn empty(caller: SignedIn<Text>, request: Request, outline: Str) -> Response {
-  database.write(request, caller, (state, tx) => {
+  saving.write(request, caller, (state, tx) => {
     _ = access.enter(state, tx.user_id, outline, :manage)
     remove_deleted(edit state, outline)
     http.empty(204)

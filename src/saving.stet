@@ -1,0 +1,30 @@
+// How a route saves, unless it applies an editor's change.
+import server/http { Request, Response, SignedIn }
+import server/saved_state
+import ./effects
+import ./state { database, State }
+
+// This is `database.write`, for a route that has to prove that it alters no text and puts nothing
+// in the trash.
+pub inline fn write(
+  request: Request,
+  caller: SignedIn<Text>,
+  work: saved_state.Edit<State, Response>,
+) -> Response {
+  database.write(request, caller, (state, tx) => run_without_edits(edit state, edit tx, work))
+}
+
+inline fn run_without_edits(
+  edit state: State,
+  edit tx: saved_state.Tx,
+  work: saved_state.Edit<State, Response>,
+) -> Response {
+  spec was = state
+  reply = work(edit state, edit tx)
+  holds(proof_only(effects.rewords_and_trashes_nothing(was, state)))
+  reply
+}
+
+fn holds(fact: ProofOnly<Bool>) {
+  proved require fact
+}
