@@ -4,9 +4,46 @@ part proofs/progress
 
 import graph { Graph }
 import ./item { Status }
-import ./structure { Levels }
+import ./structure { Branch, Levels, Structure }
 
 pub data Progress { done: Int, total: Int }
+
+// The graph that leads from each of a branch's items to its children.
+pub fn contents_of(branch: Branch) -> Graph {
+  require branch.children.size == branch.items.size
+  claim result.node_count == branch.items.size
+  claim every parent in 0..result.node_count {
+    every child in 0..result.node_count {
+      has_child(result, parent, child) == lists_child(branch, parent, child)
+    }
+  }
+
+  var edges = List<(Int, Int)>()
+  for parent, children in branch.children {
+    invariant every (from, to) in edges { lists_child(branch, from, to) }
+    invariant every from in 0..parent {
+      every to in 0..branch.items.size {
+        if lists_child(branch, from, to) { edges.has((from, to)) }
+      }
+    }
+
+    spec earlier = edges
+    for done, (_, child) in children {
+      invariant earlier.is_prefix_of(edges)
+      invariant every (from, to) in edges { lists_child(branch, from, to) }
+      invariant every i in 0..done {
+        every to in 0..branch.items.size {
+          if children[i].1.item == branch.items.keys()[to] { edges.has((parent, to)) }
+        }
+      }
+
+      number = branch.items.position(child.item) else panic("a branch has its items' children")
+      edges.push((parent, number))
+    }
+  }
+
+  Graph.from_edges(branch.items.size, edges) else panic("every edge joins two of the items")
+}
 
 // Counts the tasks below the item `top`. Adding up its children's counts would be quicker, but
 // would count a mirrored task twice.
@@ -37,6 +74,14 @@ pub fn count_below(contents: Graph, statuses: [Status], top: Size) -> Progress {
 }
 
 // ## The terms that the claims use
+
+pub spec fn lists_child(branch: Branch, parent: Int, child: Int) -> Bool {
+  0 <= parent < branch.children.size
+    and 0 <= child < branch.items.size
+    and any (_, appearance) in branch.children[parent] {
+      appearance.item == branch.items.keys()[child]
+    }
+}
 
 pub spec fn has_child(contents: Graph, parent: Int, child: Int) -> Bool {
   0 <= parent < contents.node_count

@@ -91,6 +91,10 @@ pub spec fn Structure.contains(self, top: Text, item: Text) -> Bool {
   any levels: Levels { @leads_to(top, item, levels.count) }
 }
 
+pub spec fn Structure.is_below(self, top: Text, item: Text) -> Bool {
+  item != top and @contains(top, item)
+}
+
 // Whether the appearance at `key` can be reached from its outline's root.
 pub spec fn Structure.is_live(self, key: Key) -> Bool {
   @appearances.row(key) is some(row) and row.deletion is none and @contains(key.0, row.parent)
@@ -201,7 +205,7 @@ pub data Branch { items: Set<Text>, children: List<List<(Key, Appearance)>> }
 
 pub fn Structure.branch(self, top: Text) -> Branch {
   claim every item: Text { result.items.has(item) == @contains(top, item) }
-  claim result.items.keys().first() == top
+  claim result.items.keys().first() == top and is_closed(self, result.items.keys())
   claim result.children.size == result.items.size
   claim every number, item in result.items.keys() { @has_children(item, result.children[number]) }
 

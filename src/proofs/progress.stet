@@ -86,3 +86,90 @@ proof fn counts_each_once(found: [u32], wanted: [Bool]) {
     )
   }
 }
+
+// Whether `contents` has the stored links between the items `ids`, which have no other children.
+pub spec fn is_copy_of(contents: Graph, stored: Structure, ids: [Text]) -> Bool {
+  contents.node_count == ids.size and structure.is_closed(stored, ids) and every a in 0..ids.size {
+    every b in 0..ids.size {
+      has_child(contents, a, b) == stored.has_child(ids[a], ids[b])
+        and (ids[a] == ids[b]) == (a == b)
+    }
+  }
+}
+
+proof fn has_same_paths(
+  contents: Graph,
+  stored: Structure,
+  ids: [Text],
+  top: Int,
+  node: Int,
+  levels: Int,
+) {
+  require is_copy_of(contents, stored, ids), 0 <= top < ids.size, 0 <= node < ids.size
+  decreases levels
+  claim leads_to(contents, top, node, levels) == stored.leads_to(ids[top], ids[node], levels)
+
+  if levels > 0 {
+    prove every parent in 0..ids.size {
+      leads_to(contents, top, parent, levels - 1)
+        == stored.leads_to(ids[top], ids[parent], levels - 1)
+    } by {
+      has_same_paths(contents, stored, ids, top, parent, levels - 1)
+    }
+
+    prove every parent: Text {
+      if stored.leads_to(ids[top], parent, levels - 1) { ids.has(parent) }
+    } by {
+      structure.descent_misses_nothing(stored, ids, ids[top], parent, levels - 1)
+    }
+  }
+}
+
+pub proof fn has_same_below(contents: Graph, stored: Structure, ids: [Text], top: Int) {
+  require is_copy_of(contents, stored, ids), 0 <= top < ids.size
+  claim every node in 0..ids.size {
+    is_below(contents, top, node) == stored.is_below(ids[top], ids[node])
+  }
+
+  prove every node in 0..ids.size {
+    every levels: Levels {
+      leads_to(contents, top, node, levels.count)
+        == stored.leads_to(ids[top], ids[node], levels.count)
+    }
+  } by {
+    has_same_paths(contents, stored, ids, top, node, levels.count)
+  }
+}
+
+pub spec fn is_count_of(
+  stored: Structure,
+  ids: [Text],
+  statuses: [Status],
+  top: Int,
+  counts: Progress,
+) -> Bool {
+  0 <= top < ids.size
+    and statuses.size == ids.size
+    and counts.total == range_list(0, ids.size)
+      .count(node => stored.is_below(ids[top], ids[node]) and statuses[node] != :heading)
+    and counts.done == range_list(0, ids.size)
+      .count(node => stored.is_below(ids[top], ids[node]) and statuses[node] == :done)
+}
+
+pub proof fn graph_counts_stored_tasks(
+  contents: Graph,
+  stored: Structure,
+  ids: [Text],
+  statuses: [Status],
+  top: Int,
+  counts: Progress,
+) {
+  require is_copy_of(contents, stored, ids), 0 <= top < ids.size, statuses.size == ids.size
+  require counts.total == range_list(0, statuses.size)
+    .count(node => is_below(contents, top, node) and statuses[node] != :heading)
+  require counts.done == range_list(0, statuses.size)
+    .count(node => is_below(contents, top, node) and statuses[node] == :done)
+  claim is_count_of(stored, ids, statuses, top, counts)
+
+  has_same_below(contents, stored, ids, top)
+}

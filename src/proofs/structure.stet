@@ -224,7 +224,7 @@ proof fn cut_leaves_the_rest(was: Structure, now: Structure, parent: Text, child
 }
 
 // Whether a list has all its members' children.
-spec fn is_closed(structure: Structure, found: [Text]) -> Bool {
+pub spec fn is_closed(structure: Structure, found: [Text]) -> Bool {
   every parent in found {
     every child: Text {
       if structure.has_child(parent, child) { found.has(child) }
@@ -232,7 +232,7 @@ spec fn is_closed(structure: Structure, found: [Text]) -> Bool {
   }
 }
 
-proof fn descent_misses_nothing(
+pub proof fn descent_misses_nothing(
   structure: Structure,
   found: [Text],
   top: Text,
