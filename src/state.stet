@@ -151,7 +151,11 @@ fn guard_permissions(before: State, after: State, edit tx: Tx) {
 }
 
 fn guard_contents(before: State, after: State, edit tx: Tx) {
+  // These outlines have lost an item. They're noted on the way, since each pass over a large change
+  // holds up the other writers.
+  var shrunk = Set<Text>()
   is_filed_right = after.items.all_changes(before.items, ((outline, _), _, row) => {
+    if row is none { shrunk.add(outline) }
     row is none or row?.owner == outline
   })
     and after.recovery.all_changes(before.recovery, ((outline, _), _, row) => {
@@ -168,13 +172,6 @@ fn guard_contents(before: State, after: State, edit tx: Tx) {
     },
   )
   tx.guard_rule("an appearance joins two items of its own outline", joins_own_items)
-
-  // Each outline that has lost an item is searched once, however many it has lost.
-  var shrunk = Set<Text>()
-  _ = after.items.all_changes(before.items, ((outline, _), _, row) => {
-    if row is none { shrunk.add(outline) }
-    true
-  })
 
   keeps_named_items = shrunk.all(outline => {
     after.structure.appearances.all()
