@@ -112,7 +112,8 @@ fn guard_permissions(before: State, after: State, edit tx: Tx) {
       is_leaving or acting_role(before, outline, tx.user_id) == :owner
     })
 
-  tx.guard_rule("only an owner changes the team or removes the outline", is_by_owner)
+  kept_team = tx.keeps_rule("only an owner changes the team or removes the outline", is_by_owner)
+  proved require kept_team
 
   is_by_editor = after.items.all_changes(before.items, ((outline, _), _, _) => {
     acting_role(before, outline, tx.user_id) is some(:owner | :editor)
@@ -139,7 +140,9 @@ fn guard_permissions(before: State, after: State, edit tx: Tx) {
     if old_row is none { role is some(:owner | :editor) } else { row is none and role == :owner }
   })
 
-  tx.guard_rule("an editor's gathered change stays until an owner removes it", is_kept_for_owner)
+  kept_recovery =
+    tx.keeps_rule("an editor's gathered change stays until an owner removes it", is_kept_for_owner)
+  proved require kept_recovery
 
   has_owner = after.roles.all_changes(before.roles, ((outline, _), old_role, _) => {
     old_role != :owner
@@ -162,7 +165,8 @@ fn guard_contents(before: State, after: State, edit tx: Tx) {
       row is none or row?.owner == outline
     })
 
-  tx.guard_rule("a row belongs to the outline that it's in", is_filed_right)
+  kept_filing = tx.keeps_rule("a row belongs to the outline that it's in", is_filed_right)
+  proved require kept_filing
 
   joins_own_items = after.structure.appearances.all_changes(
     before.structure.appearances,
