@@ -23,6 +23,14 @@ pub fn enter(state: State, member: Str, outline: Str, action: Action) -> Visit {
   claim succeeds == (state.roles.get((outline, member)) is some(held) and may(held, action))
   claim if succeeds { result.reader.owner == outline }
 
+  // These don't rest on `may`, so they'd catch a slip in its table.
+  claim match state.roles.get((outline, member)) {
+    none => fails error.Error { status: 404, .. }
+    some(:viewer) => succeeds == (action == :view)
+    some(:editor) => succeeds == (action != :manage)
+    some(:owner) => succeeds
+  }
+
   role = error.found(state.roles.get((outline, member)))
   if not may(role, action) {
     fail error.forbidden("Your role doesn't allow that.", code: "not_allowed")

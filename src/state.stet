@@ -70,6 +70,18 @@ spec fn keeps_whats_live(before: State, after: State) -> Bool {
   }
 }
 
+// Whether an outline that was removed has taken all its rows with it.
+spec fn removes_outlines_whole(before: State, after: State) -> Bool {
+  every key: Key {
+    if before.outlines.row(key.0) is not none and after.outlines.row(key.0) is none {
+      after.roles.row(key) is none
+        and after.items.row(key) is none
+        and after.structure.appearances.row(key) is none
+        and after.recovery.row(key) is none
+    }
+  }
+}
+
 pub proof fn new_state_is_sound() {
   claim State {}.structure.has_no_loop()
   claim State {}.has_no_loose_end()
@@ -94,6 +106,7 @@ pub State is saved_state.Stored {
       proved require if before.structure.has_no_loop() { after.structure.has_no_loop() }
       proved require if before.has_no_loose_end() { after.has_no_loose_end() }
       proved require keeps_whats_live(before, after)
+      proved require removes_outlines_whole(before, after)
     }
   }
 }
