@@ -272,7 +272,6 @@ proof fn kept_path(was: Structure, now: Structure, top: Text, item: Text, levels
       }
     } by {
       kept_path(was, now, top, above, levels - 1)
-      has_levels(was, top, above, Levels { count: levels - 1 })
     }
   }
 }
