@@ -22,6 +22,8 @@
 6. Only its team sees an outline, only its editors and owners change it, and only its owners restore
    a branch.
 7. A change that was acknowledged survives a crash.
+8. Emptying the trash leaves all that's live as it was.
+9. An item exists for as long as any appearance names it, even one in the trash.
 
 ## Other rules
 - An owner adds someone to a team by their account's name, and they aren't asked first.

@@ -85,21 +85,49 @@ by one member, and in each outline 1,000 members, 10,000 appearances (counting t
 
 ## What's proved, and what isn't
 
-**Proved,** taking the store's tables at their word:
-- No request puts a branch inside itself. Placing a branch is refused for that reason only when the
-  new parent really is within it.
-- Deleting one appearance changes no other. Its item keeps all that was below it, and the other
-  places where that item appears can still be reached.
-- Given a branch's items and links, a total counts each task below exactly once. Reading those from
-  the store, and putting the total in the reply, are only tested.
-- A different text is accepted exactly when it comes with the current version.
-- A change that's gathered adds an entry to the recovery list, and leaves the items and appearances
-  as they were. Which changes are gathered, and what the entry holds, are only tested.
+The proofs take the store's tables at their word. They stop at the values that a handler works with,
+so reading a request, signing in, and a reply's status and JSON are only tested.
 
-**Checked on every save:** only editors and owners change an outline, and only owners restore,
-clear the recovery list or change the team. So are the quotas.
+**Proved for every route,** including any that's added later:
+- No request puts a branch inside itself, or leaves an appearance that names a missing item.
+- Nothing that can be reached from the root is removed for good, unless its whole outline is. A
+  removed outline leaves no items, appearances, roles or gathered changes behind.
+- A text changes only by a `rewrite` of that item, sent or gathered, that has its current version.
+  Every earlier copy is then stale.
+- An appearance goes to the trash only by a `delete` of it, or a `delete_everywhere` of its item.
+- A change that's about something deleted is never applied.
+- Only an owner removes an outline or changes its team, though anyone may leave. A gathered change
+  stays as it is until an owner removes it.
 
-**Only tested:** everything else. That includes the order of siblings, restoring and emptying the
-trash, keeping teams from reading each other's outlines, editors who act at once, and surviving
-crashes. Random changes are compared with a plain model, and test/largest.py and
+**Proved of one step,** before the save, which a quota may still refuse:
+- **Placing.** A branch is refused as inside itself exactly when its new parent is within it. No
+  other appearance changes, apart from its position number. The order of siblings is only tested.
+- **Deleting.** A `delete` of a live appearance succeeds, puts it in the trash and changes nothing
+  else. Its item keeps all that was below it, and the item's other places can still be reached. That
+  `delete_everywhere` misses none is only tested.
+- **Editing.** A `rewrite` of a live item with the current version succeeds. A change to the shared
+  item alters no appearance, and a change to an appearance alters no item. What the other kinds of
+  change do beyond that is only tested.
+- **Gathering.** A change whose ids are known is gathered exactly when it's about something deleted,
+  and isn't a deletion that's done already. A new entry holds that same change, and nothing else is
+  altered. The entry's `by` and `at`, listing it, and that applying it takes effect are only tested.
+- **Emptying the trash.** It removes exactly the outline's items and appearances that can't be
+  reached from its root. The rest are unchanged, and can still be reached.
+- **Totals.** A branch lists its own item and each one that the stored appearances put below it,
+  once, with its stored text and status. Each item's `total` and `done` count each task below it
+  exactly once. Its `children` are only tested.
+- **Roles.** The check that a route starts with lets in exactly the roles that may view, change or
+  manage, and gives 404 to anyone who isn't on the team. Only that check can unlock an outline's
+  texts. That each route asks it for the right role is tested.
+
+**Checked on every save,** and not proved: only editors and owners change an outline's items and
+appearances, only owners restore an appearance or remove one for good, an outline keeps an owner,
+and the quotas. The first of those is also what would stop a change from reaching another team's
+outline if two ids were ever the same.
+
+**Only tested:** everything else. That includes restoring, editors who act at once, and that no
+reply to an outsider depends on what's in an outline, for which timing isn't compared. Random
+changes, restores and emptyings of the trash are compared with a plain model. Crashes, power losses
+and disk faults are simulated while the server adds, mirrors, moves, rewrites, completes, deletes,
+gathers, restores, applies or dismisses an entry, and empties the trash. test/largest.py and
 slow/most_mirrored.sh run the largest outlines through the built server.
