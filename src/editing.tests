@@ -162,6 +162,22 @@ test "a text changes in every appearance, unless its editor hasn't seen the late
   })
 }
 
+test "a change that carries no text doesn't let its sender overwrite one that they haven't seen" {
+  with_server(() => {
+    ann = start_plan("ann")
+    bo = ann.invite("bo", "editor")
+    a = ann.add(ann.root, "a")
+    _ = bo.rewrite(a.item, "bo", 1)
+
+    // Ann's copy still says "a". Her client keeps any version that a reply gives it.
+    reply = if each(true, false) { ann.complete(a.item) } else { ann.convert(a.item, task: false) }
+    expect reply.status() == 200
+    version = if reply.contains("text_version") { reply.int_at("text_version") } else { 1 }
+    expect ann.rewrite(a.item, "ann", version).status() == 409
+    expect ann.drawing() == "bo"
+  })
+}
+
 test "when two editors rewrite the same text, only one succeeds" {
   with_server(() => {
     ann = start_plan("ann")
