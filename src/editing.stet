@@ -90,6 +90,14 @@ pub fn apply(edit state: State, edit tx: Tx, visit: Visit, change: Change) -> Ap
     succeeds and state.item_at(visit.key(it.item))?.text == it.text
   }
 
+  // A version lets its holder replace a text, so it's only told to someone who has that text.
+  claim if succeeds and result.text_version is some(version) {
+    change is :rewrite(it)
+      and state.item_at(visit.key(result.item)) is some(item)
+      and item.text == it.text
+      and item.text_version == version
+  }
+
   // A change is to the shared item or to its appearances, and only `add` is to both.
   claim match change {
     :add(_) => true
