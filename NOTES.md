@@ -18,7 +18,8 @@
 2. Deleting one appearance leaves all the others whole.
 3. A task counts exactly once in the total of any branch above it, however many paths lead to it.
 4. An edit to something deleted isn't lost, and changes nothing. It goes to the recovery list.
-5. Nobody overwrites text that they haven't seen.
+5. Nobody overwrites text that they haven't seen, so a version is only told to someone who has its
+   text.
 6. Only its team sees an outline, only its editors and owners change it, and only its owners restore
    a branch.
 7. A change that was acknowledged survives a crash.

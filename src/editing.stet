@@ -126,11 +126,17 @@ pub fn apply(edit state: State, edit tx: Tx, visit: Visit, change: Change) -> Ap
       Applied { item, appearance }
     }
     :rewrite(Rewrite { item, text, text_version }) => {
-      edit_item(edit state, visit, item, it => it.rewrite(text, text_version))
+      rewritten = edit_item(edit state, visit, item, it => it.rewrite(text, text_version))
+      Applied { item, text_version: rewritten.text_version }
     }
-    :complete(Complete { item, done }) =>
-      edit_item(edit state, visit, item, it => it.set_done(done))
-    :convert(Convert { item, task }) => edit_item(edit state, visit, item, it => it.convert(task))
+    :complete(Complete { item, done }) => {
+      _ = edit_item(edit state, visit, item, it => it.set_done(done))
+      Applied { item }
+    }
+    :convert(Convert { item, task }) => {
+      _ = edit_item(edit state, visit, item, it => it.convert(task))
+      Applied { item }
+    }
     :delete(Delete { appearance }) => {
       item = visit.appearance(state, appearance).item
       state.structure.delete(visit.key(appearance), deletion_by(tx))
@@ -170,14 +176,15 @@ fn move(edit state: State, visit: Visit, id: Str, parent: Str, spot: Spot) -> Ap
   Applied { item: appearance.item, appearance: id }
 }
 
+// Returns the item as it's now stored.
 fn edit_item<E>(
   edit state: State,
   visit: Visit,
   id: Str,
   make_edit: fn(edit Item) fails E,
-) -> Applied {
+) -> Item {
   var item = visit.item(state, id)
   make_edit(edit item)
   state.items.put(visit.key(id), Private(visit.outline(), item))
-  Applied { item: id, text_version: item.text_version }
+  item
 }
