@@ -74,3 +74,23 @@ test "the trash comes in pages, with the latest first" {
     expect second.json_at("next") == "null"
   })
 }
+
+test "the trash is in the order of deletion, even if the clock stands still or is set back" {
+  with_server(() => {
+    ann = start_plan("ann")
+    outer = ann.add(ann.root, "outer")
+    inner = ann.add(outer.item, "inner")
+    _ = ann.remove(inner.appearance)
+
+    // After a small step back, the store gives both deletions the same time.
+    scenarios.move_clock(each(-1s, -1h))
+    _ = ann.remove(outer.appearance)
+
+    // So an owner can undo them by going down the list.
+    for appearance in ann.listed("trash", "appearance") {
+      expect ann.restore(appearance).status() == 200
+    }
+
+    expect ann.drawing() == "outer(inner)"
+  })
+}
