@@ -1,7 +1,7 @@
 // Takes random steps on both the server and the model, and compares them after each one. A step may
 // name anything that ever existed, as one from a stale copy would.
 import random { Rng }
-import server/scenarios { Reply, kill, start }
+import server/scenarios { Reply, kill, move_clock, start }
 import ./model { Beside, Model, Step, Thing }
 import ./scenes { Plan, start_plan, with_server }
 
@@ -125,8 +125,12 @@ fn expect_same(plan: Plan, ids: Ids, model: Model, top: Int) {
 
 fn expect_same_lists(plan: Plan, ids: Ids, model: Model, gathered: [(Text, Step)]) {
   expect plan.listed("recovery", "id") == gathered.map(((entry, _)) => entry)
-  expect plan.listed("trash", "appearance").sorted()
-    == model.trash().map(line => ids.lines[line.number]).sorted()
+
+  // The latest is first. Those that one step deleted may come in any order.
+  listed = plan.listed("trash", "appearance")
+  deleted_in = Map.of(model.trash(), line => (ids.lines[line.number], line.deleted_in))
+  expect listed.sorted() == deleted_in.keys().sorted()
+  expect listed.map(id => deleted_in[id]).reversed().is_sorted()
 }
 
 test "the server agrees with the model" with scenarios {
@@ -174,6 +178,9 @@ test "the server agrees with the model" with scenarios {
         if reply.status() == 200 { ids.record(step, reply) }
         if reply.status() == 202 { gathered.push((reply.text_at("recovery"), step)) }
       }
+
+      // No order may rest on the clock, which can stand still or go back.
+      if turn % 10 == 0 { move_clock([1h, -30s, -10m][turn / 10 % 3]) }
 
       if turn == 100 {
         kill()

@@ -10,17 +10,19 @@ pub data Thing {
   is_gone: Bool = false,
 }
 
+// `deleted_in` is the number of the step that put it in the trash.
 pub data Line {
   number: Int,
   parent: Int,
   item: Int,
   is_collapsed: Bool = false,
   is_deleted: Bool = false,
+  deleted_in: Int = 0,
   is_gone: Bool = false,
 }
 
 // `lines` is in reading order, among those with the same parent.
-pub data Model { things: List<Thing>, lines: List<Line> = [] }
+pub data Model { things: List<Thing>, lines: List<Line> = [], steps: Int = 0 }
 
 pub type Beside = nothing | before(Int) | after(Int)
 
@@ -62,6 +64,10 @@ fn Model.shows_line(self, number: Int) -> Bool {
 
 pub fn Model.trash(self) -> List<Line> {
   @lines.filter(line => line.is_deleted and not line.is_gone)
+}
+
+fn Line.delete(edit self, step: Int) {
+  if not @is_deleted { self = Line { ..self, is_deleted: true, deleted_in: step } }
 }
 
 fn Model.is_under(self, number: Int, parent: Int) -> Bool {
@@ -130,6 +136,7 @@ pub fn Model.names_something_gone(self, step: Step) -> Bool {
 }
 
 pub fn Model.perform(edit self, step: Step) -> Int {
+  @steps += 1
   if @names_something_gone(step) { return 404 }
 
   match step {
@@ -181,7 +188,7 @@ pub fn Model.perform(edit self, step: Step) -> Int {
     }
     :delete(line) => {
       if not @line(line).is_deleted and not @shows_line(line) { return 202 }
-      @lines[@index_of(line)].is_deleted = true
+      @lines[@index_of(line)].delete(@steps)
     }
     :delete_everywhere(item) => {
       if item == 0 { return 409 }
@@ -190,7 +197,7 @@ pub fn Model.perform(edit self, step: Step) -> Int {
       }
 
       for edit line in @lines {
-        if line.item == item { line.is_deleted = true }
+        if line.item == item { line.delete(@steps) }
       }
     }
   }
