@@ -139,7 +139,7 @@ pub fn apply(edit state: State, edit tx: Tx, visit: Visit, change: Change) -> Ap
     }
     :delete(Delete { appearance }) => {
       item = visit.appearance(state, appearance).item
-      state.structure.delete(visit.key(appearance), deletion_by(tx))
+      state.structure.delete(visit.key(appearance), new_deletion(edit tx))
       Applied { item, appearance }
     }
     :delete_everywhere(DeleteEverywhere { item }) => {
@@ -148,17 +148,16 @@ pub fn apply(edit state: State, edit tx: Tx, visit: Visit, change: Change) -> Ap
         fail error.conflict("The root can't be deleted.", code: "is_root")
       }
 
-      for key in state.structure.appearances_of(item) {
-        state.structure.delete(key, deletion_by(tx))
-      }
+      deletion = new_deletion(edit tx)
+      for key in state.structure.appearances_of(item) { state.structure.delete(key, deletion) }
 
       Applied { item }
     }
   }
 }
 
-fn deletion_by(tx: Tx) -> Deletion {
-  Deletion { by: team.name_of(tx.members, tx.user_id), at: tx.now }
+fn new_deletion(edit tx: Tx) -> Deletion {
+  Deletion { by: team.name_of(tx.members, tx.user_id), at: tx.now, id: tx.new_id() }
 }
 
 // Gives an item a new appearance.

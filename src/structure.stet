@@ -7,8 +7,9 @@ import graph
 import server/store
 import ./state { Key }
 
-// `by` is the name of whoever deleted it.
-pub data Deletion { by: Text, at: Moment }
+// `by` is the name of whoever deleted it. A later deletion has a greater `id`, though its `at` may
+// be the same or earlier. Those saved without an id are the oldest, and go by their times.
+pub data Deletion { by: Text, at: Moment, id: Text = "" }
 
 // What belongs to one appearance of an item, and not to the others.
 pub data Appearance {
@@ -25,14 +26,14 @@ pub fn Appearance.is_in_trash(self) -> Bool { @deletion is not none }
 pub data AppearanceIndexes {
   order: store.Index<(Text, Int)>,
   item: store.Index<Text>,
-  trash: store.Index<(Text, Moment)>,
+  trash: store.Index<(Text, Text, Moment)>,
 }
 
 pub AppearanceIndexes is store.Indexes<Key, Appearance> {
   fn add_keys(edit self, key: Key, appearance: Appearance) {
     @order.add((appearance.parent, appearance.position))
     if appearance.deletion is some(deletion) {
-      @trash.add((key.0, deletion.at))
+      @trash.add((key.0, deletion.id, deletion.at))
     } else {
       @item.add(appearance.item)
     }
