@@ -1,0 +1,23 @@
+import error
+import server/private_rows { Private }
+import ./access
+import ./change { DeleteEverywhere }
+import ./item { Item }
+import ./structure { Appearance, Deletion }
+
+test "another outline's item gets 404, whatever has become of it there" {
+  var state = State {}
+  state.roles.put(("own", "eve"), :owner)
+  state.items.put(("own", "own"), Private("own", Item { text: "" }))
+  for id in ["theirs", "task"] {
+    state.items.put(("theirs", id), Private("theirs", Item { text: "" }))
+  }
+
+  deletion = if each(false, true) { some(Deletion { by: "ann", at: Moment.epoch() }) } else { none }
+  line = Appearance { parent: "theirs", item: "task", deletion }
+  state.structure.place(("theirs", "line"), line, :last)
+
+  visit = access.enter(state, "eve", "own", :change)
+  change = Change.delete_everywhere(DeleteEverywhere { item: "task" })
+  expect has_deleted_target(state, visit, change) fails error.Error { status: 404, .. }
+}
