@@ -64,3 +64,11 @@ pub fn Visit.item(self, state: State, id: Str) -> Item {
 pub fn Visit.appearance(self, state: State, id: Str) -> Appearance {
   error.found(state.structure.appearances.get(@key(id)))
 }
+
+// Whether this request has found `item` in an outline that it was let in to: as its root, by its
+// id, or as the parent of an appearance.
+pub spec fn has_found(item: Text) -> Bool {
+  enter(outline: item) returned _
+    or Visit.item(id: item) returned _
+    or any Visit.appearance(_) returned found { found.parent == item }
+}

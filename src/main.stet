@@ -18,11 +18,18 @@ import ./outlines
 import ./recovery
 import ./saving
 import ./state { database }
+import ./structure { Structure }
 import ./team
 import ./trash
 
 // An outline's text can only be read for someone on its team.
 claim never uses private_rows.read_as except [access.enter]
+
+// These searches use indexes that span all outlines. Each starts only from an item that was found
+// in the caller's, so that how long a request takes can't tell them what's in another.
+claim before Structure.appearances_of(_, item) { access.has_found(item) }
+claim before Structure.is_within(_, item, _) { access.has_found(item) }
+claim before Structure.branch(_, top) { access.has_found(top) }
 
 // Only the two routes that apply an editor's change may alter a text or put something in the trash.
 // Each claims that it does so only as the change asks.
