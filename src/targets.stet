@@ -45,6 +45,7 @@ fn targets(state: State, visit: Visit, change: Change) -> List<Target> {
       [:appearance(delete.appearance)]
     }
     :delete_everywhere(delete) => {
+      _ = visit.item(state, delete.item)
       if state.structure.appearances_of(delete.item).is_empty() { return [] }
       [:item(delete.item)]
     }
