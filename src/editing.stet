@@ -12,7 +12,7 @@ import ./change {
 }
 import ./effects
 import ./item { Item }
-import ./state { database, Gathered, State }
+import ./state { database, Gathered, Key, State }
 import ./structure { Appearance, Deletion, Spot }
 import ./targets
 import ./team
@@ -84,6 +84,11 @@ pub fn apply(edit state: State, edit tx: Tx, visit: Visit, change: Change) -> Ap
     succeeds and effects.is_one_deletion(old state, state, visit.key(it.appearance))
   }
 
+  // Deleting an item everywhere leaves it under no parent.
+  claim if succeeds and change is :delete_everywhere(it) {
+    every parent: Text { not state.structure.has_child(parent, it.item) }
+  }
+
   // A rewrite from the latest copy succeeds.
   claim if change is :rewrite(it)
       and (old state).item_at(visit.key(it.item))?.text_version == it.text_version {
@@ -149,7 +154,18 @@ pub fn apply(edit state: State, edit tx: Tx, visit: Visit, change: Change) -> Ap
       }
 
       deletion = new_deletion(edit tx)
-      for key in state.structure.appearances_of(item) { state.structure.delete(key, deletion) }
+      keys = state.structure.appearances_of(item)
+      for done, key in keys {
+        invariant every each: Key {
+          if state.structure.appearances.row(each) is some(row)
+              and row.item == item
+              and row.deletion is none {
+            any i in done..keys.size { keys[i] == each }
+          }
+        }
+
+        state.structure.delete(key, deletion)
+      }
 
       Applied { item }
     }
