@@ -95,6 +95,17 @@ pub fn apply(edit state: State, edit tx: Tx, visit: Visit, change: Change) -> Ap
     succeeds and state.item_at(visit.key(it.item))?.text == it.text
   }
 
+  // Completing or reopening a task takes effect, and no status changes unless a change asks for it.
+  claim if succeeds and change is :complete(it) {
+    state.item_at(visit.key(it.item))?.status == if it.done { :done } else { :open }
+  }
+
+  claim every key: Key {
+    if effects.has_new_status(old state, state, key) {
+      effects.asks_for_status(visit.outline(), change, key)
+    }
+  }
+
   // A version lets its holder replace a text, so it's only told to someone who has that text.
   claim if succeeds and result.text_version is some(version) {
     change is :rewrite(it)

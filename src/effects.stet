@@ -52,6 +52,18 @@ pub spec fn is_fair_rewrite(
     and item.text_version > it.text_version
 }
 
+pub spec fn has_new_status(was: State, now: State, key: Key) -> Bool {
+  was.item_at(key) is some(old_item) and now.item_at(key)?.status != old_item.status
+}
+
+pub spec fn asks_for_status(outline: Text, change: Change, key: Key) -> Bool {
+  match change {
+    :complete(it) => key == (outline, it.item)
+    :convert(it) => key == (outline, it.item)
+    else => false
+  }
+}
+
 // Whether all the texts and deletions between two states are ones that `change` asked for.
 pub spec fn is_as_asked(was: State, now: State, outline: Text, change: Change) -> Bool {
   every key: Key {
