@@ -27,9 +27,7 @@ pub fn contents_of(branch: Branch) -> Graph {
       }
     }
 
-    spec earlier = edges
     for done, (_, child) in children {
-      invariant earlier.is_prefix_of(edges)
       invariant every i in 0..done {
         every to in 0..branch.items.size {
           if children[i].1.item == branch.items.keys()[to] { edges.has((parent, to)) }
