@@ -73,8 +73,9 @@ A change names things by id, so it means the same when it comes from a stale cop
 | `complete` | `item`, `done` | The shared item |
 | `convert` | `item`, `task` | The shared item, to a task or a heading |
 
-A 200 has the `item`, and its `appearance` or `text_version` if the change was to one of those. A 202
-has the `recovery` entry's id. To retry a write safely, send it with an `idempotency-key` header.
+A 200 has the `item`, and the `appearance` if the change was to one. Only a `rewrite` returns a
+`text_version`, and a new item's is 1. A 202 has the `recovery` entry's id. To retry a write safely,
+send it with an `idempotency-key` header.
 
 An error is `{error, message}`. The codes of a 409 include `inside_itself`, `stale_text`,
 `not_a_task`, `is_root`, `not_in_trash`, `parent_deleted` and `still_deleted`.
@@ -95,22 +96,27 @@ so reading a request, signing in, and a reply's status and JSON are only tested.
 - A text changes only by a `rewrite` of that item, sent or gathered, that has its current version.
   Every earlier copy is then stale.
 - An appearance goes to the trash only by a `delete` of it, or a `delete_everywhere` of its item.
-- A change that's about something deleted is never applied.
 - Only an owner removes an outline or changes its team, though anyone may leave. A gathered change
   stays as it is until an owner removes it.
+- A search for an item's appearances, or for all that's above or below it, starts only from an item
+  that was found in the caller's outline.
 
 **Proved of one step,** before the save, which a quota may still refuse:
 - **Placing.** A branch is refused as inside itself exactly when its new parent is within it. No
   other appearance changes, apart from its position number. The order of siblings is only tested.
 - **Deleting.** A `delete` of a live appearance succeeds, puts it in the trash and changes nothing
-  else. Its item keeps all that was below it, and the item's other places can still be reached. That
-  `delete_everywhere` misses none is only tested.
-- **Editing.** A `rewrite` of a live item with the current version succeeds. A change to the shared
-  item alters no appearance, and a change to an appearance alters no item. What the other kinds of
-  change do beyond that is only tested.
+  else. Its item keeps all that was below it, and the item's other places can still be reached. A
+  `delete_everywhere` that succeeds misses none.
+- **Editing.** A `rewrite` of a live item with the current version succeeds, and a change returns a
+  version only if it carried that version's text. A `complete` that succeeds takes effect, and only a
+  `complete` or a `convert` of an item alters its status. A change to the shared item alters no
+  appearance, and a change to an appearance alters no item. The rest is only tested, such as that a
+  line goes where it was sent, and that moving it never takes it out of the root's reach.
 - **Gathering.** A change whose ids are known is gathered exactly when it's about something deleted,
   and isn't a deletion that's done already. A new entry holds that same change, and nothing else is
-  altered. The entry's `by` and `at`, listing it, and that applying it takes effect are only tested.
+  altered. Nor can an entry be applied while what it's about is deleted. No proof would stop a new
+  route from moving or completing something deleted by its own means. The entry's `by` and `at`,
+  listing it, and that applying it takes effect are only tested.
 - **Emptying the trash.** It removes exactly the outline's items and appearances that can't be
   reached from its root. The rest are unchanged, and can still be reached.
 - **Totals.** A branch lists its own item and each one that the stored appearances put below it,
@@ -125,9 +131,10 @@ appearances, only owners restore an appearance or remove one for good, an outlin
 and the quotas. The first of those is also what would stop a change from reaching another team's
 outline if two ids were ever the same.
 
-**Only tested:** everything else. That includes restoring, editors who act at once, and that no
-reply to an outsider depends on what's in an outline, for which timing isn't compared. Random
-changes, restores and emptyings of the trash are compared with a plain model. Crashes, power losses
-and disk faults are simulated while the server adds, mirrors, moves, rewrites, completes, deletes,
-gathers, restores, applies or dismisses an entry, and empties the trash. test/largest.py and
-slow/most_mirrored.sh run the largest outlines through the built server.
+**Only tested:** everything else. That includes restoring, the order of the trash, editors who act at
+once, and that no reply to an outsider depends on what's in an outline, for which timing isn't
+compared. Random changes, restores and emptyings of the trash are compared with a plain model, under
+a clock that jumps about. Crashes, power losses and disk faults are simulated while the server adds,
+mirrors, moves, rewrites, completes, deletes, gathers, restores, applies or dismisses an entry, and
+empties the trash. test/largest.py and slow/most_mirrored.sh run the largest outlines through the
+built server.
