@@ -11,13 +11,27 @@
 - **Does restoring a branch apply the edits that were gathered for it?** No. An owner applies or
   dismisses each one.
 - **How long is something deleted kept?** Until an owner empties the trash. After that its id is
-  unknown, so an edit to it gets 404 and isn't gathered.
+  unknown, so an edit to it gets 404 and isn't gathered, and one that was gathered can be read but
+  never applied. Emptying also takes what was deleted since the owner last looked. The alternative
+  is to keep what's recent, or what the recovery list names.
+- **What if an editor rewrites a deleted item twice?** Both are gathered with the same version, so
+  once an owner applies one, the other is stale and has to be typed in again. The alternative is to
+  let an editor's later text replace their own earlier one.
+- **Should a version be impossible to guess?** It counts up, and the server trusts that the sender
+  saw it. So a client that counts ahead, as for edits queued offline, can overwrite unseen text.
+- **Should joining a team take consent?** It doesn't. Anyone who signs up can learn whether a name
+  has an account, and put outlines in that person's list. The alternative is an invitation.
+- **Does an outline that was handed over still count toward its starter's 100?** Yes, until it's
+  removed, even if they have left its team and can't remove it.
+- **Are those who sign up trusted with the server?** Yes. Anyone may, and the quotas let one account
+  store about 8 GB, which is held in memory. A full server refuses every team's additions.
 
 ## Rules that must always hold
 1. No branch is ever inside itself, whether by a move, a mirror or a restore.
 2. Deleting one appearance leaves all the others whole.
 3. A task counts exactly once in the total of any branch above it, however many paths lead to it.
-4. An edit to something deleted isn't lost, and changes nothing. It goes to the recovery list.
+4. An edit to something deleted changes nothing, and is never dropped silently. It goes to the
+   recovery list, or is refused if the list is full or the trash has been emptied.
 5. Nobody overwrites text that they haven't seen, so a version is only told to someone who has its
    text.
 6. Only its team sees an outline, only its editors and owners change it, and only its owners restore
@@ -27,7 +41,8 @@
 9. An item exists for as long as any appearance names it, even one in the trash.
 
 ## Other rules
-- An owner adds someone to a team by their account's name, and they aren't asked first.
+- An owner adds someone to a team by their account's name, ignoring case.
+- A repeat of a write's `idempotency-key` gets the first reply, even if its sender has left the team.
 - An account can't be deleted.
 - If `before` or `after` names no appearance under that parent, the change goes last there.
 - An indent or an outdent follows the appearance that it names, even if that has since moved.
