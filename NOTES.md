@@ -1,30 +1,12 @@
 # Notes
 
 ## Open questions about the spec
-- **Is a child of a mirrored branch one appearance, or one for each mirror?** One. A branch's
-  contents are shared, so deleting, moving or collapsing a child does so wherever the branch shows.
-- **Does a task count in its own total?** No. The spec counts it in "any branch above it", so a
-  total covers only what's below. Completing a branch doesn't complete what's in it.
-- **Who are the owners?** They own a whole outline, and not a single branch.
-- **What if two editors change the same thing from the same copy?** The later move or completion
-  wins. The later text is refused, so that nobody overwrites words that they haven't seen.
-- **Does restoring a branch apply the edits that were gathered for it?** No. An owner applies or
-  dismisses each one.
 - **How long is something deleted kept?** Until an owner empties the trash. After that its id is
   unknown, so an edit to it gets 404 and isn't gathered, and one that was gathered can be read but
-  never applied. Emptying also takes what was deleted since the owner last looked. The alternative
-  is to keep what's recent, or what the recovery list names.
+  never applied. The alternative is to keep what's recent, or what the recovery list names.
 - **What if an editor rewrites a deleted item twice?** Both are gathered with the same version, so
   once an owner applies one, the other is stale and has to be typed in again. The alternative is to
   let an editor's later text replace their own earlier one.
-- **Should a version be impossible to guess?** It counts up, and the server trusts that the sender
-  saw it. So a client that counts ahead, as for edits queued offline, can overwrite unseen text.
-- **Should joining a team take consent?** It doesn't. Anyone who signs up can learn whether a name
-  has an account, and put outlines in that person's list. The alternative is an invitation.
-- **Does an outline that was handed over still count toward its starter's 100?** Yes, until it's
-  removed, even if they have left its team and can't remove it.
-- **Are those who sign up trusted with the server?** Yes. Anyone may, and the quotas let one account
-  store about 8 GB, which is held in memory. A full server refuses every team's additions.
 
 ## Rules that must always hold
 1. No branch is ever inside itself, whether by a move, a mirror or a restore.
@@ -41,6 +23,21 @@
 9. An item exists for as long as any appearance names it, even one in the trash.
 
 ## Other rules
+- A child of a mirrored branch is one appearance. Deleting, moving or collapsing it does so wherever
+  the branch shows.
+- A total covers only what's below an item, so a task isn't in its own. Completing a branch doesn't
+  complete what's in it.
+- Owners own a whole outline, and not a single branch.
+- If two editors change the same thing from the same copy, the later move or completion wins, and
+  the later text is refused.
+- Versions count up, and the server trusts that a sender saw the one that they send.
+- Restoring a branch doesn't apply what was gathered for it. An owner applies or dismisses each entry.
+- Emptying takes all that's in the trash at that moment, even what the owner hasn't seen there.
+- Joining a team takes no consent. Anyone who signs up can learn whether a name has an account, and
+  put outlines in that person's list.
+- An outline counts toward its starter's 100 until it's removed, even if they have left its team.
+- Those who sign up are trusted with the server. The quotas let one account store about 8 GB, which
+  is held in memory, and a full server refuses every team's additions.
 - An owner adds someone to a team by their account's name, ignoring case.
 - A repeat of a write's `idempotency-key` gets the first reply, even if its sender has left the team.
 - An account can't be deleted.

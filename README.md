@@ -9,8 +9,10 @@ and has its own position and folding. Totals count each task once.
     stet build      # writes tmp/main
     tmp/main        # serves http://127.0.0.1:8080, and keeps its data in data/
 
-`HOST`, `PORT` and `DATA` change those. This session, which needs curl and Python, puts one task
-under both a project and a person:
+`HOST`, `PORT` and `DATA` change those. Anyone who can reach the server may sign up, and there's no
+limit on their rate of requests.
+
+This session, which needs curl and Python, puts one task under both a project and a person:
 
 ```sh
 field() { python3 -c "import json, sys; print(json.load(sys.stdin)$1)"; }
@@ -76,6 +78,9 @@ A change names things by id, so it means the same when it comes from a stale cop
 A 200 has the `item`, and the `appearance` if the change was to one. Only a `rewrite` returns a
 `text_version`, and a new item's is 1. A 202 has the `recovery` entry's id. To retry a write safely,
 send it with an `idempotency-key` header.
+
+A client sends only a `text_version` that it was told. Versions count up, so one that counts ahead,
+as for edits queued offline, can overwrite text that it hasn't seen.
 
 An error is `{error, message}`. The codes of a 409 include `inside_itself`, `stale_text`,
 `not_a_task`, `is_root`, `not_in_trash`, `parent_deleted` and `still_deleted`.
