@@ -1,6 +1,6 @@
 import tasks
-import server/scenarios
-import ./scenes { start_plan, with_server }
+import server/scenarios { kill, start }
+import ./scenes { DeletedSite, conflict, delete_site, entry_of, start_plan, with_server }
 
 with scenarios
 
@@ -75,5 +75,51 @@ test "an edit that races a deletion is either applied or gathered" {
     _ = ann.restore(a.appearance)
     gathered = ann.get("/recovery").int_at("entries.size")
     expect (status, ann.drawing(), gathered) is (200, "new", 0) | (202, "a", 1)
+  })
+}
+
+test "an editor's rewrites from one copy are applied one after another, even across a restart" {
+  with_server(() => {
+    DeletedSite { ann, bo, site, pictures, .. } = delete_site()
+    entries = ["Two", "Three", "Four"].map(text => entry_of(bo.rewrite(pictures.item, text, 1)))
+    _ = ann.restore(site.appearance)
+    expect ann.apply(entries[0]).status() == 200
+    expect ann.listed("recovery", "change.text_version") == ["1", "1"]
+
+    kill()
+    start([])
+    for entry in entries[1..] { expect ann.apply(entry).status() == 200 }
+    expect ann.text_and_version(pictures.item) == ("Four", 4)
+    expect ann.listed("recovery", "id").is_empty()
+    expect conflict(bo.rewrite(pictures.item, "Five", 1)) == "stale_text"
+  })
+}
+
+test "an entry doesn't replace another person's entry, or a later one of its sender's" {
+  with_server(() => {
+    DeletedSite { ann, bo, cy, site, pictures } = delete_site()
+    two = entry_of(bo.rewrite(pictures.item, "Two", 1))
+    cys = entry_of(cy.rewrite(pictures.item, "Cy's", 1))
+    three = entry_of(bo.rewrite(pictures.item, "Three", 1))
+    four = entry_of(bo.rewrite(pictures.item, "Four", 1))
+    _ = ann.restore(site.appearance)
+    expect ann.apply(two).status() == 200
+    expect conflict(ann.apply(cys)) == "stale_text"
+    expect ann.apply(four).status() == 200
+    expect conflict(ann.apply(three)) == "stale_text"
+    expect ann.text_and_version(pictures.item) == ("Four", 3)
+    expect ann.listed("recovery", "change.text") == ["Cy's", "Three"]
+  })
+}
+
+test "an entry doesn't replace a text that was written after its sender's earlier entry" {
+  with_server(() => {
+    DeletedSite { ann, bo, cy, site, pictures } = delete_site()
+    entries = ["Two", "Three"].map(text => entry_of(bo.rewrite(pictures.item, text, 1)))
+    _ = ann.restore(site.appearance)
+    expect ann.apply(entries[0]).status() == 200
+    expect cy.rewrite(pictures.item, "Cy's", 2).status() == 200
+    expect conflict(ann.apply(entries[1])) == "stale_text"
+    expect ann.text_and_version(pictures.item) == ("Cy's", 3)
   })
 }

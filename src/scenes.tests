@@ -121,3 +121,34 @@ fn draw(branch: BranchView, parent: Str) -> Text {
 
   drawn.join(" ")
 }
+
+// Ann owns an outline that Bo and Cy edit. She has deleted the heading Site, which has the task
+// Pictures under it.
+pub data DeletedSite { ann: Plan, bo: Plan, cy: Plan, site: Placed, pictures: Placed }
+
+pub fn delete_site() -> DeletedSite {
+  ann = start_plan("ann")
+  site = ann.applied(`{"type":"add","text":"Site","task":false,"to":{"parent":"$"}}`, [ann.root])
+  pictures = ann.add(site.item, "Pictures")
+  expect ann.remove(site.appearance).status() == 200
+  DeletedSite { ann, bo: ann.invite("bo", "editor"), cy: ann.invite("cy", "editor"), site, pictures }
+}
+
+// The entry's id, for a change that has to be gathered.
+pub fn entry_of(reply: Reply) -> Text {
+  expect reply.status() == 202
+  reply.text_at("recovery")
+}
+
+pub fn Plan.apply(self, entry: Str) -> Reply { @post("/recovery/{entry}/apply", "") }
+
+pub fn Plan.text_and_version(self, item: Str) -> (Text, Int) {
+  reply = @get("/items/{item}")
+  (reply.text_at("items.0.text"), reply.int_at("items.0.text_version"))
+}
+
+// The code of a reply that has to be a 409.
+pub fn conflict(reply: Reply) -> Text {
+  expect reply.status() == 409
+  reply.text_at("error")
+}
