@@ -123,8 +123,8 @@ fn expect_same(plan: Plan, ids: Ids, model: Model, top: Int) {
   }
 }
 
-fn expect_same_lists(plan: Plan, ids: Ids, model: Model, gathered: [(Text, Step)]) {
-  expect plan.listed("recovery", "id") == gathered.map(((entry, _)) => entry)
+fn expect_same_lists(plan: Plan, ids: Ids, model: Model, gathered: [Text]) {
+  expect plan.listed("recovery", "id") == gathered
 
   // The latest is first. Those that one step deleted may come in any order.
   listed = plan.listed("trash", "appearance")
@@ -143,7 +143,7 @@ test "the server agrees with the model" with scenarios {
   with_server(() => {
     ann = start_plan("ann")
     var model = Model { things: [Thing { text: "Plan of ann", is_task: false }] }
-    var ids = Ids { items: [ann.root] }, gathered = List<(Text, Step)>()
+    var ids = Ids { items: [ann.root] }, gathered = List<Text>()
     for turn in 0..=150 {
       choice = rng.below(8)
       if turn == 150 or (empties_often and rng.below(20) == 0) {
@@ -156,10 +156,9 @@ test "the server agrees with the model" with scenarios {
         expect ann.restore(ids.lines[line.number]).status() == model.restore(line.number)
       } else if choice == 1 and not gathered.is_empty() {
         at = rng.below(gathered.size)
-        (entry, step) = gathered[at]
-        reply = ann.post("/recovery/{entry}/apply", "")
-        status = model.perform(step)
-        expect reply.status() == if status == 202 { 409 } else { status }
+        step = model.recovery[at].step
+        reply = ann.apply(gathered[at])
+        expect reply.status() == model.apply(at)
         if reply.status() == 200 {
           ids.record(step, reply)
           _ = gathered.remove(at)
@@ -174,9 +173,9 @@ test "the server agrees with the model" with scenarios {
       } else {
         step = draw_likely_step(edit rng, ids, model)
         reply = send(ann, ids, step)
-        expect reply.status() == model.perform(step)
+        expect reply.status() == model.send("ann", step)
         if reply.status() == 200 { ids.record(step, reply) }
-        if reply.status() == 202 { gathered.push((reply.text_at("recovery"), step)) }
+        if reply.status() == 202 { gathered.push(reply.text_at("recovery")) }
       }
 
       // No order may rest on the clock, which can stand still or go back.

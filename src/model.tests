@@ -2,9 +2,11 @@
 // Items and appearances are numbered in the order that they were made, and item 0 is the root.
 
 // What was removed with the trash stays here as `is_gone`, so that the numbers don't change.
+// `written_by` is the step that last changed its text.
 pub data Thing {
   text: Text,
   version: Int = 1,
+  written_by: Sent? = none,
   is_task: Bool,
   is_done: Bool = false,
   is_gone: Bool = false,
@@ -22,7 +24,15 @@ pub data Line {
 }
 
 // `lines` is in reading order, among those with the same parent.
-pub data Model { things: List<Thing>, lines: List<Line> = [], steps: Int = 0 }
+pub data Model {
+  things: List<Thing>,
+  lines: List<Line> = [],
+  recovery: List<Sent> = [],
+  steps: Int = 0,
+}
+
+// A step, with who sent it and how many came before.
+pub data Sent { number: Int, by: Text, step: Step, was_gathered: Bool = false }
 
 pub type Beside = nothing | before(Int) | after(Int)
 
@@ -135,7 +145,31 @@ pub fn Model.names_something_gone(self, step: Step) -> Bool {
   }
 }
 
-pub fn Model.perform(edit self, step: Step) -> Int {
+pub fn Model.send(edit self, by: Str, step: Step) -> Int {
+  sent = Sent { number: @steps, by, step }
+  status = @perform(sent)
+  if status == 202 { @recovery.push(Sent { ..sent, was_gathered: true }) }
+  status
+}
+
+// Applies the entry at that place in the recovery list.
+pub fn Model.apply(edit self, at: Int) -> Int {
+  status = @perform(@recovery[at])
+  if status == 200 { _ = @recovery.remove(at) }
+  if status == 202 { 409 } else { status }
+}
+
+// Whether both are gathered rewrites that one person made from one copy, and this is the later.
+fn Sent.follows(self, other: Sent?) -> Bool {
+  first = other else return false
+  :rewrite(_, _, first_version) = first.step else return false
+  :rewrite(_, _, version) = @step else return false
+  (first.was_gathered, @was_gathered, first.by, first_version) == (true, true, @by, version)
+    and first.number < @number
+}
+
+fn Model.perform(edit self, sent: Sent) -> Int {
+  step = sent.step
   @steps += 1
   if @names_something_gone(step) { return 404 }
 
@@ -169,9 +203,10 @@ pub fn Model.perform(edit self, step: Step) -> Int {
     }
     :rewrite(item, text, version) => {
       if not @shows(item) { return 202 }
-      if text == @things[item].text { return 200 }
-      if version != @things[item].version { return 409 }
-      @things[item] = Thing { ..@things[item], text, version: version + 1 }
+      thing = @things[item]
+      if text == thing.text { return 200 }
+      if version != thing.version and not sent.follows(thing.written_by) { return 409 }
+      @things[item] = Thing { ..thing, text, version: thing.version + 1, written_by: sent }
     }
     :complete(item, is_on) => {
       if not @shows(item) { return 202 }

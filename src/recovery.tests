@@ -1,5 +1,7 @@
+import random
 import tasks
 import server/scenarios { kill, start }
+import ./model { Line, Model, Sent, Thing }
 import ./scenes { DeletedSite, conflict, delete_site, entry_of, start_plan, with_server }
 
 with scenarios
@@ -121,5 +123,60 @@ test "an entry doesn't replace a text that was written after its sender's earlie
     expect cy.rewrite(pictures.item, "Cy's", 2).status() == 200
     expect conflict(ann.apply(entries[1])) == "stale_text"
     expect ann.text_and_version(pictures.item) == ("Cy's", 3)
+  })
+}
+
+// Bo and Cy rewrite one task from their own copies, while Ann deletes and restores it, and applies
+// their entries in any order.
+test "just the rewrites that the model allows are applied, and none replaces another's unseen text" {
+  set_time_limit(120s)
+  var rng = random.new(u64(each(0..30)))
+  with_server(() => {
+    DeletedSite { ann, bo, cy, site, pictures } = delete_site()
+    var model = Model {
+      things: ["Plan", "Site", "Pictures"].map(text => Thing { text, is_task: text == "Pictures" }),
+      lines: [
+        Line { number: 0, parent: 0, item: 1, is_deleted: true },
+        Line { number: 1, parent: 1, item: 2 },
+      ],
+    }
+
+    var seen = Map.of_pairs([("bo", 1), ("cy", 1)]), author = "ann", entries = List<Text>()
+    for _ in 0..100 {
+      (name, editor) = if rng.below(3) > 0 { ("bo", bo) } else { ("cy", cy) }
+      (old_text, old_version) = ann.text_and_version(pictures.item)
+      var writer: Text = name, version = seen[name]
+      match rng.below(10) {
+        0 => if model.shows(2) {
+          expect ann.remove(site.appearance).status() == model.send("ann", :delete(0))
+        } else {
+          expect ann.restore(site.appearance).status() == model.restore(0)
+        }
+        1 => seen[name] = old_version
+        2 if model.shows(2) =>
+          expect editor.complete(pictures.item).status() == model.send(name, :complete(2, true))
+        3..=7 if model.shows(2) and not entries.is_empty() => {
+          at = entries.size - 1 - rng.below(min(entries.size, 6))
+          Sent { by, step, .. } = model.recovery[at]
+          if step is :rewrite(_, _, sent) { (writer, version) = (by, sent) }
+          status = ann.apply(entries[at]).status()
+          expect status == model.apply(at)
+          if status == 200 { _ = entries.remove(at) }
+        }
+        else => {
+          text = "text {rng.below(6)}"
+          reply = editor.rewrite(pictures.item, text, version)
+          expect reply.status() == model.send(name, :rewrite(2, text, version))
+          if reply.status() == 202 { entries.push(entry_of(reply)) }
+        }
+      }
+
+      now = ann.text_and_version(pictures.item)
+      expect now == (model.things[2].text, model.things[2].version)
+      if now.0 != old_text {
+        expect version == old_version or writer == author
+        author = writer
+      }
+    }
   })
 }

@@ -131,7 +131,13 @@ pub fn delete_site() -> DeletedSite {
   site = ann.applied(`{"type":"add","text":"Site","task":false,"to":{"parent":"$"}}`, [ann.root])
   pictures = ann.add(site.item, "Pictures")
   expect ann.remove(site.appearance).status() == 200
-  DeletedSite { ann, bo: ann.invite("bo", "editor"), cy: ann.invite("cy", "editor"), site, pictures }
+  DeletedSite {
+    ann,
+    bo: ann.invite("bo", "editor"),
+    cy: ann.invite("cy", "editor"),
+    site,
+    pictures,
+  }
 }
 
 // The entry's id, for a change that has to be gathered.
