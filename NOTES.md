@@ -4,9 +4,6 @@
 - **How long is something deleted kept?** Until an owner empties the trash. After that its id is
   unknown, so an edit to it gets 404 and isn't gathered, and one that was gathered can be read but
   never applied. The alternative is to keep what's recent, or what the recovery list names.
-- **What if an editor rewrites a deleted item twice?** Both are gathered with the same version, so
-  once an owner applies one, the other is stale and has to be typed in again. The alternative is to
-  let an editor's later text replace their own earlier one.
 
 ## Rules that must always hold
 1. No branch is ever inside itself, whether by a move, a mirror or a restore.
@@ -14,8 +11,8 @@
 3. A task counts exactly once in the total of any branch above it, however many paths lead to it.
 4. An edit to something deleted changes nothing, and is never dropped silently. It goes to the
    recovery list, or is refused if the list is full or the trash has been emptied.
-5. Nobody overwrites text that they haven't seen, so a version is only told to someone who has its
-   text.
+5. Nobody's rewrite replaces someone else's text that they haven't seen, so a version is only told to
+   someone who has its text.
 6. Only its team sees an outline, only its editors and owners change it, and only its owners restore
    a branch.
 7. A change that was acknowledged survives a crash.
@@ -45,7 +42,8 @@
 - An indent or an outdent follows the appearance that it names, even if that has since moved.
 - An item may appear more than once under the same parent.
 - Collapsing is the same for the whole team.
-- A rewrite to the text that an item already has succeeds, whatever its version.
+- A rewrite to the text that an item already has succeeds, whatever its version. It changes
+  nothing, so it has no bearing on which entries can be applied after it.
 - A task that's made a heading forgets whether it was done.
 - Deleting what's in the trash already succeeds, and does nothing. An appearance in the trash still
   marks a place for `before` and `after`.

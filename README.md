@@ -82,6 +82,10 @@ send it with an `idempotency-key` header.
 A client sends only a `text_version` that it was told. Versions count up, so one that counts ahead,
 as for edits queued offline, can overwrite text that it hasn't seen.
 
+A `rewrite` with any but the current version gets `stale_text`, with one exception. A gathered one
+also applies if the text was last changed by applying an earlier entry with the same sender and the
+same `text_version`. So an editor may go on rewriting a deleted item from one copy.
+
 An error is `{error, message}`. The codes of a 409 include `inside_itself`, `stale_text`,
 `not_a_task`, `is_root`, `not_in_trash`, `parent_deleted` and `still_deleted`.
 
@@ -98,8 +102,9 @@ so reading a request, signing in, and a reply's status and JSON are only tested.
 - No request puts a branch inside itself, or leaves an appearance that names a missing item.
 - Nothing that can be reached from the root is removed for good, unless its whole outline is. A
   removed outline leaves no items, appearances, roles or gathered changes behind.
-- A text changes only by a `rewrite` of that item, sent or gathered, that has its current version.
-  Every earlier copy is then stale.
+- A text changes only by a `rewrite` of that item, sent or gathered, that has its current version,
+  or by an entry that follows the one that wrote the text, with the same sender and version. Every
+  earlier copy is then stale.
 - An appearance goes to the trash only by a `delete` of it, or a `delete_everywhere` of its item.
 - Only an owner removes an outline or changes its team, though anyone may leave. A gathered change
   stays as it is until an owner removes it.
@@ -112,8 +117,8 @@ so reading a request, signing in, and a reply's status and JSON are only tested.
 - **Deleting.** A `delete` of a live appearance succeeds, puts it in the trash and changes nothing
   else. Its item keeps all that was below it, and the item's other places can still be reached. A
   `delete_everywhere` that succeeds misses none.
-- **Editing.** A `rewrite` of a live item with the current version succeeds, and a change returns a
-  version only if it carried that version's text. A `complete` that succeeds takes effect, and only a
+- **Editing.** A `rewrite` of a live item succeeds if it has the current version, or is such a later
+  entry. A change returns a version only if it carried that version's text. A `complete` that succeeds takes effect, and only a
   `complete` or a `convert` of an item alters its status. A change to the shared item alters no
   appearance, and a change to an appearance alters no item. The rest is only tested, such as that a
   line goes where it was sent, and that moving it never takes it out of the root's reach.

@@ -83,7 +83,7 @@ pub fn view(state: State, visit: Visit, top: Str) -> BranchView {
   contents = progress.contents_of(branch)
   prove progress.is_copy_of(contents, state.structure, ids)
   var items = List<ItemView>()
-  for number, Item { text, text_version, status } in take stored {
+  for number, Item { text, text_version, status, .. } in take stored {
     invariant items.size == number
     invariant every i, item in items {
       item.id == ids[i]

@@ -11,7 +11,7 @@ import ./change {
   Place, Rewrite,
 }
 import ./effects
-import ./item { Item }
+import ./item { Entry, Item }
 import ./state { database, Gathered, Key, State }
 import ./structure { Appearance, Deletion, Spot }
 import ./targets
@@ -23,7 +23,7 @@ pub fn add_routes(edit router: http.Router<Text>) {
 
 fn submit(caller: SignedIn<Text>, request: Request, outline: Str, change: Change) -> Response {
   database.write(request, caller, (state, tx) => {
-    claim effects.is_as_asked(old state, state, outline, change)
+    claim effects.is_as_asked(old state, state, outline, change, none)
 
     visit = access.enter(state, tx.user_id, outline, :change)
     match apply_or_gather(edit state, edit tx, visit, change) {
@@ -46,7 +46,7 @@ pub fn apply_or_gather(edit state: State, edit tx: Tx, visit: Visit, change: Cha
   claim if is_late and targets.has_known_ids(old state, visit.outline(), change) { succeeds }
 
   // Applying one does just what it asks.
-  claim effects.is_as_asked(old state, state, visit.outline(), change)
+  claim effects.is_as_asked(old state, state, visit.outline(), change, none)
   claim if succeeds and not is_late and change is :delete(it) {
     effects.is_one_deletion(old state, state, visit.key(it.appearance))
   }
@@ -60,7 +60,7 @@ pub fn apply_or_gather(edit state: State, edit tx: Tx, visit: Visit, change: Cha
   }
 
   if not targets.has_deleted_target(state, visit, change) {
-    return :applied(apply(edit state, edit tx, visit, change))
+    return :applied(apply(edit state, edit tx, visit, change, entry: none))
   }
 
   id = tx.new_id()
@@ -73,10 +73,17 @@ pub fn apply_or_gather(edit state: State, edit tx: Tx, visit: Visit, change: Cha
 pub data Applied { item: Text, appearance: Text? = none, text_version: Int? = none }
 pub Applied is Json
 
-pub fn apply(edit state: State, edit tx: Tx, visit: Visit, change: Change) -> Applied {
+// `entry` is none unless the change comes from the recovery list.
+pub fn apply(
+  edit state: State,
+  edit tx: Tx,
+  visit: Visit,
+  change: Change,
+  entry: Entry?,
+) -> Applied {
   proved require not targets.is_too_late(state.structure, visit.outline(), change)
   claim identical(state, State { ..old state, items: state.items, structure: state.structure })
-  claim effects.is_as_asked(old state, state, visit.outline(), change)
+  claim effects.is_as_asked(old state, state, visit.outline(), change, entry)
 
   // A deletion of any appearance that the outline has succeeds, and does nothing else.
   claim if change is :delete(it)
@@ -89,9 +96,10 @@ pub fn apply(edit state: State, edit tx: Tx, visit: Visit, change: Change) -> Ap
     every parent: Text { not state.structure.has_child(parent, it.item) }
   }
 
-  // A rewrite from the latest copy succeeds.
+  // A rewrite succeeds if it's from the latest copy, or follows its sender's own entry.
   claim if change is :rewrite(it)
-      and (old state).item_at(visit.key(it.item))?.text_version == it.text_version {
+      and (old state).item_at(visit.key(it.item)) is some(item)
+      and item.may_be_replaced(it.text_version, entry) {
     succeeds and state.item_at(visit.key(it.item))?.text == it.text
   }
 
@@ -142,7 +150,7 @@ pub fn apply(edit state: State, edit tx: Tx, visit: Visit, change: Change) -> Ap
       Applied { item, appearance }
     }
     :rewrite(Rewrite { item, text, text_version }) => {
-      rewritten = edit_item(edit state, visit, item, it => it.rewrite(text, text_version))
+      rewritten = edit_item(edit state, visit, item, it => it.rewrite(text, text_version, entry))
       Applied { item, text_version: rewritten.text_version }
     }
     :complete(Complete { item, done }) => {

@@ -1,5 +1,6 @@
 // What each change may do to the stored data, in the terms that the claims use. Nothing here runs.
 import ./change { Change }
+import ./item { Entry, Source }
 import ./state { Key, State }
 import ./structure { Appearance }
 
@@ -29,27 +30,33 @@ pub spec fn asks_to_trash(was: State, outline: Text, change: Change, key: Key) -
   }
 }
 
-// Whether the item at `key` has another text, or another version of it.
+// Whether the item at `key` has another text, or another version or source of it.
 pub spec fn is_reworded(was: State, now: State, key: Key) -> Bool {
   was.item_at(key) is some(old_item)
     and now.item_at(key) is some(item)
-    and (item.text != old_item.text or item.text_version != old_item.text_version)
+    and (item.text != old_item.text
+      or item.text_version != old_item.text_version
+      or item.source != old_item.source)
 }
 
-// Whether `change` rewrote that item from its latest text, and has made every earlier copy stale.
+// Whether `change` was entitled to rewrite that item, has made every earlier copy stale, and is
+// recorded as the text's source just if it was gathered.
 pub spec fn is_fair_rewrite(
   was: State,
   now: State,
   outline: Text,
   change: Change,
+  entry: Entry?,
   key: Key,
 ) -> Bool {
   change is :rewrite(it)
     and key == (outline, it.item)
-    and was.item_at(key)?.text_version == it.text_version
+    and was.item_at(key) is some(old_item)
+    and old_item.may_be_replaced(it.text_version, entry)
     and now.item_at(key) is some(item)
     and item.text == it.text
-    and item.text_version > it.text_version
+    and item.text_version > old_item.text_version
+    and item.source == entry.map(from => Source { entry: from, seen_version: it.text_version })
 }
 
 pub spec fn has_new_status(was: State, now: State, key: Key) -> Bool {
@@ -65,9 +72,15 @@ pub spec fn asks_for_status(outline: Text, change: Change, key: Key) -> Bool {
 }
 
 // Whether all the texts and deletions between two states are ones that `change` asked for.
-pub spec fn is_as_asked(was: State, now: State, outline: Text, change: Change) -> Bool {
+pub spec fn is_as_asked(
+  was: State,
+  now: State,
+  outline: Text,
+  change: Change,
+  entry: Entry?,
+) -> Bool {
   every key: Key {
-    (if is_reworded(was, now, key) { is_fair_rewrite(was, now, outline, change, key) })
+    (if is_reworded(was, now, key) { is_fair_rewrite(was, now, outline, change, entry, key) })
       and (if is_trashed(was, now, key) { asks_to_trash(was, outline, change, key) })
   }
 }

@@ -7,6 +7,7 @@ import ./access { Visit }
 import ./change { Change }
 import ./editing
 import ./effects
+import ./item { Entry }
 import ./paging { Page, Wanted }
 import ./saving
 import ./state { database, Gathered, State }
@@ -38,16 +39,19 @@ fn apply(caller: SignedIn<Text>, request: Request, outline: Str, entry: Str) -> 
   database.write(request, caller, (state, tx) => {
     claim if succeeds {
       (old state).entry_at((outline, entry)) is some(gathered)
-        and effects.is_as_asked(old state, state, outline, gathered.change)
+        and effects.is_as_asked(old state, state, outline, gathered.change, Entry {
+          id: entry,
+          by: gathered.by,
+        })
     }
 
     visit = access.enter(state, tx.user_id, outline, :manage)
-    change = take_entry(edit state, visit, entry).change
+    Gathered { by, change, .. } = take_entry(edit state, visit, entry)
     if targets.has_deleted_target(state, visit, change) {
       fail error.conflict("Restore what it changes first.", code: "still_deleted")
     }
 
-    http.json_of(200, editing.apply(edit state, edit tx, visit, change))
+    http.json_of(200, editing.apply(edit state, edit tx, visit, change, Entry { id: entry, by }))
   })
 }
 
