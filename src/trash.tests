@@ -1,5 +1,5 @@
 import server/scenarios
-import ./scenes { start_plan, with_server }
+import ./scenes { DeletedSite, conflict, delete_site, entry_of, start_plan, with_server }
 
 with scenarios
 
@@ -92,5 +92,63 @@ test "the trash is in the order of deletion, even if the clock stands still or i
     }
 
     expect ann.drawing() == "outer(inner)"
+  })
+}
+
+test "the trash isn't emptied while an entry names something in it, though other entries may wait" {
+  with_server(() => {
+    DeletedSite { ann, bo, site, pictures, .. } = delete_site()
+    entry = entry_of(bo.complete(pictures.item))
+    expect conflict(ann.delete("/trash")) == "recovery_waiting"
+    expect ann.listed("trash", "text") == ["Site"]
+
+    _ = ann.restore(site.appearance)
+    unwanted = ann.add(ann.root, "Old")
+    _ = ann.remove(unwanted.appearance)
+    expect ann.delete("/trash").status() == 204
+    expect ann.get("/items/{unwanted.item}").status() == 404
+    expect ann.apply(entry).status() == 200
+    expect ann.get("").json_at("items.0.progress") == `{"done":1,"total":1}`
+  })
+}
+
+test "a move into a deleted branch holds up emptying until it's dismissed" {
+  with_server(() => {
+    DeletedSite { ann, bo, site, .. } = delete_site()
+    post = ann.add(ann.root, "Post")
+    entry = entry_of(bo.move(post.appearance, site.item))
+    expect conflict(ann.delete("/trash")) == "recovery_waiting"
+    expect ann.delete("/recovery/{entry}").status() == 204
+    expect ann.delete("/trash").status() == 204
+    expect ann.drawing() == "Post"
+  })
+}
+
+test "a gathered deletion holds up emptying, even once its line is in the trash" {
+  with_server(() => {
+    DeletedSite { ann, bo, site, pictures, .. } = delete_site()
+    _ = entry_of(
+      if each(true, false) {
+        bo.remove(pictures.appearance)
+      } else {
+        bo.remove_everywhere(pictures.item)
+      }
+    )
+    _ = ann.restore(site.appearance)
+    _ = ann.remove(pictures.appearance)
+    expect conflict(ann.delete("/trash")) == "recovery_waiting"
+  })
+}
+
+test "an entry's neighbor doesn't hold up emptying" {
+  with_server(() => {
+    DeletedSite { ann, bo, site, pictures, .. } = delete_site()
+    add = `{"type":"add","text":"Captions","to":{"parent":"$","$":"$"}}`
+    entry = entry_of(bo.send(add, [site.item, each("before", "after"), pictures.appearance]))
+    _ = ann.restore(site.appearance)
+    _ = ann.remove(pictures.appearance)
+    expect ann.delete("/trash").status() == 204
+    expect ann.apply(entry).status() == 200
+    expect ann.drawing() == "Site(Captions)"
   })
 }
