@@ -48,3 +48,30 @@ pub type Change =
   | delete_everywhere(DeleteEverywhere)
 
 pub Change is Json { tag = :member("type") }
+
+pub type Target = item(Text) | appearance(Text)
+
+// Whether a change names that item or appearance. A neighbor in `before` or `after` doesn't count.
+pub spec fn Change.names(self, target: Target) -> Bool {
+  match target {
+    :item(id) => match self {
+      :add(it) => id == it.to.parent
+      :mirror(it) => id == it.item or id == it.to.parent
+      :move(it) => id == it.to.parent
+      :rewrite(it) => id == it.item
+      :complete(it) => id == it.item
+      :convert(it) => id == it.item
+      :delete_everywhere(it) => id == it.item
+      :indent(_) | :outdent(_) | :collapse(_) | :delete(_) => false
+    }
+    :appearance(id) => match self {
+      :move(it) => id == it.appearance
+      :indent(it) => id == it.appearance or id == it.under
+      :outdent(it) => id == it.appearance or id == it.out_of
+      :collapse(it) => id == it.appearance
+      :delete(it) => id == it.appearance
+      :add(_) | :mirror(_) | :rewrite(_) | :complete(_) | :convert(_) | :delete_everywhere(_) =>
+        false
+    }
+  }
+}

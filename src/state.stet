@@ -2,7 +2,7 @@
 import server/private_rows { Private }
 import server/saved_state { Tx }
 import server/store
-import ./change { Change }
+import ./change { Change, Target }
 import ./item { Item }
 import ./structure { Appearance, Structure }
 
@@ -49,6 +49,13 @@ pub spec fn State.entry_at(self, key: Key) -> Gathered? {
   stored.read(private_rows.read_as(stored.owner))
 }
 
+pub spec fn State.is_stored(self, outline: Text, target: Target) -> Bool {
+  match target {
+    :item(id) => @items.row((outline, id)) is not none
+    :appearance(id) => @structure.appearances.row((outline, id)) is not none
+  }
+}
+
 // Whether every appearance, even one in the trash, joins two items that its outline has.
 pub spec fn State.has_no_loose_end(self) -> Bool {
   every key: Key {
@@ -66,6 +73,19 @@ spec fn keeps_whats_live(before: State, after: State) -> Bool {
         and if before.structure.contains(key.0, key.1) and before.items.row(key) is not none {
           after.items.row(key) is not none
         }
+    }
+  }
+}
+
+// Whether all that a waiting entry names still exists, if it did before.
+spec fn keeps_whats_named(before: State, after: State) -> Bool {
+  every key: Key {
+    every target: Target {
+      if after.entry_at(key) is some(entry)
+          and entry.change.names(target)
+          and before.is_stored(key.0, target) {
+        after.is_stored(key.0, target)
+      }
     }
   }
 }
@@ -106,6 +126,7 @@ pub State is saved_state.Stored {
       proved require if before.structure.has_no_loop() { after.structure.has_no_loop() }
       proved require if before.has_no_loose_end() { after.has_no_loose_end() }
       proved require keeps_whats_live(before, after)
+      proved require keeps_whats_named(before, after)
       proved require removes_outlines_whole(before, after)
     }
   }

@@ -1,7 +1,7 @@
 // Whether what a change is about has been deleted. An item is deleted when no path leads to it from
 // the root, and an appearance is deleted if it's in the trash, or under a deleted item.
 import ./access { Visit }
-import ./change { Change }
+import ./change { Change, Target }
 import ./state { State }
 import ./structure { Structure }
 
@@ -16,8 +16,6 @@ pub fn has_deleted_target(state: State, visit: Visit, change: Change) -> Bool {
   targets(state, visit, change).count(target => is_deleted(state, visit, target)) > 0
 }
 
-pub type Target = item(Text) | appearance(Text)
-
 // The neighbor in `before` or `after` isn't a target, since a change still makes sense without it.
 // Nor is what a deletion finds in the trash already, since nothing is left to do.
 fn targets(state: State, visit: Visit, change: Change) -> List<Target> {
@@ -27,7 +25,7 @@ fn targets(state: State, visit: Visit, change: Change) -> List<Target> {
   }
 
   claim if has_known_ids(state, visit.outline(), change) {
-    succeeds and every target in result { is_known(state, visit.outline(), target) }
+    succeeds and every target in result { state.is_stored(visit.outline(), target) }
   }
 
   match change {
@@ -53,7 +51,7 @@ fn targets(state: State, visit: Visit, change: Change) -> List<Target> {
 }
 
 pub fn is_deleted(state: State, visit: Visit, target: Target) -> Bool {
-  claim succeeds == is_known(state, visit.outline(), target)
+  claim succeeds == state.is_stored(visit.outline(), target)
   claim if succeeds {
     result == is_out_of_reach(state.structure, visit.outline(), target)
   }
@@ -117,13 +115,6 @@ spec fn has_item(state: State, outline: Text, id: Text) -> Bool {
 
 spec fn has_appearance(state: State, outline: Text, id: Text) -> Bool {
   state.structure.appearances.row((outline, id)) is not none
-}
-
-pub spec fn is_known(state: State, outline: Text, target: Target) -> Bool {
-  match target {
-    :item(id) => has_item(state, outline, id)
-    :appearance(id) => has_appearance(state, outline, id)
-  }
 }
 
 // Whether the outline has all that a change names, apart from a neighbor.
