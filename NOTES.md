@@ -2,8 +2,7 @@
 
 ## Open questions about the spec
 - **How long is something deleted kept?** Until an owner empties the trash. After that its id is
-  unknown, so an edit to it gets 404 and isn't gathered, and one that was gathered can be read but
-  never applied. The alternative is to keep what's recent, or what the recovery list names.
+  unknown, so an edit to it gets 404 and isn't gathered.
 
 ## Rules that must always hold
 1. No branch is ever inside itself, whether by a move, a mirror or a restore.
@@ -16,7 +15,8 @@
 6. Only its team sees an outline, only its editors and owners change it, and only its owners restore
    a branch.
 7. A change that was acknowledged survives a crash.
-8. Emptying the trash leaves all that's live as it was.
+8. Emptying the trash leaves all that's live as it was, and never removes anything that a waiting
+   entry names.
 9. An item exists for as long as any appearance names it, even one in the trash.
 
 ## Other rules

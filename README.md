@@ -42,7 +42,7 @@ are under `/outlines/:outline`, and give 404 to anyone who isn't on its team.
 | `POST /changes` | editor | Applies a change (200), or gathers it if it's about something deleted (202) |
 | `GET /trash` | viewer | Lists the deleted appearances, latest first |
 | `POST /trash/:appearance/restore` | owner | Restores one to where it was with `{}`, or elsewhere with `{to}` |
-| `DELETE /trash` | owner | Removes all that's deleted, for good |
+| `DELETE /trash` | owner | Removes all that's deleted, for good, unless an entry names any of it |
 | `GET /recovery` | viewer | Lists the gathered changes as `{id, by, at, change}`, oldest first |
 | `POST /recovery/:entry/apply` | owner | Applies one, once what it's about is restored |
 | `DELETE /recovery/:entry` | owner | Dismisses one |
@@ -87,7 +87,11 @@ also applies if the text was last changed by applying an earlier entry with the 
 same `text_version`. So an editor may go on rewriting a deleted item from one copy.
 
 An error is `{error, message}`. The codes of a 409 include `inside_itself`, `stale_text`,
-`not_a_task`, `is_root`, `not_in_trash`, `parent_deleted` and `still_deleted`.
+`not_a_task`, `is_root`, `not_in_trash`, `parent_deleted`, `still_deleted` and `recovery_waiting`.
+
+Emptying the trash gets `recovery_waiting`, and removes nothing, while an entry names an item or an
+appearance that it would remove. The owner first applies or dismisses those entries. `before` and
+`after` don't count as naming.
 
 A text has at most 1,000 characters. A write gets 409 if it would pass a quota: 100 outlines started
 by one member, and in each outline 1,000 members, 10,000 appearances (counting the deleted ones) and
@@ -100,8 +104,8 @@ so reading a request, signing in, and a reply's status and JSON are only tested.
 
 **Proved for every route,** including any that's added later:
 - No request puts a branch inside itself, or leaves an appearance that names a missing item.
-- Nothing that can be reached from the root is removed for good, unless its whole outline is. A
-  removed outline leaves no items, appearances, roles or gathered changes behind.
+- Nothing that can be reached from the root, or that a waiting entry names, is removed for good,
+  unless its whole outline is. A removed outline leaves no items, appearances, roles or gathered changes behind.
 - A text changes only by a `rewrite` of that item, sent or gathered, that has its current version,
   or by an entry that follows the one that wrote the text, with the same sender and version. Every
   earlier copy is then stale.

@@ -148,8 +148,15 @@ test "the server agrees with the model" with scenarios {
       choice = rng.below(8)
       if turn == 150 or (empties_often and rng.below(20) == 0) {
         expect_same_lists(ann, ids, model, gathered)
-        expect ann.delete("/trash").status() == 204
-        model.empty_trash()
+
+        // Ann dismisses just the entries that are in the way, and tries again after each.
+        loop {
+          expect ann.delete("/trash").status() == model.empty_trash()
+          at = model.recovery.find_where(entry => model.holds_up_emptying(entry)) else break
+          expect ann.delete("/recovery/{gathered.remove(at)}").status() == 204
+          _ = model.recovery.remove(at)
+        }
+
         expect_same_lists(ann, ids, model, gathered)
         for item in 0..ids.items.size { expect_same(ann, ids, model, item) }
       } else if choice == 0 and rng.choice(model.trash()) is some(line) {

@@ -51,7 +51,26 @@ pub Change is Json { tag = :member("type") }
 
 pub type Target = item(Text) | appearance(Text)
 
-// Whether a change names that item or appearance. A neighbor in `before` or `after` doesn't count.
+// The neighbor in `before` or `after` isn't a target, since a change still makes sense without it.
+pub fn Change.targets(self) -> List<Target> {
+  claim every target: Target { result.has(target) == @names(target) }
+
+  match self {
+    :add(add) => [:item(add.to.parent)]
+    :mirror(mirror) => [:item(mirror.item), :item(mirror.to.parent)]
+    :move(move) => [:appearance(move.appearance), :item(move.to.parent)]
+    :indent(indent) => [:appearance(indent.appearance), :appearance(indent.under)]
+    :outdent(outdent) => [:appearance(outdent.appearance), :appearance(outdent.out_of)]
+    :collapse(collapse) => [:appearance(collapse.appearance)]
+    :rewrite(rewrite) => [:item(rewrite.item)]
+    :complete(complete) => [:item(complete.item)]
+    :convert(convert) => [:item(convert.item)]
+    :delete(delete) => [:appearance(delete.appearance)]
+    :delete_everywhere(delete) => [:item(delete.item)]
+  }
+}
+
+// Whether a change names that item or appearance. A neighbor doesn't count.
 pub spec fn Change.names(self, target: Target) -> Bool {
   match target {
     :item(id) => match self {

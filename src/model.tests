@@ -49,6 +49,21 @@ pub type Step =
   | delete(line: Int)
   | delete_everywhere(item: Int)
 
+// The items and the lines that a step names. A neighbor doesn't count.
+fn Step.named(self) -> (List<Int>, List<Int>) {
+  match self {
+    :mirror(item, parent, _) => ([item, parent], [])
+    :move(line, parent, _) => ([parent], [line])
+    :indent(line, other) | :outdent(line, other) => ([], [line, other])
+    :collapse(line, _) | :delete(line) => ([], [line])
+    :add(item, _, _)
+      | :rewrite(item, _, _)
+      | :complete(item, _)
+      | :convert(item, _)
+      | :delete_everywhere(item) => ([item], [])
+  }
+}
+
 // Follows every path, so an item is listed once for each.
 pub fn Model.below(self, item: Int) -> List<Int> {
   var found = List<Int>()
@@ -107,16 +122,26 @@ fn Model.move(edit self, number: Int, parent: Int, beside: Beside) -> Int {
   if @shows_line(number) { @put(Line { ..@line(number), parent }, beside) } else { 202 }
 }
 
-pub fn Model.empty_trash(edit self) {
+// Whether emptying the trash would remove something that an entry names.
+pub fn Model.holds_up_emptying(self, entry: Sent) -> Bool {
+  (items, lines) = entry.step.named()
+  items.any(item => not @shows(item) and not @things[item].is_gone)
+    or lines.any(line => not @shows_line(line) and not @line(line).is_gone)
+}
+
+// This and those below return the status that the server should answer with.
+pub fn Model.empty_trash(edit self) -> Int {
+  if @recovery.any(entry => @holds_up_emptying(entry)) { return 409 }
+
   was = copy self
   for edit line in @lines {
     if not was.shows_line(line.number) { line = Line { ..line, is_deleted: true, is_gone: true } }
   }
 
   for item in 0..@things.size { @things[item].is_gone = not was.shows(item) }
+  204
 }
 
-// This and those below return the status that the server should answer with.
 pub fn Model.restore(edit self, number: Int) -> Int {
   @restore_to(number, @line(number).parent, :before(number))
 }
@@ -130,19 +155,9 @@ pub fn Model.restore_to(edit self, number: Int, parent: Int, beside: Beside) -> 
   @put(Line { ..line, parent, is_deleted: false }, beside)
 }
 
-// A neighbor doesn't count.
 pub fn Model.names_something_gone(self, step: Step) -> Bool {
-  match step {
-    :mirror(item, parent, _) => @things[item].is_gone or @things[parent].is_gone
-    :move(line, parent, _) => @line(line).is_gone or @things[parent].is_gone
-    :indent(line, other) | :outdent(line, other) => @line(line).is_gone or @line(other).is_gone
-    :collapse(line, _) | :delete(line) => @line(line).is_gone
-    :add(item, _, _)
-      | :rewrite(item, _, _)
-      | :complete(item, _)
-      | :convert(item, _)
-      | :delete_everywhere(item) => @things[item].is_gone
-  }
+  (items, lines) = step.named()
+  items.any(item => @things[item].is_gone) or lines.any(line => @line(line).is_gone)
 }
 
 pub fn Model.send(edit self, by: Str, step: Step) -> Int {

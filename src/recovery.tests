@@ -42,8 +42,8 @@ test "a gathered text doesn't overwrite a newer one, and stays until an owner di
     expect ann.post("{entry}/apply", "").text_at("error") == "stale_text"
 
     _ = ann.remove(a.appearance)
-    _ = ann.delete("/trash")
-    expect ann.post("{entry}/apply", "").status() == 404
+    expect conflict(ann.delete("/trash")) == "recovery_waiting"
+    expect conflict(ann.post("{entry}/apply", "")) == "still_deleted"
     expect ann.get("/recovery").text_at("entries.0.change.text") == "late"
     expect ann.invite("bo", "editor").delete(entry).status() == 403
     expect ann.delete(entry).status() == 204

@@ -16,8 +16,7 @@ pub fn has_deleted_target(state: State, visit: Visit, change: Change) -> Bool {
   targets(state, visit, change).count(target => is_deleted(state, visit, target)) > 0
 }
 
-// The neighbor in `before` or `after` isn't a target, since a change still makes sense without it.
-// Nor is what a deletion finds in the trash already, since nothing is left to do.
+// What a deletion finds in the trash already isn't a target, since nothing is left to do.
 fn targets(state: State, visit: Visit, change: Change) -> List<Target> {
   claim if succeeds {
     is_too_late(state.structure, visit.outline(), change)
@@ -28,26 +27,16 @@ fn targets(state: State, visit: Visit, change: Change) -> List<Target> {
     succeeds and every target in result { state.is_stored(visit.outline(), target) }
   }
 
-  match change {
-    :add(add) => [:item(add.to.parent)]
-    :mirror(mirror) => [:item(mirror.item), :item(mirror.to.parent)]
-    :move(move) => [:appearance(move.appearance), :item(move.to.parent)]
-    :indent(indent) => [:appearance(indent.appearance), :appearance(indent.under)]
-    :outdent(outdent) => [:appearance(outdent.appearance), :appearance(outdent.out_of)]
-    :collapse(collapse) => [:appearance(collapse.appearance)]
-    :rewrite(rewrite) => [:item(rewrite.item)]
-    :complete(complete) => [:item(complete.item)]
-    :convert(convert) => [:item(convert.item)]
-    :delete(delete) => {
-      if visit.appearance(state, delete.appearance).is_in_trash() { return [] }
-      [:appearance(delete.appearance)]
-    }
+  is_done_already = match change {
+    :delete(delete) => visit.appearance(state, delete.appearance).is_in_trash()
     :delete_everywhere(delete) => {
       _ = visit.item(state, delete.item)
-      if state.structure.appearances_of(delete.item).is_empty() { return [] }
-      [:item(delete.item)]
+      state.structure.appearances_of(delete.item).is_empty()
     }
+    else => false
   }
+
+  if is_done_already { [] } else { change.targets() }
 }
 
 pub fn is_deleted(state: State, visit: Visit, target: Target) -> Bool {

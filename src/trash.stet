@@ -3,8 +3,8 @@ import error
 import json { Json }
 import server/http { Request, Response, SignedIn }
 import server/verbs { Verbs }
-import ./access
-import ./change { Place }
+import ./access { Visit }
+import ./change { Place, Target }
 import ./editing { Applied }
 import ./paging { Page, Wanted }
 import ./saving
@@ -72,14 +72,58 @@ fn restore(
 
 fn empty(caller: SignedIn<Text>, request: Request, outline: Str) -> Response {
   saving.write(request, caller, (state, tx) => {
-    _ = access.enter(state, tx.user_id, outline, :manage)
-    remove_deleted(edit state, outline)
+    visit = access.enter(state, tx.user_id, outline, :manage)
+    live = state.structure.branch(outline).items  // The root has the outline's id.
+    if is_awaited(state, visit, live) {
+      fail error.conflict(
+        "Apply or dismiss the gathered changes to what's deleted first.",
+        code: "recovery_waiting",
+      )
+    }
+
+    remove_deleted(edit state, outline, live)
     http.empty(204)
   })
 }
 
-// Removes all that's deleted for good, which makes room in the outline. Its root has its own id.
-fn remove_deleted(edit state: State, outline: Str) {
+// Whether an entry of the recovery list names something that emptying would remove.
+fn is_awaited(state: State, visit: Visit, live: Set<Text>) -> Bool {
+  proved require lists_live_items(state, visit.outline(), live)
+  claim result == any key: Key {
+    any target: Target {
+      key.0 == visit.outline()
+        and state.entry_at(key) is some(entry)
+        and entry.change.names(target)
+        and state.is_stored(visit.outline(), target)
+        and targets.is_out_of_reach(state.structure, visit.outline(), target)
+    }
+  }
+
+  state.recovery.all().under(visit.outline()).to_list().any(((_, stored)) => {
+    visit.open(stored).change.targets().any(target => would_remove(state, visit, live, target))
+  })
+}
+
+fn would_remove(state: State, visit: Visit, live: Set<Text>, target: Target) -> Bool {
+  match target {
+    :item(id) => state.items.has(visit.key(id)) and not live.has(id)
+    :appearance(id) => state.structure.appearances.get(visit.key(id)) is some(appearance)
+      and not is_kept(appearance, live)
+  }
+}
+
+fn is_kept(appearance: Appearance, live: Set<Text>) -> Bool {
+  not appearance.is_in_trash() and live.has(appearance.parent)
+}
+
+spec fn lists_live_items(state: State, outline: Text, live: Set<Text>) -> Bool {
+  every item: Text { live.has(item) == state.structure.contains(outline, item) }
+}
+
+// Removes all that's deleted for good, which makes room in the outline.
+fn remove_deleted(edit state: State, outline: Str, live: Set<Text>) {
+  proved require lists_live_items(state, outline, live)
+
   // All that's live, or is in another outline, stays as it was. The rest goes.
   claim every key: Key {
     state.structure.appearances.row(key)
@@ -107,7 +151,6 @@ fn remove_deleted(edit state: State, outline: Str) {
   claim if (old state).structure.has_no_loop() { state.structure.has_no_loop() }
   claim if (old state).has_no_loose_end() { state.has_no_loose_end() }
 
-  live = state.structure.branch(outline).items
   prove every key: Key {
     if key.0 == outline
         and state.structure.is_live(key)
@@ -133,7 +176,7 @@ fn remove_deleted(edit state: State, outline: Str) {
       (old state).structure.is_live(rows[i].0) or state.structure.appearances.row(rows[i].0) is none
     }
 
-    if appearance.is_in_trash() or not live.has(appearance.parent) { state.structure.remove(key) }
+    if not is_kept(appearance, live) { state.structure.remove(key) }
   }
 
   proof structure.kept_links_keep_branch((old state).structure, state.structure, outline)

@@ -84,6 +84,7 @@ def deepest():
     outline.change("move", 409, appearance=top["appearance"], to={"parent": bottom["item"]})
     outline.change("delete", appearance=top["appearance"])
     outline.change("complete", 202, item=bottom["item"], done=True)
+    call("DELETE", f"{outline.path}/trash", status=409)
     call("POST", f"{outline.path}/trash/{top['appearance']}/restore", {})
     call("DELETE", f"{outline.path}/trash", status=204)
     return outline
@@ -91,7 +92,8 @@ def deepest():
 
 def most_mirrored():
     outline = Outline()
-    item = outline.add(outline.root)["item"]
+    first = outline.add(outline.root)
+    item = first["item"]
     in_parallel(LIMIT - 1, lambda _: outline.change("mirror", item=item, to={"parent": outline.root}))
     assert outline.totals() == [1, 0]
     outline.change("delete_everywhere", item=item)
@@ -99,6 +101,10 @@ def most_mirrored():
     outline.change("complete", 409, item=item, done=True)
     for name in ["trash", "recovery"]:
         assert call("GET", f"{outline.path}/{name}?limit=200")["next"]
+    call("DELETE", f"{outline.path}/trash", status=409)
+
+    # Once the item is back, emptying has to read every entry to find that none is in the way.
+    call("POST", f"{outline.path}/trash/{first['appearance']}/restore", {})
     call("DELETE", f"{outline.path}/trash", status=204)
     outline.add(outline.root)
     call("DELETE", outline.path, status=204)
