@@ -2,7 +2,7 @@ import random
 import tasks
 import server/scenarios { kill, start }
 import ./model { Line, Model, Sent, Thing }
-import ./scenes { DeletedSite, conflict, delete_site, entry_of, start_plan, with_server }
+import ./scenes { DeletedSite, Plan, conflict, delete_site, entry_of, start_plan, with_server }
 
 with scenarios
 
@@ -178,5 +178,79 @@ test "just the rewrites that the model allows are applied, and none replaces ano
         author = writer
       }
     }
+  })
+}
+
+test "an edit is gathered even after the trash is emptied, and stays until it's dismissed" {
+  with_server(() => {
+    DeletedSite { ann, bo, site, pictures, .. } = delete_site()
+    expect ann.delete("/trash").status() == 204
+    kill()
+    start([])
+
+    changes = [
+      `{"type":"add","text":"Captions","to":{"parent":"ID"},"task":true}`.replace("ID", site.item),
+      `{"type":"rewrite","item":"ID","text":"Two","text_version":1}`.replace("ID", pictures.item),
+    ]
+    entries = changes.map(change => entry_of(bo.post("/changes", change)))
+    for at, change in changes {
+      expect ann.get("/recovery").json_at("entries.{at}.change") == change
+    }
+
+    expect ann.listed("recovery", "by") == ["bo", "bo"] and ann.drawing() == ""
+    for entry in entries { expect conflict(ann.apply(entry)) == "gone" }
+    expect ann.listed("recovery", "id") == entries
+    expect ann.delete("/trash").status() == 204
+    for entry in entries { expect ann.delete("/recovery/{entry}").status() == 204 }
+  })
+}
+
+test "an entry that names something removed is gone, even if the rest could be restored" {
+  with_server(() => {
+    DeletedSite { ann, bo, site, .. } = delete_site()
+    _ = ann.delete("/trash")
+    post = ann.add(ann.root, "Post")
+    _ = ann.remove(post.appearance)
+    entry = entry_of(bo.move(post.appearance, site.item))
+    expect conflict(ann.apply(entry)) == "gone"
+    expect conflict(ann.delete("/trash")) == "recovery_waiting"
+  })
+}
+
+test "what was removed can't be read, restored or deleted, and no other id is taken for it" {
+  with_server(() => {
+    DeletedSite { ann, bo, site, pictures, .. } = delete_site()
+    expect ann.delete("/trash").status() == 204
+    other = Plan { ..ann, root: ann.client.post("/outlines", `{"title":"Other"}`).text_at("id") }
+    for reply in [
+      ann.get("/items/{site.item}"),
+      ann.restore(site.appearance),
+      bo.remove(pictures.appearance),
+      bo.remove_everywhere(pictures.item),
+      bo.send(`{"type":"mirror","item":"$","to":{"parent":"made-up"}}`, [pictures.item]),
+      other.complete(pictures.item),
+
+      // These give an appearance's id for an item's, and the other way round.
+      bo.complete(pictures.appearance),
+      bo.move(pictures.item, ann.root),
+    ] {
+      expect reply.status() == 404
+    }
+
+    for plan in [ann, other] { expect plan.listed("recovery", "id").is_empty() }
+  })
+}
+
+test "an edit that races the emptying of the trash is gathered, whichever comes first" {
+  with_server(() => {
+    DeletedSite { ann, bo, pictures, .. } = delete_site()
+    (emptied, entry) = simulate(
+      only: [],
+      () => tasks.all(
+        () => ann.delete("/trash").status(),
+        () => entry_of(bo.complete(pictures.item)),
+      ),
+    )
+    expect (emptied, conflict(ann.apply(entry))) is (204, "gone") | (409, "still_deleted")
   })
 }
