@@ -39,7 +39,7 @@ fn draw_step(edit rng: Rng, ids: Ids) -> Step {
   }
 }
 
-// Once the trash has been emptied, most steps would otherwise just get 404.
+// Once the trash has been emptied, most steps would otherwise name something that it removed.
 fn draw_likely_step(edit rng: Rng, ids: Ids, model: Model) -> Step {
   for _ in 0..3 {
     step = draw_step(edit rng, ids)
@@ -166,6 +166,7 @@ test "the server agrees with the model" with scenarios {
         step = model.recovery[at].step
         reply = ann.apply(gathered[at])
         expect reply.status() == model.apply(at)
+        expect reply.contains(`"error":"gone"`) == model.names_something_gone(step)
         if reply.status() == 200 {
           ids.record(step, reply)
           _ = gathered.remove(at)

@@ -169,6 +169,8 @@ pub fn Model.send(edit self, by: Str, step: Step) -> Int {
 
 // Applies the entry at that place in the recovery list.
 pub fn Model.apply(edit self, at: Int) -> Int {
+  if @names_something_gone(@recovery[at].step) { return 409 }
+
   status = @perform(@recovery[at])
   if status == 200 { _ = @recovery.remove(at) }
   if status == 202 { 409 } else { status }
@@ -186,7 +188,9 @@ fn Sent.follows(self, other: Sent?) -> Bool {
 fn Model.perform(edit self, sent: Sent) -> Int {
   step = sent.step
   @steps += 1
-  if @names_something_gone(step) { return 404 }
+  if @names_something_gone(step) {
+    return if step is :delete(_) | :delete_everywhere(_) { 404 } else { 202 }
+  }
 
   match step {
     :add(parent, beside, is_task) => {
