@@ -1,15 +1,14 @@
 # Notes
 
 ## Open questions about the spec
-- **How long is something deleted kept?** Until an owner empties the trash. After that its id is
-  unknown, so an edit to it gets 404 and isn't gathered.
+None.
 
 ## Rules that must always hold
 1. No branch is ever inside itself, whether by a move, a mirror or a restore.
 2. Deleting one appearance leaves all the others whole.
 3. A task counts exactly once in the total of any branch above it, however many paths lead to it.
-4. An edit to something deleted changes nothing, and is never dropped silently. It goes to the
-   recovery list, or is refused if the list is full or the trash has been emptied.
+4. An edit to something deleted changes nothing and goes to the recovery list, even after the trash
+   is emptied, within the limits in README.md. Past those it's refused, and never dropped silently.
 5. Nobody's rewrite replaces someone else's text that they haven't seen, so a version is only told to
    someone who has its text.
 6. Only its team sees an outline, only its editors and owners change it, and only its owners restore
@@ -30,6 +29,8 @@
 - Versions count up, and the server trusts that a sender saw the one that they send.
 - Restoring a branch doesn't apply what was gathered for it. An owner applies or dismisses each entry.
 - Emptying takes all that's in the trash at that moment, even what the owner hasn't seen there.
+- An entry gets `gone` even if the outline no longer recognizes the removed id that it names.
+- An appearance's id gets 404 where an item's belongs, and the other way round, even once it's removed.
 - Joining a team takes no consent. Anyone who signs up can learn whether a name has an account, and
   put outlines in that person's list.
 - An outline counts toward its starter's 100 until it's removed, even if they have left its team.

@@ -87,11 +87,19 @@ also applies if the text was last changed by applying an earlier entry with the 
 same `text_version`. So an editor may go on rewriting a deleted item from one copy.
 
 An error is `{error, message}`. The codes of a 409 include `inside_itself`, `stale_text`,
-`not_a_task`, `is_root`, `not_in_trash`, `parent_deleted`, `still_deleted` and `recovery_waiting`.
+`not_a_task`, `is_root`, `not_in_trash`, `parent_deleted`, `still_deleted`, `recovery_waiting`
+and `gone`.
 
 Emptying the trash gets `recovery_waiting`, and removes nothing, while an entry names an item or an
 appearance that it would remove. The owner first applies or dismisses those entries. `before` and
 `after` don't count as naming.
+
+A change that names something that emptying has removed is still gathered, so that the team sees it.
+Applying it gets `gone`, ahead of `still_deleted`, and it stays listed until it's dismissed. Reading,
+restoring or deleting what was removed gets 404, as does a change that names any id that the outline
+never had. An outline recognizes the 20,000 ids that it removed most recently, which is one full
+trash, and they count toward no quota. An older one gets 404, as does one that was removed by a
+release that didn't keep them.
 
 A text has at most 1,000 characters. A write gets 409 if it would pass a quota: 100 outlines started
 by one member, and in each outline 1,000 members, 10,000 appearances (counting the deleted ones) and
@@ -105,7 +113,10 @@ so reading a request, signing in, and a reply's status and JSON are only tested.
 **Proved for every route,** including any that's added later:
 - No request puts a branch inside itself, or leaves an appearance that names a missing item.
 - Nothing that can be reached from the root, or that a waiting entry names, is removed for good,
-  unless its whole outline is. A removed outline leaves no items, appearances, roles or gathered changes behind.
+  unless its whole outline is. A removed outline leaves no items, appearances, roles, gathered changes or removed ids
+  behind.
+- An item or an appearance that's removed for good is recorded as removed from its outline, and no
+  other id is.
 - A text changes only by a `rewrite` of that item, sent or gathered, that has its current version,
   or by an entry that follows the one that wrote the text, with the same sender and version. Every
   earlier copy is then stale.
@@ -126,13 +137,15 @@ so reading a request, signing in, and a reply's status and JSON are only tested.
   `complete` or a `convert` of an item alters its status. A change to the shared item alters no
   appearance, and a change to an appearance alters no item. The rest is only tested, such as that a
   line goes where it was sent, and that moving it never takes it out of the root's reach.
-- **Gathering.** A change whose ids are known is gathered exactly when it's about something deleted,
-  and isn't a deletion that's done already. A new entry holds that same change, and nothing else is
+- **Gathering.** A change whose ids are known is gathered exactly when it's about something deleted or
+  removed, and isn't a deletion that's done already. One with an unknown id never is. A new entry holds that same change, and nothing else is
   altered. Nor can an entry be applied while what it's about is deleted. No proof would stop a new
   route from moving or completing something deleted by its own means. The entry's `by` and `at`,
   listing it, and that applying it takes effect are only tested.
 - **Emptying the trash.** It removes exactly the outline's items and appearances that can't be
-  reached from its root. The rest are unchanged, and can still be reached.
+  reached from its root. The rest are unchanged, and can still be reached. The check before it finds
+  a waiting entry exactly when one names something that would go. Adding to the record of removed ids
+  keeps the latest 20,000. That the route adds to the record that it had is only tested.
 - **Totals.** A branch lists its own item and each one that the stored appearances put below it,
   once, with its stored text and status. Each item's `total` and `done` count each task below it
   exactly once. Its `children` are only tested.
@@ -141,11 +154,12 @@ so reading a request, signing in, and a reply's status and JSON are only tested.
   texts. That each route asks it for the right role is tested.
 
 **Checked on every save,** and not proved: only editors and owners change an outline's items and
-appearances, only owners restore an appearance or remove one for good, an outline keeps an owner,
+appearances, only owners restore an appearance or remove one for good or change the record of removed
+ids, an outline keeps an owner,
 and the quotas. The first of those is also what would stop a change from reaching another team's
 outline if two ids were ever the same.
 
-**Only tested:** everything else. That includes restoring, the order of the trash, editors who act at
+**Only tested:** everything else. That includes restoring, when an entry is `gone`, the order of the trash, editors who act at
 once, and that no reply to an outsider depends on what's in an outline, for which timing isn't
 compared. Random changes, restores and emptyings of the trash are compared with a plain model, under
 a clock that jumps about. Crashes, power losses and disk faults are simulated while the server adds,

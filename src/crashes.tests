@@ -93,5 +93,9 @@ test "a write is saved whole or not at all, is kept once acknowledged, and isn't
     power_loss()
     start([])
     expect sent_to.summary() == write.outcome
+
+    // Its id is still known, even if it was removed.
+    expect sent_to.ann.complete(sent_to.inner.item).status()
+      == if write == :restore { 200 } else { 202 }
   })
 }

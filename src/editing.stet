@@ -39,11 +39,13 @@ data Receipt is Json { recovery: Text }
 pub type Outcome = applied(Applied) | gathered(Text)
 
 pub fn apply_or_gather(edit state: State, edit tx: Tx, visit: Visit, change: Change) -> Outcome {
-  spec is_late = targets.is_too_late((old state).structure, visit.outline(), change)
+  spec is_late = targets.is_too_late(old state, visit.outline(), change)
 
   // A change is gathered exactly when it's about something deleted.
   claim if succeeds { (result is :gathered(_)) == is_late }
-  claim if is_late and targets.has_known_ids(old state, visit.outline(), change) { succeeds }
+  claim if is_late {
+    succeeds == targets.has_known_ids(old state, visit.outline(), change)
+  }
 
   // Applying one does just what it asks.
   claim effects.is_as_asked(old state, state, visit.outline(), change, none)
@@ -81,7 +83,7 @@ pub fn apply(
   change: Change,
   entry: Entry?,
 ) -> Applied {
-  proved require not targets.is_too_late(state.structure, visit.outline(), change)
+  proved require not targets.is_too_late(state, visit.outline(), change)
   claim identical(state, State { ..old state, items: state.items, structure: state.structure })
   claim effects.is_as_asked(old state, state, visit.outline(), change, entry)
 

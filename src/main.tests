@@ -70,11 +70,18 @@ fn trespass(template: Str, theirs: Placed, own: Placed) -> Text {
     .replace("$line", own.appearance)
 }
 
-test "no change reaches another team's outline, even beside an id that's deleted" {
+test "no change reaches another team's outline, even beside an id that's deleted or removed" {
   with_server(() => {
     (ann, eve) = (start_plan("ann"), start_plan("eve"))
     (theirs, own) = (ann.add(ann.root, "a"), eve.add(eve.root, "e"))
-    if each(false, true) { _ = eve.remove(own.appearance) }
+    own_fate = each("live", "deleted", "removed")
+    if own_fate != "live" { _ = eve.remove(own.appearance) }
+    if own_fate == "removed" { _ = eve.delete("/trash") }
+    if each(false, true) {
+      _ = ann.remove(theirs.appearance)
+      _ = ann.delete("/trash")
+    }
+
     before = ann.get("").body
     for template in trespasses {
       expect eve.post("/changes", trespass(template, theirs, own)).status() == 404
@@ -115,19 +122,19 @@ fn set_up_team(name: Str) -> Customer {
   spare_id = owner.set_role("{name}-spare", "owner").text_at("id")
   project = editor.add(owner.root, "Project of {name}")
   task = editor.add(project.item, "Task of {name}")
-  mirror = editor.mirror(task.item, owner.root)
 
-  // Keep the outdent among the first four changes. The access test doesn't copy a later one, and
-  // can't guess that `out_of` takes an appearance.
+  // Keep these two among the first four changes. The access test doesn't copy a later one, and
+  // can't guess that `out_of` and `under` take an appearance.
   _ = editor.applied(`{"type":"outdent","appearance":"$","out_of":"$"}`, [
-    mirror.appearance,
+    task.appearance,
     project.appearance,
   ])
+  _ = editor.applied(`{"type":"indent","appearance":"$","under":"$"}`, [
+    task.appearance,
+    project.appearance,
+  ])
+  mirror = editor.mirror(task.item, owner.root)
   _ = editor.move(mirror.appearance, project.item)
-  _ = editor.send(`{"type":"indent","appearance":"$","under":"$"}`, [
-    mirror.appearance,
-    project.appearance,
-  ])
   _ = editor.send(`{"type":"collapse","appearance":"$","collapsed":true}`, [mirror.appearance])
   _ = editor.rewrite(task.item, "First task of {name}", 1)
   for side in ["before", "after"] {

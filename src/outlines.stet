@@ -46,6 +46,7 @@ fn remove(caller: SignedIn<Text>, request: Request, outline: Str) -> Response {
     _ = state.items.remove_range(:under(outline))
     state.structure.remove_outline(outline)
     _ = state.recovery.remove_range(:under(outline))
+    state.removals.remove(outline)
     http.empty(204)
   })
 }

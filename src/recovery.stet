@@ -47,6 +47,12 @@ fn apply(caller: SignedIn<Text>, request: Request, outline: Str, entry: Str) -> 
 
     visit = access.enter(state, tx.user_id, outline, :manage)
     Gathered { by, change, .. } = take_entry(edit state, visit, entry)
+
+    // All that an entry names was in the outline once, even if its id has since been forgotten.
+    if not change.targets().all(target => targets.exists(state, visit, target)) {
+      fail error.conflict("What it changes was removed for good.", code: "gone")
+    }
+
     if targets.has_deleted_target(state, visit, change) {
       fail error.conflict("Restore what it changes first.", code: "still_deleted")
     }

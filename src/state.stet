@@ -4,6 +4,7 @@ import server/saved_state { Tx }
 import server/store
 import ./change { Change, Target }
 import ./item { Item }
+import ./removals { Removals }
 import ./structure { Appearance, Structure }
 
 // An outline's id, and the id of something in it.
@@ -34,6 +35,7 @@ pub type State {
   pub items: store.Table<Key, Private<Item>> = store.Table(),
   pub structure: Structure = Structure.new(),
   pub recovery: store.Table<Key, Private<Gathered>> = store.Table(),
+  pub removals: store.Table<Text, Removals> = store.Table(),
 }
 
 pub State is store.Tables
@@ -54,6 +56,10 @@ pub spec fn State.is_stored(self, outline: Text, target: Target) -> Bool {
     :item(id) => @items.row((outline, id)) is not none
     :appearance(id) => @structure.appearances.row((outline, id)) is not none
   }
+}
+
+pub spec fn State.knows_as_removed(self, outline: Text, target: Target) -> Bool {
+  @removals.row(outline) is some(removals) and removals.ids.has(target)
 }
 
 // Whether every appearance, even one in the trash, joins two items that its outline has.
@@ -90,6 +96,19 @@ spec fn keeps_whats_named(before: State, after: State) -> Bool {
   }
 }
 
+// Whether the ids that an outline starts to remember as removed are just those that it has lost.
+spec fn remembers_whats_removed(before: State, after: State) -> Bool {
+  every outline: Text {
+    every target: Target {
+      if before.is_stored(outline, target) and not after.is_stored(outline, target) {
+        after.knows_as_removed(outline, target) or after.outlines.row(outline) is none
+      } else {
+        before.knows_as_removed(outline, target) or not after.knows_as_removed(outline, target)
+      }
+    }
+  }
+}
+
 // Whether an outline that was removed has taken all its rows with it.
 spec fn removes_outlines_whole(before: State, after: State) -> Bool {
   every key: Key {
@@ -98,6 +117,7 @@ spec fn removes_outlines_whole(before: State, after: State) -> Bool {
         and after.items.row(key) is none
         and after.structure.appearances.row(key) is none
         and after.recovery.row(key) is none
+        and after.removals.row(key.0) is none
     }
   }
 }
@@ -115,7 +135,7 @@ pub State is saved_state.Stored {
   // This runs after every change. If a rule is broken, nothing is saved.
   fn rules(before: State, after: State, edit tx: Tx) {
     // A new table won't compile until it's listed here.
-    State { outlines: _, roles: _, items: _, structure: _, recovery: _ } = after
+    State { outlines: _, roles: _, items: _, structure: _, recovery: _, removals: _ } = after
 
     guard_permissions(before, after, edit tx)
     guard_contents(before, after, edit tx)
@@ -127,6 +147,7 @@ pub State is saved_state.Stored {
       proved require if before.has_no_loose_end() { after.has_no_loose_end() }
       proved require keeps_whats_live(before, after)
       proved require keeps_whats_named(before, after)
+      proved require remembers_whats_removed(before, after)
       proved require removes_outlines_whole(before, after)
     }
   }
@@ -168,6 +189,12 @@ fn guard_permissions(before: State, after: State, edit tx: Tx) {
     },
   )
   tx.guard_rule("only an owner restores an appearance or removes it for good", is_undone_by_owner)
+
+  is_emptied_by_owner = after.removals.all_changes(before.removals, (outline, _, _) => {
+    acting_role(before, outline, tx.user_id) == :owner
+  })
+
+  tx.guard_rule("only an owner changes which ids are known as removed", is_emptied_by_owner)
 
   is_kept_for_owner = after.recovery.all_changes(before.recovery, ((outline, _), old_row, row) => {
     role = acting_role(before, outline, tx.user_id)

@@ -61,6 +61,10 @@ test "only an owner restores an appearance or removes it for good" {
   expect who_may(state => state.structure.remove(("plan", "first"))) == "owner"
 }
 
+test "only an owner changes which ids are known as removed" {
+  expect who_may(state => state.removals.put("plan", Removals { ids: [:item("old")] })) == "owner"
+}
+
 test "an appearance joins two items of its own outline" {
   expect who_may(state => show(edit state, "second", "missing")) == ""
 }

@@ -7,6 +7,7 @@ import ./access { Visit }
 import ./change { Place, Target }
 import ./editing { Applied }
 import ./paging { Page, Wanted }
+import ./removals { Removals }
 import ./saving
 import ./state { database, Key, State }
 import ./structure { Appearance }
@@ -81,7 +82,13 @@ fn empty(caller: SignedIn<Text>, request: Request, outline: Str) -> Response {
       )
     }
 
-    remove_deleted(edit state, outline, live)
+    removed = remove_deleted(edit state, outline, live)
+    if not removed.is_empty() {
+      var removals = state.removals.get(outline) else Removals {}
+      removals.add(removed)
+      state.removals.put(outline, removals)
+    }
+
     http.empty(204)
   })
 }
@@ -95,7 +102,7 @@ fn is_awaited(state: State, visit: Visit, live: Set<Text>) -> Bool {
         and state.entry_at(key) is some(entry)
         and entry.change.names(target)
         and state.is_stored(visit.outline(), target)
-        and targets.is_out_of_reach(state.structure, visit.outline(), target)
+        and targets.is_out_of_reach(state, visit.outline(), target)
     }
   }
 
@@ -116,12 +123,8 @@ fn is_kept(appearance: Appearance, live: Set<Text>) -> Bool {
   not appearance.is_in_trash() and live.has(appearance.parent)
 }
 
-spec fn lists_live_items(state: State, outline: Text, live: Set<Text>) -> Bool {
-  every item: Text { live.has(item) == state.structure.contains(outline, item) }
-}
-
-// Removes all that's deleted for good, which makes room in the outline.
-fn remove_deleted(edit state: State, outline: Str, live: Set<Text>) {
+// Removes all that's deleted for good, which makes room in the outline, and returns what has gone.
+fn remove_deleted(edit state: State, outline: Str, live: Set<Text>) -> List<Target> {
   proved require lists_live_items(state, outline, live)
 
   // All that's live, or is in another outline, stays as it was. The rest goes.
@@ -147,6 +150,8 @@ fn remove_deleted(edit state: State, outline: Str, live: Set<Text>) {
     if (old state).structure.contains(outline, item) { state.structure.contains(outline, item) }
   }
 
+  claim lists_whats_gone(old state, state, outline, result)
+
   claim identical(state, State { ..old state, items: state.items, structure: state.structure })
   claim if (old state).structure.has_no_loop() { state.structure.has_no_loop() }
   claim if (old state).has_no_loose_end() { state.has_no_loose_end() }
@@ -163,6 +168,7 @@ fn remove_deleted(edit state: State, outline: Str, live: Set<Text>) {
     }
   }
 
+  var removed = List<Target>()
   rows = state.structure.appearances.all().under(outline).to_list()
   for done, (key, appearance) in rows {
     invariant every each: Key {
@@ -176,7 +182,12 @@ fn remove_deleted(edit state: State, outline: Str, live: Set<Text>) {
       (old state).structure.is_live(rows[i].0) or state.structure.appearances.row(rows[i].0) is none
     }
 
-    if not is_kept(appearance, live) { state.structure.remove(key) }
+    invariant lists_whats_gone(old state, state, outline, removed)
+
+    if not is_kept(appearance, live) {
+      state.structure.remove(key)
+      removed.push(:appearance(key.1))
+    }
   }
 
   proof structure.kept_links_keep_branch((old state).structure, state.structure, outline)
@@ -189,6 +200,25 @@ fn remove_deleted(edit state: State, outline: Str, live: Set<Text>) {
 
     invariant every i in 0..done { live.has(keys[i].1) or state.items.row(keys[i]) is none }
 
-    if not live.has(key.1) { state.items.remove(key) }
+    invariant lists_whats_gone(old state, state, outline, removed)
+
+    if not live.has(key.1) {
+      state.items.remove(key)
+      removed.push(:item(key.1))
+    }
+  }
+
+  removed
+}
+
+// ## The terms that the claims use
+
+spec fn lists_live_items(state: State, outline: Text, live: Set<Text>) -> Bool {
+  every item: Text { live.has(item) == state.structure.contains(outline, item) }
+}
+
+spec fn lists_whats_gone(was: State, now: State, outline: Text, gone: [Target]) -> Bool {
+  every target: Target {
+    gone.has(target) == (was.is_stored(outline, target) and not now.is_stored(outline, target))
   }
 }

@@ -55,7 +55,7 @@ test "emptying the trash keeps what still appears somewhere" {
     expect ann.get("/trash").int_at("entries.size") == 0
     expect ann.restore(a.appearance).status() == 404
     expect ann.get("/items/{lost.item}").status() == 404
-    expect ann.move(kept.appearance, ann.root).status() == 404
+    expect ann.move(kept.appearance, ann.root).status() == 202
   })
 }
 
@@ -151,4 +151,22 @@ test "an entry's neighbor doesn't hold up emptying" {
     expect ann.apply(entry).status() == 200
     expect ann.drawing() == "Site(Captions)"
   })
+}
+
+test "the text of what was removed isn't kept, and removing the outline forgets its ids" {
+  with_server(() => {
+    DeletedSite { ann, site, pictures, .. } = delete_site()
+    expect is_in_a_row("Pictures")
+    expect ann.delete("/trash").status() == 204
+    expect is_in_a_row(pictures.item) and not is_in_a_row("Pictures")
+
+    expect ann.delete("").status() == 204
+    for id in [site.item, site.appearance, pictures.item, pictures.appearance] {
+      expect not is_in_a_row(id)
+    }
+  })
+}
+
+fn is_in_a_row(text: Str) -> Bool {
+  scenarios.stored_rows().any(row => row.key.contains(text) or row.value.contains(text))
 }

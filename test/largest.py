@@ -1,5 +1,5 @@
 #!/usr/bin/env python3
-"""Runs the widest and the deepest outlines that the quotas allow through the built server.
+"""Runs the widest and the deepest outlines, and the fullest trash, that the quotas allow through the built server.
 
 With --mirrors it also runs the most mirrored one, which takes about a minute.
 """
@@ -90,6 +90,18 @@ def deepest():
     return outline
 
 
+def fullest_trash():
+    outline = Outline()
+    for _ in range(2):  # The second emptying has to forget all that the first removed.
+        top = outline.add(outline.root)
+        added = in_parallel(LIMIT - 1, lambda _: outline.add(top["item"]))
+        outline.change("delete", appearance=top["appearance"])
+        call("DELETE", f"{outline.path}/trash", status=204)
+        for each in [top, added[0], added[-1]]:
+            outline.change("move", 202, appearance=each["appearance"], to={"parent": each["item"]})
+    call("DELETE", outline.path, status=204)
+
+
 def most_mirrored():
     outline = Outline()
     first = outline.add(outline.root)
@@ -115,6 +127,7 @@ try:
     token = call("POST", "/join", {"name": "ann", "password": "a long password"})["token"]
     headers["authorization"] = f"Bearer {token}"
     widest()
+    fullest_trash()
     if "--mirrors" in sys.argv:
         most_mirrored()
     deep = deepest()
