@@ -121,6 +121,10 @@ so reading a request, signing in, and a reply's status and JSON are only tested.
   or by an entry that follows the one that wrote the text, with the same sender and version. Every
   earlier copy is then stale.
 - An appearance goes to the trash only by a `delete` of it, or a `delete_everywhere` of its item.
+- Nothing that's deleted is edited. A deleted item keeps its text and status, and isn't mirrored.
+  Nothing is added or moved into a deleted branch. A deleted appearance isn't moved or folded, though
+  it may be restored, go to the trash by the rule above, or be renumbered under a live parent. That a
+  new route gathers such an edit, and doesn't just refuse it, is up to that route.
 - Only an owner removes an outline or changes its team, though anyone may leave. A gathered change
   stays as it is until an owner removes it.
 - A search for an item's appearances, or for all that's above or below it, starts only from an item
@@ -139,8 +143,7 @@ so reading a request, signing in, and a reply's status and JSON are only tested.
   line goes where it was sent, and that moving it never takes it out of the root's reach.
 - **Gathering.** A change whose ids are known is gathered exactly when it's about something deleted or
   removed, and isn't a deletion that's done already. One with an unknown id never is. A new entry holds that same change, and nothing else is
-  altered. Nor can an entry be applied while what it's about is deleted. No proof would stop a new
-  route from moving or completing something deleted by its own means. The entry's `by` and `at`,
+  altered. Nor can an entry be applied while what it's about is deleted. The entry's `by` and `at`,
   listing it, and that applying it takes effect are only tested.
 - **Emptying the trash.** It removes exactly the outline's items and appearances that can't be
   reached from its root. The rest are unchanged, and can still be reached. The check before it finds

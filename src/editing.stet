@@ -12,7 +12,7 @@ import ./change {
 }
 import ./effects
 import ./item { Entry, Item }
-import ./state { database, Gathered, Key, State }
+import ./state { database, edits_nothing_deleted, Gathered, Key, State }
 import ./structure { Appearance, Deletion, Spot }
 import ./targets
 import ./team
@@ -48,6 +48,7 @@ pub fn apply_or_gather(edit state: State, edit tx: Tx, visit: Visit, change: Cha
   }
 
   // Applying one does just what it asks.
+  claim if succeeds { edits_nothing_deleted(old state, state) }
   claim effects.is_as_asked(old state, state, visit.outline(), change, none)
   claim if succeeds and not is_late and change is :delete(it) {
     effects.is_one_deletion(old state, state, visit.key(it.appearance))
@@ -86,6 +87,7 @@ pub fn apply(
   proved require not targets.is_too_late(state, visit.outline(), change)
   claim identical(state, State { ..old state, items: state.items, structure: state.structure })
   claim effects.is_as_asked(old state, state, visit.outline(), change, entry)
+  claim if succeeds { edits_nothing_deleted(old state, state) }
 
   // A deletion of any appearance that the outline has succeeds, and does nothing else.
   claim if change is :delete(it)
@@ -141,7 +143,9 @@ pub fn apply(
     :mirror(Mirror { item, to }) => show(edit state, visit, tx.new_id(), item, to)
     :move(Move { appearance, to }) => move(edit state, visit, appearance, to.parent, to.spot())
     :indent(Indent { appearance, under }) => {
-      move(edit state, visit, appearance, visit.appearance(state, under).item, :last)
+      above = visit.appearance(state, under)
+      proof structure.contains_child(state.structure, visit.outline(), above.parent, above.item)
+      move(edit state, visit, appearance, above.item, :last)
     }
     :outdent(Outdent { appearance, out_of }) => {
       move(edit state, visit, appearance, visit.appearance(state, out_of).parent, :after(out_of))
@@ -199,6 +203,8 @@ fn new_deletion(edit tx: Tx) -> Deletion {
 
 // Gives an item a new appearance.
 fn show(edit state: State, visit: Visit, id: Str, item: Str, to: Place) -> Applied {
+  require not state.structure.appearances.has(visit.key(id))
+
   _ = visit.item(state, item)
   _ = visit.item(state, to.parent)
   state.structure.place(visit.key(id), Appearance { parent: to.parent, item }, to.spot())
@@ -206,6 +212,10 @@ fn show(edit state: State, visit: Visit, id: Str, item: Str, to: Place) -> Appli
 }
 
 fn move(edit state: State, visit: Visit, id: Str, parent: Str, spot: Spot) -> Applied {
+  proved require state.structure.is_live(visit.key(id))
+  proved require state.structure.contains(visit.outline(), parent)
+  claim if succeeds { edits_nothing_deleted(old state, state) }
+
   appearance = visit.appearance(state, id)
   _ = visit.item(state, parent)
   state.structure.place(visit.key(id), Appearance { ..appearance, parent }, spot)

@@ -254,3 +254,17 @@ test "an edit that races the emptying of the trash is gathered, whichever comes 
     expect (emptied, conflict(ann.apply(entry))) is (204, "gone") | (409, "still_deleted")
   })
 }
+
+test "moving or completing what's in a deleted branch changes nothing" {
+  with_server(() => {
+    DeletedSite { ann, bo, site, pictures, .. } = delete_site()
+    before = ann.get("/items/{site.item}").body
+    expect bo.move(pictures.appearance, ann.root).status() == 202
+    expect bo.complete(pictures.item).status() == 202
+    expect ann.drawing() == ""
+
+    branch = ann.get("/items/{site.item}")
+    expect branch.text_at("items.0.children.0.item") == pictures.item
+    expect branch.text_at("items.1.status") == "open" and branch.body == before
+  })
+}

@@ -83,6 +83,44 @@ spec fn keeps_whats_live(before: State, after: State) -> Bool {
   }
 }
 
+// Whether that item is stored, but no path leads to it from its outline's root.
+spec fn State.has_deleted_item(self, outline: Text, id: Text) -> Bool {
+  @items.row((outline, id)) is not none and not @structure.contains(outline, id)
+}
+
+// Whether nothing that was deleted has been edited. It may have been restored, or removed for good.
+pub spec fn edits_nothing_deleted(before: State, after: State) -> Bool {
+  every key: Key {
+    (if before.has_deleted_item(key.0, key.1) {
+      after.items.row(key) is none or identical(after.items.row(key), before.items.row(key))
+    }) and if after.structure.appearances.row(key) is some(row) { may_be_saved(before, key, row) }
+  }
+}
+
+// Whether saving `row` as the appearance at `key` would edit nothing that's deleted.
+spec fn may_be_saved(before: State, key: Key, row: Appearance) -> Bool {
+  has_deleted_parent = before.has_deleted_item(key.0, row.parent)
+  has_deleted_item = before.has_deleted_item(key.0, row.item)
+
+  // Nothing is added to a deleted branch or moved into one, and a deleted item isn't mirrored.
+  was = before.structure.appearances.row(key)
+    else return not has_deleted_parent and not has_deleted_item
+  if before.structure.is_live(key) {
+    return not has_deleted_parent and (row.item == was.item or not has_deleted_item)
+  }
+
+  // A restore chooses a place, and changes nothing else.
+  if was.deletion is not none and row.deletion is none {
+    return row == Appearance { ..was, parent: row.parent, position: row.position, deletion: none }
+      and (row.parent == was.parent or not has_deleted_parent)
+  }
+
+  // Otherwise it may only be renumbered to make room for a live sibling, or go to the trash with
+  // its item's other appearances. src/effects.stet says when a change may do that.
+  row == Appearance { ..was, position: row.position, deletion: was.deletion else row.deletion }
+    and (row.position == was.position or not has_deleted_parent)
+}
+
 // Whether all that a waiting entry names still exists, if it did before.
 spec fn keeps_whats_named(before: State, after: State) -> Bool {
   every key: Key {
@@ -146,6 +184,7 @@ pub State is saved_state.Stored {
       proved require if before.structure.has_no_loop() { after.structure.has_no_loop() }
       proved require if before.has_no_loose_end() { after.has_no_loose_end() }
       proved require keeps_whats_live(before, after)
+      proved require edits_nothing_deleted(before, after)
       proved require keeps_whats_named(before, after)
       proved require remembers_whats_removed(before, after)
       proved require removes_outlines_whole(before, after)

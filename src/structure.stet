@@ -101,6 +101,11 @@ pub spec fn Structure.is_live(self, key: Key) -> Bool {
   @appearances.row(key) is some(row) and row.deletion is none and @contains(key.0, row.parent)
 }
 
+// Whether the appearance at `key` is directly under that item, even if it's in the trash.
+pub spec fn Structure.is_under(self, key: Key, outline: Text, parent: Text) -> Bool {
+  key.0 == outline and @appearances.row(key)?.parent == parent
+}
+
 // Whether no branch is inside itself.
 pub spec fn Structure.has_no_loop(self) -> Bool {
   opaque
@@ -293,9 +298,15 @@ fn Structure.make_room(edit self, outline: Str, parent: Str, spot: Spot) -> Int 
     is_at_most_renumbered((old @appearances).row(key), @appearances.row(key))
   }
 
+  claim every key: Key {
+    @appearances.row(key) == (old @appearances).row(key)
+      or (old self).is_under(key, outline, parent)
+  }
+
   if position_between(@neighbors(outline, parent, spot)) is some(position) { return position }
 
   for index, key in @appearances.all_by(it => it.order).under(parent).keys() {
+    if key.0 != outline { panic("an item's children are in its own outline") }
     _ = @appearances.update(key, sibling => { sibling.position = index * spacing })
   }
 
@@ -305,6 +316,10 @@ fn Structure.make_room(edit self, outline: Str, parent: Str, spot: Spot) -> Int 
 
 // Saves an appearance at a spot under its parent, unless that would put a branch inside itself.
 pub fn Structure.place(edit self, key: Key, appearance: Appearance, spot: Spot) {
+  // What's in the trash is placed only to restore it. The rules on a save can't tell moving it
+  // among its siblings from renumbering it.
+  proved require appearance.deletion is none
+
   claim if (old self).has_no_loop() { @has_no_loop() }
   claim fails == (old self).contains(appearance.item, appearance.parent)
   claim if succeeds {
@@ -315,6 +330,12 @@ pub fn Structure.place(edit self, key: Key, appearance: Appearance, spot: Spot) 
   claim if fails { identical(self, old self) }
   claim every other: Key {
     other == key or is_at_most_renumbered((old @appearances).row(other), @appearances.row(other))
+  }
+
+  claim every other: Key {
+    other == key
+      or @appearances.row(other) == (old @appearances).row(other)
+      or (old self).is_under(other, key.0, appearance.parent)
   }
 
   if @is_within(appearance.parent, appearance.item) {

@@ -13,9 +13,10 @@ test "another outline's item gets 404, whatever has become of it there" {
     state.items.put(("theirs", id), Private("theirs", Item { text: "" }))
   }
 
-  deletion = if each(false, true) { some(Deletion { by: "ann", at: Moment.epoch() }) } else { none }
-  line = Appearance { parent: "theirs", item: "task", deletion }
-  state.structure.place(("theirs", "line"), line, :last)
+  state.structure.place(("theirs", "line"), Appearance { parent: "theirs", item: "task" }, :last)
+  if each(false, true) {
+    state.structure.delete(("theirs", "line"), Deletion { by: "ann", at: Moment.epoch() })
+  }
 
   visit = access.enter(state, "eve", "own", :change)
   change = Change.delete_everywhere(DeleteEverywhere { item: "task" })
