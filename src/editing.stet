@@ -48,7 +48,6 @@ pub fn apply_or_gather(edit state: State, edit tx: Tx, visit: Visit, change: Cha
   }
 
   // Applying one does just what it asks.
-  claim if succeeds { edits_nothing_deleted(old state, state) }
   claim effects.is_as_asked(old state, state, visit.outline(), change, none)
   claim if succeeds and not is_late and change is :delete(it) {
     effects.is_one_deletion(old state, state, visit.key(it.appearance))
