@@ -1,7 +1,12 @@
 # Notes
 
 ## Open questions about the spec
-None.
+- **Does an entry that changes nothing count as the later one?** No. If Bo sends "Two", "Three" and
+  "Two", and an owner applies the first and the third, "Three" still applies, since the text was
+  last changed by the first. The alternative is to refuse it.
+- **Should an owner be able to dismiss many entries at once?** They can't. So an editor who keeps
+  editing something deleted can hold up emptying until they lose that role, and each of their
+  entries then has to be applied or dismissed by itself.
 
 ## Rules that must always hold
 1. No branch is ever inside itself, whether by a move, a mirror or a restore.
@@ -9,8 +14,8 @@ None.
 3. A task counts exactly once in the total of any branch above it, however many paths lead to it.
 4. An edit to something deleted changes nothing and goes to the recovery list, even after the trash
    is emptied, within the limits in README.md. Past those it's refused, and never dropped silently.
-5. Nobody's rewrite replaces someone else's text that they haven't seen, so a version is only told to
-   someone who has its text.
+5. Nobody's rewrite replaces someone else's text that they haven't seen, so a version is only told
+   to someone who has its text.
 6. Only its team sees an outline, only its editors and owners change it, and only its owners restore
    a branch.
 7. A change that was acknowledged survives a crash.
@@ -27,10 +32,12 @@ None.
 - If two editors change the same thing from the same copy, the later move or completion wins, and
   the later text is refused.
 - Versions count up, and the server trusts that a sender saw the one that they send.
-- Restoring a branch doesn't apply what was gathered for it. An owner applies or dismisses each entry.
+- Restoring a branch doesn't apply what was gathered for it. An owner applies or dismisses each
+  entry.
 - Emptying takes all that's in the trash at that moment, even what the owner hasn't seen there.
 - An entry gets `gone` even if the outline no longer recognizes the removed id that it names.
-- An appearance's id gets 404 where an item's belongs, and the other way round, even once it's removed.
+- An appearance's id gets 404 where an item's belongs, and the other way round, even once it's
+  removed.
 - Joining a team takes no consent. Anyone who signs up can learn whether a name has an account, and
   put outlines in that person's list.
 - An outline counts toward its starter's 100 until it's removed, even if they have left its team.
@@ -43,8 +50,7 @@ None.
 - An indent or an outdent follows the appearance that it names, even if that has since moved.
 - An item may appear more than once under the same parent.
 - Collapsing is the same for the whole team.
-- A rewrite to the text that an item already has succeeds, whatever its version. It changes
-  nothing, so it has no bearing on which entries can be applied after it.
+- A rewrite to the text that an item already has succeeds, whatever its version.
 - A task that's made a heading forgets whether it was done.
 - Deleting what's in the trash already succeeds, and does nothing. An appearance in the trash still
   marks a place for `before` and `after`.

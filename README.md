@@ -82,9 +82,9 @@ send it with an `idempotency-key` header.
 A client sends only a `text_version` that it was told. Versions count up, so one that counts ahead,
 as for edits queued offline, can overwrite text that it hasn't seen.
 
-A `rewrite` with any but the current version gets `stale_text`, with one exception. A gathered one
-also applies if the text was last changed by applying an earlier entry with the same sender and the
-same `text_version`. So an editor may go on rewriting a deleted item from one copy.
+A `rewrite` with any but the current version gets `stale_text`, unless it leaves the text as it is.
+A gathered one also applies if the text was last changed by applying an earlier entry with the same
+sender and the same `text_version`. So an editor may go on rewriting a deleted item from one copy.
 
 An error is `{error, message}`. The codes of a 409 include `inside_itself`, `stale_text`,
 `not_a_task`, `is_root`, `not_in_trash`, `parent_deleted`, `still_deleted`, `recovery_waiting`
@@ -95,11 +95,11 @@ appearance that it would remove. The owner first applies or dismisses those entr
 `after` don't count as naming.
 
 A change that names something that emptying has removed is still gathered, so that the team sees it.
-Applying it gets `gone`, ahead of `still_deleted`, and it stays listed until it's dismissed. Reading,
-restoring or deleting what was removed gets 404, as does a change that names any id that the outline
-never had. An outline recognizes the 20,000 ids that it removed most recently, which is one full
-trash, and they count toward no quota. An older one gets 404, as does one that was removed by a
-release that didn't keep them.
+Applying it gets `gone`, ahead of `still_deleted`, and it stays listed until it's dismissed.
+Reading, restoring or deleting what was removed gets 404, as does a change that names any id that
+the outline never had. An outline recognizes the 20,000 ids that it removed most recently, which is
+one full trash, and they count toward no quota. An older one gets 404, as does one that was removed
+by a release that didn't keep them.
 
 A text has at most 1,000 characters. A write gets 409 if it would pass a quota: 100 outlines started
 by one member, and in each outline 1,000 members, 10,000 appearances (counting the deleted ones) and
@@ -113,8 +113,8 @@ so reading a request, signing in, and a reply's status and JSON are only tested.
 **Proved for every route,** including any that's added later:
 - No request puts a branch inside itself, or leaves an appearance that names a missing item.
 - Nothing that can be reached from the root, or that a waiting entry names, is removed for good,
-  unless its whole outline is. A removed outline leaves no items, appearances, roles, gathered changes or removed ids
-  behind.
+  unless its whole outline is. A removed outline leaves no items, appearances, roles, gathered
+  changes or removed ids behind.
 - An item or an appearance that's removed for good is recorded as removed from its outline, and no
   other id is.
 - A text changes only by a `rewrite` of that item, sent or gathered, that has its current version,
@@ -122,9 +122,9 @@ so reading a request, signing in, and a reply's status and JSON are only tested.
   earlier copy is then stale.
 - An appearance goes to the trash only by a `delete` of it, or a `delete_everywhere` of its item.
 - Nothing that's deleted is edited. A deleted item keeps its text and status, and isn't mirrored.
-  Nothing is added or moved into a deleted branch. A deleted appearance isn't moved or folded, though
-  it may be restored, go to the trash by the rule above, or be renumbered under a live parent. That a
-  new route gathers such an edit, and doesn't just refuse it, is up to that route.
+  Nothing is added or moved into a deleted branch. A deleted appearance isn't moved or folded,
+  though it may be restored, go to the trash by the rule above, or be renumbered under a live
+  parent. That a new route gathers such an edit, and doesn't just refuse it, is up to that route.
 - Only an owner removes an outline or changes its team, though anyone may leave. A gathered change
   stays as it is until an owner removes it.
 - A search for an item's appearances, or for all that's above or below it, starts only from an item
@@ -137,18 +137,20 @@ so reading a request, signing in, and a reply's status and JSON are only tested.
   else. Its item keeps all that was below it, and the item's other places can still be reached. A
   `delete_everywhere` that succeeds misses none.
 - **Editing.** A `rewrite` of a live item succeeds if it has the current version, or is such a later
-  entry. A change returns a version only if it carried that version's text. A `complete` that succeeds takes effect, and only a
-  `complete` or a `convert` of an item alters its status. A change to the shared item alters no
-  appearance, and a change to an appearance alters no item. The rest is only tested, such as that a
-  line goes where it was sent, and that moving it never takes it out of the root's reach.
-- **Gathering.** A change whose ids are known is gathered exactly when it's about something deleted or
-  removed, and isn't a deletion that's done already. One with an unknown id never is. A new entry holds that same change, and nothing else is
-  altered. Nor can an entry be applied while what it's about is deleted. The entry's `by` and `at`,
-  listing it, and that applying it takes effect are only tested.
+  entry. A change returns a version only if it carried that version's text. A `complete` that
+  succeeds takes effect, and only a `complete` or a `convert` of an item alters its status. A change
+  to the shared item alters no appearance, and a change to an appearance alters no item. The rest is
+  only tested, such as that a line goes where it was sent, and that moving it never takes it out of
+  the root's reach.
+- **Gathering.** A change whose ids are known is gathered exactly when it's about something deleted
+  or removed, and isn't a deletion that's done already. One with an unknown id never is. A new entry
+  holds that same change, and nothing else is altered. Nor can an entry be applied while what it's
+  about is deleted. The entry's `by` and `at`, listing it, and that applying it takes effect are
+  only tested.
 - **Emptying the trash.** It removes exactly the outline's items and appearances that can't be
   reached from its root. The rest are unchanged, and can still be reached. The check before it finds
-  a waiting entry exactly when one names something that would go. Adding to the record of removed ids
-  keeps the latest 20,000. That the route adds to the record that it had is only tested.
+  a waiting entry exactly when one names something that would go. Adding to the record of removed
+  ids keeps the latest 20,000. That the route adds to the record that it had is only tested.
 - **Totals.** A branch lists its own item and each one that the stored appearances put below it,
   once, with its stored text and status. Each item's `total` and `done` count each task below it
   exactly once. Its `children` are only tested.
@@ -157,15 +159,15 @@ so reading a request, signing in, and a reply's status and JSON are only tested.
   texts. That each route asks it for the right role is tested.
 
 **Checked on every save,** and not proved: only editors and owners change an outline's items and
-appearances, only owners restore an appearance or remove one for good or change the record of removed
-ids, an outline keeps an owner,
-and the quotas. The first of those is also what would stop a change from reaching another team's
-outline if two ids were ever the same.
+appearances, only owners restore an appearance, remove one for good or change the record of removed
+ids, an outline keeps an owner, and the quotas. The first of those is also what would stop a change
+from reaching another team's outline if two ids were ever the same. The proofs also rest on two
+checks in the code: a new appearance's id is unused, and renumbered siblings are in one outline.
 
-**Only tested:** everything else. That includes restoring, when an entry is `gone`, the order of the trash, editors who act at
-once, and that no reply to an outsider depends on what's in an outline, for which timing isn't
-compared. Random changes, restores and emptyings of the trash are compared with a plain model, under
-a clock that jumps about. Crashes, power losses and disk faults are simulated while the server adds,
-mirrors, moves, rewrites, completes, deletes, gathers, restores, applies or dismisses an entry, and
-empties the trash. test/largest.py and slow/most_mirrored.sh run the largest outlines through the
-built server.
+**Only tested:** everything else. That includes restoring, when an entry is `gone`, the order of the
+trash, editors who act at once, and that no reply to an outsider depends on what's in an outline,
+for which timing isn't compared. Random changes, restores and emptyings of the trash are compared
+with a plain model, under a clock that jumps about. Crashes, power losses and disk faults are
+simulated while the server adds, mirrors, moves, rewrites, completes, deletes, gathers, restores,
+applies or dismisses an entry, and empties the trash. test/largest.py and slow/most_mirrored.sh run
+the largest outlines through the built server.
