@@ -1,19 +1,15 @@
 # Notes
 
 ## Open questions about the spec
-- **Does an entry that changes nothing count as the later one?** No. If Bo sends "Two", "Three" and
-  "Two", and an owner applies the first and the third, "Three" still applies, since the text was
-  last changed by the first. The alternative is to refuse it.
-- **Should an owner be able to dismiss many entries at once?** They can't. So an editor who keeps
-  editing something deleted can hold up emptying until they lose that role, and each of their
-  entries then has to be applied or dismissed by itself.
+None.
 
 ## Rules that must always hold
 1. No branch is ever inside itself, whether by a move, a mirror or a restore.
 2. Deleting one appearance leaves all the others whole.
 3. A task counts exactly once in the total of any branch above it, however many paths lead to it.
 4. An edit to something deleted changes nothing and goes to the recovery list, even after the trash
-   is emptied, within the limits in README.md. Past those it's refused, and never dropped silently.
+   is emptied, within the limits in README.md. Past those, or if its own batch did the deleting,
+   it's refused, and never dropped silently.
 5. Nobody's rewrite replaces someone else's text that they haven't seen, so a version is only told
    to someone who has its text.
 6. Only its team sees an outline, only its editors and owners change it, and only its owners restore
@@ -22,6 +18,12 @@
 8. Emptying the trash leaves all that's live as it was, and never removes anything that a waiting
    entry names.
 9. An item exists for as long as any appearance names it, even one in the trash.
+10. A batch is applied whole, gathered whole or refused whole. No reader, other editor or crash ever
+    meets part of one.
+11. An applied batch leaves what its changes would leave if sent one by one, except that a rewrite
+    may follow an earlier one in the batch that had the same version.
+
+All of these hold for batches as they do for single changes.
 
 ## Other rules
 - A child of a mirrored branch is one appearance. Deleting, moving or collapsing it does so wherever
@@ -33,7 +35,11 @@
   the later text is refused.
 - Versions count up, and the server trusts that a sender saw the one that they send.
 - Restoring a branch doesn't apply what was gathered for it. An owner applies or dismisses each
-  entry.
+  entry, one at a time. So an editor who keeps editing something deleted can hold up emptying until
+  they lose that role.
+- An entry that changes nothing isn't the later one. If Bo sends "Two", "Three" and "Two", and an
+  owner applies the first and the third, "Three" still applies. Nor is a rewrite that changes
+  nothing the earlier one in its batch.
 - Emptying takes all that's in the trash at that moment, even what the owner hasn't seen there.
 - An entry gets `gone` even if the outline no longer recognizes the removed id that it names.
 - An appearance's id gets 404 where an item's belongs, and the other way round, even once it's
@@ -59,3 +65,6 @@
   name another place. An item that was deleted everywhere is restored one appearance at a time.
 - A move or a mirror into a deleted branch is gathered, so a live branch never vanishes into one.
 - A gathered change stays in the list if it's refused when applied, or its sender leaves the team.
+- A batch is gathered even if one of its changes would be refused when applied.
+- Quotas are counted once a batch's last change is made, so any other refusal in it comes first.
+- An entry's changes are listed with their defaults, so an `add` that left out `task` shows it.
