@@ -12,6 +12,7 @@ import server/private_rows
 import server/saved_state
 import ./access
 import ./accounts
+import ./batches
 import ./branches
 import ./editing
 import ./outlines
@@ -31,9 +32,15 @@ claim before Structure.appearances_of(_, item) { access.has_found(item) }
 claim before Structure.is_within(_, item, _) { access.has_found(item) }
 claim before Structure.branch(_, top) { access.has_found(top) }
 
-// Only the two routes that apply an editor's change may alter a text or put something in the trash.
-// Each claims that it does so only as the change asks.
-claim never uses saved_state.Database.write except [saving.write, editing.submit, recovery.apply]
+// Only the routes that apply an editor's changes may alter a text or put something in the trash.
+// Each claims that it does so only as those changes ask.
+claim never uses saved_state.Database.write except [
+  saving.write,
+  editing.submit,
+  batches.submit,
+  recovery.apply,
+]
+
 claim never uses saved_state.Database.change
 
 fn add_routes(edit router: http.Router<Text>) {
@@ -42,6 +49,7 @@ fn add_routes(edit router: http.Router<Text>) {
   team.add_routes(edit router)
   branches.add_routes(edit router)
   editing.add_routes(edit router)
+  batches.add_routes(edit router)
   trash.add_routes(edit router)
   recovery.add_routes(edit router)
   router.health("/healthz", () => true)

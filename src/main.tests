@@ -5,6 +5,7 @@ import server/access_test { Customer }
 import server/request_search
 import server/scenarios { Reply, anonymous }
 import server/two_worlds
+import ./requests
 import ./scenes { Placed, Plan, sign_up, start_plan, with_server }
 
 with scenarios
@@ -85,6 +86,7 @@ test "no change reaches another team's outline, even beside an id that's deleted
     before = ann.get("").body
     for template in trespasses {
       expect eve.post("/changes", trespass(template, theirs, own)).status() == 404
+      expect eve.batch([trespass(template, theirs, own)]).status() == 404
     }
 
     expect ann.get("").body == before
@@ -106,7 +108,11 @@ test "no reply to an outsider depends on what's in an outline" {
       }
     })
 
-    for template in trespasses { _ = eve.post("/changes", trespass(template, theirs, own)) }
+    for template in trespasses {
+      _ = eve.post("/changes", trespass(template, theirs, own))
+      _ = eve.batch([trespass(template, theirs, own)])
+    }
+
     _ = eve.restore(theirs.appearance)
     _ = eve.remove(own.appearance)
     _ = eve.restore(own.appearance, under: theirs.item)
@@ -150,6 +156,7 @@ fn set_up_team(name: Str) -> Customer {
   for _ in 0..3 { _ = editor.move(mirror.appearance, owner.root) }
   _ = owner.restore(mirror.appearance, under: project.item)
   _ = editor.remove_everywhere(editor.add(owner.root, "Old task of {name}").item)
+  _ = editor.batch([requests.mirror(task.item, owner.root), requests.complete(task.item)])
   Customer {
     people: [owner.client, editor.client, viewer.client],
     refused: [

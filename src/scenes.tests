@@ -158,3 +158,38 @@ pub fn conflict(reply: Reply) -> Text {
   expect reply.status() == 409
   reply.text_at("error")
 }
+
+// ## Batches
+
+pub fn Plan.batch(self, changes: [Text]) -> Reply {
+  @post("/batches", json.object().raw_list("changes", changes).finish())
+}
+
+// The status, code and field of an error, as in "409 stale_text changes[1]".
+pub fn refusal(reply: Reply) -> Text {
+  "{reply.status()} {reply.text_at("error")} {reply.text_at("field")}"
+}
+
+// An item's progress, as in "1 of 4".
+pub fn Plan.progress(self, item: Str) -> Text {
+  reply = @get("/items/{item}")
+  "{reply.int_at("items.0.progress.done")} of {reply.int_at("items.0.progress.total")}"
+}
+
+// Ann owns an outline that Bo edits. It has the headings Site and People, and the task Pictures is
+// under Site.
+pub data Website { ann: Plan, bo: Plan, site: Placed, people: Placed, pictures: Placed }
+
+pub fn start_website() -> Website {
+  ann = start_plan("ann")
+  heading = `{"type":"add","text":"$","task":false,"to":{"parent":"$"}}`
+  site = ann.applied(heading, ["Site", ann.root])
+  people = ann.applied(heading, ["People", ann.root])
+  Website {
+    ann,
+    bo: ann.invite("bo", "editor"),
+    site,
+    people,
+    pictures: ann.add(site.item, "Pictures"),
+  }
+}

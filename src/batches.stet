@@ -1,0 +1,62 @@
+// Applies a batch. It's one change to the store, so if any part of it fails, nothing is saved.
+import error
+import json { Json }
+import server/http { Request, Response, SignedIn }
+import server/saved_state { Tx }
+import server/verbs { Verbs }
+import ./access { Visit }
+import ./batch { Batch, Body, blame }
+import ./change { Change }
+import ./editing { Applied }
+import ./state { database, State }
+import ./targets
+
+pub fn add_routes(edit router: http.Router<Text>) {
+  router.write("POST /outlines/:outline/batches", submit)
+}
+
+fn submit(caller: SignedIn<Text>, request: Request, outline: Str, body: Body) -> Response {
+  sent = body.read()
+  database.write(request, caller, (state, tx) => {
+    visit = access.enter(state, tx.user_id, outline, :change)
+    if first_late(state, visit, sent) is some(index) {
+      blame(
+        index,
+        () => fail error.conflict("Restore what it changes first.", code: "still_deleted"),
+      )
+    }
+
+    http.json_of(200, apply(edit state, edit tx, visit, sent))
+  })
+}
+
+// The position of the first change that would be gathered if it were sent alone. It looks at them
+// all, since a 404 for a later one comes first.
+fn first_late(state: State, visit: Visit, sent: Batch) -> Int? {
+  var first: Int? = none
+  for index, change in sent.changes {
+    is_late = blame(index, () => targets.has_deleted_target(state, visit, change))
+    if is_late and first is none { first = index }
+  }
+
+  first
+}
+
+data Results is Json { results: List<Applied> }
+
+fn apply(edit state: State, edit tx: Tx, visit: Visit, sent: Batch) -> Results {
+  var results = List<Applied>()
+  for index, change in sent.changes {
+    results.push(blame(index, () => apply_next(edit state, edit tx, visit, change)))
+  }
+
+  Results { results }
+}
+
+fn apply_next(edit state: State, edit tx: Tx, visit: Visit, change: Change) -> Applied {
+  if targets.has_deleted_target(state, visit, change) {
+    fail error.conflict("An earlier change deletes what it's about.", code: "deleted_in_batch")
+  }
+
+  editing.apply(edit state, edit tx, visit, change, entry: none)
+}

@@ -1,0 +1,74 @@
+import server/scenarios
+import ./requests { add, complete, delete, mirror, move, rewrite }
+import ./scenes { Website, refusal, start_plan, start_website, with_server }
+
+with scenarios
+
+test "a batch's changes are applied in order, and each has its usual reply" {
+  with_server(() => {
+    Website { ann, bo, site, people, pictures } = start_website()
+    reply = bo.batch([
+      move(pictures.appearance, people.item),
+      rewrite(pictures.item, "Photos", 1),
+      move(site.appearance, pictures.item),
+    ])
+    expect reply.status() == 200 and reply.int_at("results.size") == 3
+    expect ann.drawing() == "People(Photos(Site))"
+    expect reply.json_at("results.0") == bo.move(pictures.appearance, people.item).body
+    expect reply.json_at("results.1") == bo.rewrite(pictures.item, "Photos", 1).body
+  })
+}
+
+test "a batch that would put a branch inside itself changes nothing" {
+  with_server(() => {
+    Website { ann, bo, site, people, pictures } = start_website()
+    last = mirror(people.item, pictures.item)
+    reply = bo.batch([add("Post", people.item), mirror(site.item, people.item), last])
+    expect refusal(reply) == "409 inside_itself changes[2]"
+    expect ann.drawing() == "Site(Pictures) People"
+    expect bo.batch([last]).status() == 200
+  })
+}
+
+test "a batch can't edit what it has deleted, unless that still appears somewhere" {
+  with_server(() => {
+    Website { ann, bo, site, people, pictures } = start_website()
+    changes: List<Text> = [delete(site.appearance), complete(pictures.item)]
+    expect refusal(bo.batch(changes)) == "409 deleted_in_batch changes[1]"
+    expect ann.listed("trash", "id").is_empty() and ann.listed("recovery", "id").is_empty()
+
+    expect bo.batch([mirror(pictures.item, people.item)] + changes).status() == 200
+    expect ann.listed("trash", "text") == ["Site"] and ann.progress(ann.root) == "1 of 1"
+  })
+}
+
+test "the first unknown id gets 404, ahead of an earlier change's refusal" {
+  with_server(() => {
+    Website { bo, site, .. } = start_website()
+    reply = bo.batch([complete(site.item), complete("made-up"), delete("made-up")])
+    expect refusal(reply) == "404 not_found changes[1]"
+  })
+}
+
+test "a batch has 1 to 200 well-formed changes, and comes from an editor" {
+  with_server(() => {
+    Website { ann, bo, pictures, .. } = start_website()
+    change = complete(pictures.item)
+    for count in [0, 201] { expect bo.batch(List.filled(count, change)).status() == 400 }
+    for (malformed, field) in [
+      ("3", "changes[1]"),
+      (`{"type":"jump"}`, "changes[1].type"),
+      (`{"type":"delete","appearance":"a","why":"b"}`, "changes[1].why"),
+      (add("x".repeat(1_001), ann.root), "changes[1].text"),
+      (add("x", ""), "changes[1].to.parent"),
+    ] {
+      reply = bo.batch([complete("made-up"), malformed, "null"])
+      expect reply.status() == 400 and reply.text_at("field") == field
+    }
+
+    expect bo.batch(List.filled(70, add("x".repeat(1_000), ann.root))).status() == 413
+    expect ann.invite("cy", "viewer").batch([change]).status() == 403
+    expect ann.progress(ann.root) == "0 of 1"
+    expect bo.batch(List.filled(200, change)).int_at("results.size") == 200
+  })
+}
