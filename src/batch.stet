@@ -1,7 +1,32 @@
-// Several changes that an editor sends together.
+// Several changes that an editor sends together, and the names that they give to new lines.
 import error
+import format { Flat }
 import json { Json, RawJson }
-import ./change { Change }
+import ./change { Change, Id, Target }
+
+pub type Ref = Text
+  where 1 <= it.size <= 32 and it.bytes.all(b => b.is_letter() or b.is_digit()),
+    "must have 1 to 32 ASCII letters or digits"
+
+// One change of a batch. Those after it may write `$` and its `ref` in place of an id.
+pub data Step { change: Flat<Change>, ref: Ref? = none }
+  where ref is none or change.value is :add(_) | :mirror(_), "can't have a `ref`"
+
+pub Step is Json
+
+pub fn Step.name(self) -> Text? { @ref.map(ref => "${ref}") }
+
+// What it names in the outline as it stands, which leaves out the batch's own lines.
+pub fn Step.targets(self) -> List<Target> {
+  @change.value.targets().filter(target => not is_name(target.id()))
+}
+
+pub data Batch { steps: List<Step> }
+
+// No real id begins with `$`.
+pub fn is_name(id: Str) -> Bool { id.starts_with("$") }
+
+// ## Reading one
 
 // The changes are read one at a time, so that an error is about the first that's malformed.
 pub data Body { changes: Unread }
@@ -9,18 +34,31 @@ pub Body is Json
 
 pub type Unread = List<RawJson> where 1 <= it.size <= 200, "must have 1 to 200 changes"
 
-pub data Batch { changes: List<Change> }
-
 pub fn Body.read(self) -> Batch {
-  var changes = List<Change>()
-  for index, raw in @changes { changes.push(blame(index, () => read_change(raw))) }
-  Batch { changes }
+  var steps = List<Step>(), given = Set<Text>()
+  for index, raw in @changes { steps.push(blame(index, () => read_step(raw, edit given))) }
+  Batch { steps }
 }
 
-fn read_change(raw: RawJson) -> Change {
-  json.decode_strict<Change>(raw.text()) catch e {
+// `given` has the names that the steps so far have given.
+fn read_step(raw: RawJson, edit given: Set<Text>) -> Step {
+  step = json.decode_strict<Step>(raw.text()) catch e {
     fail e.copy_path_to(error.bad_request(e.reason_as_sentence()))
   }
+
+  if step.change.value.ids().any(id => is_name(id) and not given.has(id)) {
+    fail error.bad_request("has a `$` name that no earlier change gave")
+  }
+
+  if step.name() is some(name) {
+    if given.has(name) {
+      fail error.with_field(error.bad_request("was given already"), "ref")
+    }
+
+    given.add(name)
+  }
+
+  step
 }
 
 // Runs `work`, and has its failure say which of a batch's changes is at fault.
@@ -30,4 +68,21 @@ pub inline fn blame<T>(index: Int, work: fn() -> T fails error.Error) -> T {
     field = if inner.is_empty() { "changes[{index}]" } else { "changes[{index}].{inner}" }
     fail error.with_field(e, field)
   }
+}
+
+// ## Replacing its names
+
+// What a name stands for, once the change that gave it is applied.
+pub data Line { item: Id, appearance: Id }
+
+// Returns the change with a real id in place of each name.
+pub fn resolve(change: Change, lines: Map<Text, Line>) -> Change {
+  change.map_ids(target => real_id(target, lines))
+}
+
+fn real_id(target: Target, lines: Map<Text, Line>) -> Id {
+  if not is_name(target.id()) { return target.id() }
+
+  line = lines.get(target.id()) else panic("an earlier change gave each name")
+  if target is :item(_) { line.item } else { line.appearance }
 }

@@ -5,7 +5,7 @@ import server/http { Request, Response, SignedIn }
 import server/saved_state { Tx }
 import server/verbs { Verbs }
 import ./access { Visit }
-import ./batch { Batch, Body, blame }
+import ./batch { Batch, Body, Line, blame }
 import ./change { Change }
 import ./editing { Applied }
 import ./state { database, State }
@@ -34,8 +34,8 @@ fn submit(caller: SignedIn<Text>, request: Request, outline: Str, body: Body) ->
 // all, since a 404 for a later one comes first.
 fn first_late(state: State, visit: Visit, sent: Batch) -> Int? {
   var first: Int? = none
-  for index, change in sent.changes {
-    is_late = blame(index, () => targets.has_deleted_target(state, visit, change))
+  for index, step in sent.steps {
+    is_late = blame(index, () => targets.step_has_deleted_target(state, visit, step))
     if is_late and first is none { first = index }
   }
 
@@ -45,9 +45,16 @@ fn first_late(state: State, visit: Visit, sent: Batch) -> Int? {
 data Results is Json { results: List<Applied> }
 
 fn apply(edit state: State, edit tx: Tx, visit: Visit, sent: Batch) -> Results {
-  var results = List<Applied>()
-  for index, change in sent.changes {
-    results.push(blame(index, () => apply_next(edit state, edit tx, visit, change)))
+  var results = List<Applied>(), lines = Map<Text, Line>()
+  for index, step in sent.steps {
+    change = batch.resolve(step.change.value, lines)
+    applied = blame(index, () => apply_next(edit state, edit tx, visit, change))
+    if step.name() is some(name) {
+      appearance = applied.appearance else panic("only an add or a mirror gives a name")
+      lines[name] = Line { item: applied.item, appearance }
+    }
+
+    results.push(applied)
   }
 
   Results { results }

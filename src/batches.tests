@@ -1,6 +1,6 @@
 import server/scenarios
-import ./requests { add, complete, delete, mirror, move, rewrite }
-import ./scenes { Website, refusal, start_plan, start_website, with_server }
+import ./requests { add, complete, delete, mirror, move, named, rewrite }
+import ./scenes { Plan, Website, refusal, start_plan, start_website, with_server }
 
 with scenarios
 
@@ -70,5 +70,68 @@ test "a batch has 1 to 200 well-formed changes, and comes from an editor" {
     expect ann.invite("cy", "viewer").batch([change]).status() == 403
     expect ann.progress(ann.root) == "0 of 1"
     expect bo.batch(List.filled(200, change)).int_at("results.size") == 200
+  })
+}
+
+test "later changes name the lines that earlier ones made, and a repeat adds nothing" {
+  with_server(() => {
+    Website { ann, bo, site, people, .. } = start_website()
+    changes: List<Text> = [
+      named("c", add("Copy", site.item)),
+      named("d", add("Draft", "$c")),
+      `{"type":"add","text":"Brief","to":{"parent":"$c","before":"$d"}}`,
+      mirror("$c", people.item),
+      complete("$d"),
+    ]
+    keyed = Plan { ..bo, client: bo.client.with_header("idempotency-key", "paste") }
+    reply = keyed.batch(changes)
+    expect reply.status() == 200 and reply.int_at("results.size") == 5
+    expect reply.text_at("results.0.item") == reply.text_at("results.3.item")
+    expect reply.text_at("results.0.appearance") != reply.text_at("results.3.appearance")
+
+    repeat = keyed.batch(changes)
+    expect repeat.status() == 200 and repeat.body == reply.body
+    expect ann.drawing() == "Site(Pictures Copy(Brief Draft)) People(Copy(Brief Draft))"
+    expect ann.progress(ann.root) == "1 of 4" and ann.progress(people.item) == "1 of 3"
+  })
+}
+
+test "a mirror's name is its item or its own appearance, and not the first one" {
+  with_server(() => {
+    Website { ann, bo, people, pictures, .. } = start_website()
+    name = "aZ09".repeat(8)
+    reply = bo.batch([
+      named(name, mirror(pictures.item, people.item)),
+      rewrite("${name}", "Photos", 1),
+      move("${name}", ann.root),
+    ])
+    expect reply.status() == 200 and ann.drawing() == "Site(Photos) People Photos"
+  })
+}
+
+test "a name is given once, by an earlier add or mirror" {
+  with_server(() => {
+    Website { ann, bo, pictures, .. } = start_website()
+    line = add("x", ann.root)
+    for (malformed, field) in [
+      (named("a", line), "changes[1].ref"),
+      (named("", line), "changes[1].ref"),
+      (named("é", line), "changes[1].ref"),
+      (named("a-b", line), "changes[1].ref"),
+      (named("b".repeat(33), line), "changes[1].ref"),
+      (named("b", complete(pictures.item)), "changes[1]"),
+      (named("c", add("x", "$c")), "changes[1]"),
+      (complete("$later"), "changes[1]"),
+      (complete("$A"), "changes[1]"),
+      (delete("$"), "changes[1]"),
+      (`{"type":"move","appearance":"$a","to":{"parent":"made-up","after":"$b"}}`, "changes[1]"),
+    ] {
+      reply = bo.batch([named("a", line), malformed, named("later", line), "null"])
+      expect reply.status() == 400 and reply.text_at("field") == field
+    }
+
+    expect bo.post("/changes", named("a", line)).status() == 400
+    expect bo.complete("$a").status() == 404
+    expect ann.drawing() == "Site(Pictures) People"
   })
 }

@@ -51,6 +51,12 @@ pub Change is Json { tag = :member("type") }
 
 pub type Target = item(Text) | appearance(Text)
 
+pub fn Target.id(self) -> Str {
+  match self {
+    :item(id) | :appearance(id) => id
+  }
+}
+
 // The neighbor in `before` or `after` isn't a target, since a change still makes sense without it.
 pub fn Change.targets(self) -> List<Target> {
   claim every target: Target { result.has(target) == @names(target) }
@@ -67,6 +73,49 @@ pub fn Change.targets(self) -> List<Target> {
     :convert(convert) => [:item(convert.item)]
     :delete(delete) => [:appearance(delete.appearance)]
     :delete_everywhere(delete) => [:item(delete.item)]
+  }
+}
+
+// Every id in a change, even a neighbor's.
+pub fn Change.ids(self) -> List<Text> {
+  var ids = List<Text>()
+  _ = @map_ids(target => {
+    ids.push(target.id())
+    target.id()
+  })
+
+  ids
+}
+
+// Returns the same change with each id replaced, even a neighbor's.
+pub inline fn Change.map_ids(self, new_id: fn(Target) -> Id) -> Change {
+  match self {
+    :add(it) => :add(Add { ..it, to: it.to.map_ids(new_id) })
+    :mirror(it) => :mirror(Mirror { item: new_id(:item(it.item)), to: it.to.map_ids(new_id) })
+    :move(it) =>
+      :move(Move { appearance: new_id(:appearance(it.appearance)), to: it.to.map_ids(new_id) })
+    :indent(it) => :indent(Indent {
+      appearance: new_id(:appearance(it.appearance)),
+      under: new_id(:appearance(it.under)),
+    })
+    :outdent(it) => :outdent(Outdent {
+      appearance: new_id(:appearance(it.appearance)),
+      out_of: new_id(:appearance(it.out_of)),
+    })
+    :collapse(it) => :collapse(Collapse { ..it, appearance: new_id(:appearance(it.appearance)) })
+    :rewrite(it) => :rewrite(Rewrite { ..it, item: new_id(:item(it.item)) })
+    :complete(it) => :complete(Complete { ..it, item: new_id(:item(it.item)) })
+    :convert(it) => :convert(Convert { ..it, item: new_id(:item(it.item)) })
+    :delete(it) => :delete(Delete { appearance: new_id(:appearance(it.appearance)) })
+    :delete_everywhere(it) => :delete_everywhere(DeleteEverywhere { item: new_id(:item(it.item)) })
+  }
+}
+
+inline fn Place.map_ids(self, new_id: fn(Target) -> Id) -> Place {
+  Place {
+    parent: new_id(:item(@parent)),
+    before: @before.map(id => new_id(:appearance(id))),
+    after: @after.map(id => new_id(:appearance(id))),
   }
 }
 

@@ -30,3 +30,9 @@ pub fn delete(appearance: Str) -> Text { of_type("delete").put("appearance", app
 pub fn delete_everywhere(item: Str) -> Text {
   of_type("delete_everywhere").put("item", item).finish()
 }
+
+// Gives a change a `ref`, as its second field.
+pub fn named(ref: Str, change: Str) -> Text {
+  (kind, rest) = change.cut(',')
+  "{kind},\"ref\":{json.quote(ref)},{rest else panic("a change has fields")}"
+}

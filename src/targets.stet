@@ -2,6 +2,7 @@
 // the root, and an appearance is deleted if it's in the trash, or under a deleted item. Either
 // stays deleted once emptying the trash has removed it.
 import ./access { Visit }
+import ./batch { Step }
 import ./change { Change, Target }
 import ./state { State }
 
@@ -11,11 +12,19 @@ pub fn has_deleted_target(state: State, visit: Visit, change: Change) -> Bool {
 
   claim succeeds == has_known_ids(state, visit.outline(), change)
 
-  if is_done_already(state, visit, change) { return false }
+  not is_done_already(state, visit, change) and any_is_deleted(state, visit, change.targets())
+}
 
-  change.targets()
-      .count(target => was_removed(state, visit, target) or is_deleted(state, visit, target))
-    > 0
+// The same for a change in a batch, whose `$` names count as live.
+pub fn step_has_deleted_target(state: State, visit: Visit, step: Step) -> Bool {
+  named = step.targets()
+  not named.is_empty()
+    and not is_done_already(state, visit, step.change.value)
+    and any_is_deleted(state, visit, named)
+}
+
+fn any_is_deleted(state: State, visit: Visit, named: [Target]) -> Bool {
+  named.count(target => was_removed(state, visit, target) or is_deleted(state, visit, target)) > 0
 }
 
 // Whether a deletion finds it all in the trash, so that nothing is left to do. A deletion of
