@@ -45,10 +45,10 @@ fn first_late(state: State, visit: Visit, sent: Batch) -> Int? {
 data Results is Json { results: List<Applied> }
 
 fn apply(edit state: State, edit tx: Tx, visit: Visit, sent: Batch) -> Results {
-  var results = List<Applied>(), lines = Map<Text, Line>()
+  var results = List<Applied>(), lines = Map<Text, Line>(), drafts = Drafts()
   for index, step in sent.steps {
     change = batch.resolve(step.change.value, lines)
-    applied = blame(index, () => apply_next(edit state, edit tx, visit, change))
+    applied = blame(index, () => apply_next(edit state, edit tx, visit, change, edit drafts))
     if step.name() is some(name) {
       appearance = applied.appearance else panic("only an add or a mirror gives a name")
       lines[name] = Line { item: applied.item, appearance }
@@ -60,10 +60,25 @@ fn apply(edit state: State, edit tx: Tx, visit: Visit, sent: Batch) -> Results {
   Results { results }
 }
 
-fn apply_next(edit state: State, edit tx: Tx, visit: Visit, change: Change) -> Applied {
+// For each item whose text the batch has changed, the version that the last such rewrite had.
+type Drafts = Map<Text, Int>
+
+fn apply_next(
+  edit state: State,
+  edit tx: Tx,
+  visit: Visit,
+  change: Change,
+  edit drafts: Drafts,
+) -> Applied {
   if targets.has_deleted_target(state, visit, change) {
     fail error.conflict("An earlier change deletes what it's about.", code: "deleted_in_batch")
   }
 
-  editing.apply(edit state, edit tx, visit, change, entry: none)
+  var is_retyped = false
+  if change is :rewrite(rewrite) and rewrite.text != visit.item(state, rewrite.item).text {
+    is_retyped = drafts.get(rewrite.item) == rewrite.text_version
+    drafts[rewrite.item] = rewrite.text_version
+  }
+
+  editing.apply(edit state, edit tx, visit, change, entry: none, is_retyped)
 }

@@ -1,6 +1,6 @@
 import server/scenarios
 import ./requests { add, complete, delete, mirror, move, named, rewrite }
-import ./scenes { Plan, Website, refusal, start_plan, start_website, with_server }
+import ./scenes { Plan, Website, conflict, refusal, start_plan, start_website, with_server }
 
 with scenarios
 
@@ -133,5 +133,45 @@ test "a name is given once, by an earlier add or mirror" {
     expect bo.post("/changes", named("a", line)).status() == 400
     expect bo.complete("$a").status() == 404
     expect ann.drawing() == "Site(Pictures) People"
+  })
+}
+
+test "a batch may retype a line from one copy, but a later batch may not" {
+  with_server(() => {
+    Website { ann, bo, pictures, .. } = start_website()
+    first = bo.batch([rewrite(pictures.item, "Two", 1), rewrite(pictures.item, "Three", 1)])
+    expect first.status() == 200
+    expect first.int_at("results.0.text_version") == 2
+      and first.int_at("results.1.text_version") == 3
+
+    second = bo.batch([complete(pictures.item), rewrite(pictures.item, "Four", 1)])
+    expect refusal(second) == "409 stale_text changes[1]"
+    expect ann.text_and_version(pictures.item) == ("Three", 3)
+    expect ann.progress(ann.root) == "0 of 1"
+  })
+}
+
+test "a retyped text follows only the rewrite that last changed it, by whatever name" {
+  with_server(() => {
+    Website { ann, bo, site, pictures, .. } = start_website()
+    id = pictures.item
+    _ = ann.rewrite(id, "Ann's", 1)
+
+    // Repeating Ann's text doesn't make it Bo's.
+    for changes in [
+      [rewrite(id, "Ann's", 1), complete(id), rewrite(id, "Bo's", 1)],
+      [rewrite(site.item, "Bo's", 1), complete(id), rewrite(id, "Bo's", 1)],
+      [rewrite(id, "Three", 2), rewrite(id, "Four", 3), rewrite(id, "Five", 2)],
+    ] {
+      expect refusal(bo.batch(changes)) == "409 stale_text changes[2]"
+    }
+
+    reply = bo.batch([
+      rewrite(id, "Three", 2),
+      rewrite(id, "Three", 7),
+      named("m", mirror(id, ann.root)),
+      rewrite("$m", "Four", 2),
+    ])
+    expect reply.status() == 200 and ann.text_and_version(id) == ("Four", 4)
   })
 }

@@ -23,7 +23,7 @@ pub fn add_routes(edit router: http.Router<Text>) {
 
 fn submit(caller: SignedIn<Text>, request: Request, outline: Str, change: Change) -> Response {
   database.write(request, caller, (state, tx) => {
-    claim effects.is_as_asked(old state, state, outline, change, none)
+    claim effects.is_as_asked(old state, state, outline, change, none, is_retyped: false)
 
     visit = access.enter(state, tx.user_id, outline, :change)
     match apply_or_gather(edit state, edit tx, visit, change) {
@@ -48,7 +48,7 @@ pub fn apply_or_gather(edit state: State, edit tx: Tx, visit: Visit, change: Cha
   }
 
   // Applying one does just what it asks.
-  claim effects.is_as_asked(old state, state, visit.outline(), change, none)
+  claim effects.is_as_asked(old state, state, visit.outline(), change, none, is_retyped: false)
   claim if succeeds and not is_late and change is :delete(it) {
     effects.is_one_deletion(old state, state, visit.key(it.appearance))
   }
@@ -75,17 +75,19 @@ pub fn apply_or_gather(edit state: State, edit tx: Tx, visit: Visit, change: Cha
 pub data Applied { item: Text, appearance: Text? = none, text_version: Int? = none }
 pub Applied is Json
 
-// `entry` is none unless the change comes from the recovery list.
+// `entry` is none unless the change comes from the recovery list. `is_retyped` is only for a
+// rewrite that follows an earlier one in its batch.
 pub fn apply(
   edit state: State,
   edit tx: Tx,
   visit: Visit,
   change: Change,
   entry: Entry?,
+  is_retyped: Bool = false,
 ) -> Applied {
   proved require not targets.is_too_late(state, visit.outline(), change)
   claim identical(state, State { ..old state, items: state.items, structure: state.structure })
-  claim effects.is_as_asked(old state, state, visit.outline(), change, entry)
+  claim effects.is_as_asked(old state, state, visit.outline(), change, entry, is_retyped)
   claim if succeeds { edits_nothing_deleted(old state, state) }
 
   // A deletion of any appearance that the outline has succeeds, and does nothing else.
@@ -99,10 +101,10 @@ pub fn apply(
     every parent: Text { not state.structure.has_child(parent, it.item) }
   }
 
-  // A rewrite succeeds if it's from the latest copy, or follows its sender's own entry.
+  // A rewrite succeeds if it's from the latest copy, or follows its sender's own entry or batch.
   claim if change is :rewrite(it)
       and (old state).item_at(visit.key(it.item)) is some(item)
-      and item.may_be_replaced(it.text_version, entry) {
+      and (is_retyped or item.may_be_replaced(it.text_version, entry)) {
     succeeds and state.item_at(visit.key(it.item))?.text == it.text
   }
 
@@ -155,7 +157,8 @@ pub fn apply(
       Applied { item, appearance }
     }
     :rewrite(Rewrite { item, text, text_version }) => {
-      rewritten = edit_item(edit state, visit, item, it => it.rewrite(text, text_version, entry))
+      rewritten =
+        edit_item(edit state, visit, item, it => it.rewrite(text, text_version, entry, is_retyped))
       Applied { item, text_version: rewritten.text_version }
     }
     :complete(Complete { item, done }) => {

@@ -47,12 +47,13 @@ pub spec fn is_fair_rewrite(
   outline: Text,
   change: Change,
   entry: Entry?,
+  is_retyped: Bool,
   key: Key,
 ) -> Bool {
   change is :rewrite(it)
     and key == (outline, it.item)
     and was.item_at(key) is some(old_item)
-    and old_item.may_be_replaced(it.text_version, entry)
+    and (is_retyped or old_item.may_be_replaced(it.text_version, entry))
     and now.item_at(key) is some(item)
     and item.text == it.text
     and item.text_version > old_item.text_version
@@ -78,10 +79,12 @@ pub spec fn is_as_asked(
   outline: Text,
   change: Change,
   entry: Entry?,
+  is_retyped: Bool,
 ) -> Bool {
   every key: Key {
-    (if is_reworded(was, now, key) { is_fair_rewrite(was, now, outline, change, entry, key) })
-      and (if is_trashed(was, now, key) { asks_to_trash(was, outline, change, key) })
+    (if is_reworded(was, now, key) {
+      is_fair_rewrite(was, now, outline, change, entry, is_retyped, key)
+    }) and (if is_trashed(was, now, key) { asks_to_trash(was, outline, change, key) })
   }
 }
 

@@ -21,21 +21,24 @@ pub data Item {
 }
 
 // `seen_version` is the version in the editor's copy, and `entry` is none unless the rewrite was
-// gathered.
-pub fn Item.rewrite(edit self, text: ItemText, seen_version: Int, entry: Entry?) {
-  claim fails == (text != old @text and not (old self).may_be_replaced(seen_version, entry))
+// gathered. `is_retyped` says that its own batch last changed the text, from that same version.
+pub fn Item.rewrite(edit self, text: ItemText, seen_version: Int, entry: Entry?, is_retyped: Bool) {
+  claim succeeds
+    == (text == old @text or is_retyped or (old self).may_be_replaced(seen_version, entry))
   claim if succeeds { @text == text and @status == old @status } else { self == old self }
 
   // New text makes every earlier copy stale.
   claim if @text != old @text { @text_version > old @text_version } else { self == old self }
 
   // Someone who hasn't seen the latest text replaces only their own words.
-  claim if @text != old @text and seen_version != old @text_version {
+  claim if @text != old @text and seen_version != old @text_version and not is_retyped {
     entry is some(it) and (old @source)?.entry.by == it.by
   }
 
   if text == @text { return }
-  if seen_version != @text_version and not @is_earlier_draft(seen_version, entry) {
+  if seen_version != @text_version
+      and not is_retyped
+      and not @is_earlier_draft(seen_version, entry) {
     fail error.conflict("Someone has changed that text since you read it.", code: "stale_text")
   }
 

@@ -39,10 +39,14 @@ fn apply(caller: SignedIn<Text>, request: Request, outline: Str, entry: Str) -> 
   database.write(request, caller, (state, tx) => {
     claim if succeeds {
       (old state).entry_at((outline, entry)) is some(gathered)
-        and effects.is_as_asked(old state, state, outline, gathered.change, Entry {
-          id: entry,
-          by: gathered.by,
-        })
+        and effects.is_as_asked(
+          old state,
+          state,
+          outline,
+          gathered.change,
+          Entry { id: entry, by: gathered.by },
+          is_retyped: false,
+        )
     }
 
     visit = access.enter(state, tx.user_id, outline, :manage)
