@@ -18,7 +18,13 @@ pub fn Step.name(self) -> Text? { @ref.map(ref => "${ref}") }
 
 // What it names in the outline as it stands, which leaves out the batch's own lines.
 pub fn Step.targets(self) -> List<Target> {
+  claim every target: Target { result.has(target) == @names(target) }
+
   @change.value.targets().filter(target => not is_name(target.id()))
+}
+
+pub spec fn Step.names(self, target: Target) -> Bool {
+  @change.value.names(target) and not is_name(target.id())
 }
 
 pub data Batch { steps: List<Step> }
@@ -63,11 +69,13 @@ fn read_step(raw: RawJson, edit given: Set<Text>) -> Step {
 
 // Runs `work`, and has its failure say which of a batch's changes is at fault.
 pub inline fn blame<T>(index: Int, work: fn() -> T fails error.Error) -> T {
-  work() catch e {
-    inner = error.field_of(e)
-    field = if inner.is_empty() { "changes[{index}]" } else { "changes[{index}].{inner}" }
-    fail error.with_field(e, field)
-  }
+  work() catch e { fail at_change(index, e) }
+}
+
+pub fn at_change(index: Int, take failure: error.Error) -> error.Error {
+  inner = error.field_of(failure)
+  field = if inner.is_empty() { "changes[{index}]" } else { "changes[{index}].{inner}" }
+  error.with_field(failure, field)
 }
 
 // ## Replacing its names

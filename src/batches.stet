@@ -1,4 +1,5 @@
-// Applies a batch. It's one change to the store, so if any part of it fails, nothing is saved.
+// Applies or gathers a batch. It's one change to the store, so if any part of it fails, nothing is
+// saved.
 import error
 import json { Json }
 import server/http { Request, Response, SignedIn }
@@ -7,7 +8,8 @@ import server/verbs { Verbs }
 import ./access { Visit }
 import ./batch { Batch, Body, Line, blame }
 import ./change { Change }
-import ./editing { Applied }
+import ./editing { Applied, Receipt }
+import ./item { Entry }
 import ./state { database, State }
 import ./targets
 
@@ -19,20 +21,26 @@ fn submit(caller: SignedIn<Text>, request: Request, outline: Str, body: Body) ->
   sent = body.read()
   database.write(request, caller, (state, tx) => {
     visit = access.enter(state, tx.user_id, outline, :change)
-    if first_late(state, visit, sent) is some(index) {
-      blame(
-        index,
-        () => fail error.conflict("Restore what it changes first.", code: "still_deleted"),
-      )
+    match apply_or_gather(edit state, edit tx, visit, sent) {
+      :applied(results) => http.json_of(200, results)
+      :gathered(recovery) => http.json_of(202, Receipt { recovery })
     }
-
-    http.json_of(200, apply(edit state, edit tx, visit, sent))
   })
+}
+
+type Outcome = applied(Results) | gathered(Text)
+
+fn apply_or_gather(edit state: State, edit tx: Tx, visit: Visit, sent: Batch) -> Outcome {
+  if first_late(state, visit, sent) is none {
+    return :applied(apply(edit state, edit tx, visit, sent, entry: none))
+  }
+
+  :gathered(editing.gather(edit state, edit tx, visit, :batch(sent)))
 }
 
 // The position of the first change that would be gathered if it were sent alone. It looks at them
 // all, since a 404 for a later one comes first.
-fn first_late(state: State, visit: Visit, sent: Batch) -> Int? {
+pub fn first_late(state: State, visit: Visit, sent: Batch) -> Int? {
   var first: Int? = none
   for index, step in sent.steps {
     is_late = blame(index, () => targets.step_has_deleted_target(state, visit, step))
@@ -42,13 +50,15 @@ fn first_late(state: State, visit: Visit, sent: Batch) -> Int? {
   first
 }
 
-data Results is Json { results: List<Applied> }
+pub data Results { results: List<Applied> }
+pub Results is Json
 
-fn apply(edit state: State, edit tx: Tx, visit: Visit, sent: Batch) -> Results {
+// `entry` is none unless the batch comes from the recovery list.
+pub fn apply(edit state: State, edit tx: Tx, visit: Visit, sent: Batch, entry: Entry?) -> Results {
   var results = List<Applied>(), lines = Map<Text, Line>(), drafts = Drafts()
   for index, step in sent.steps {
     change = batch.resolve(step.change.value, lines)
-    applied = blame(index, () => apply_next(edit state, edit tx, visit, change, edit drafts))
+    applied = blame(index, () => apply_next(edit state, edit tx, visit, change, entry, edit drafts))
     if step.name() is some(name) {
       appearance = applied.appearance else panic("only an add or a mirror gives a name")
       lines[name] = Line { item: applied.item, appearance }
@@ -68,6 +78,7 @@ fn apply_next(
   edit tx: Tx,
   visit: Visit,
   change: Change,
+  entry: Entry?,
   edit drafts: Drafts,
 ) -> Applied {
   if targets.has_deleted_target(state, visit, change) {
@@ -80,5 +91,5 @@ fn apply_next(
     drafts[rewrite.item] = rewrite.text_version
   }
 
-  editing.apply(edit state, edit tx, visit, change, entry: none, is_retyped)
+  editing.apply(edit state, edit tx, visit, change, entry, is_retyped)
 }

@@ -1,6 +1,9 @@
-import server/scenarios
-import ./requests { add, complete, delete, mirror, move, named, rewrite }
-import ./scenes { Plan, Website, conflict, refusal, start_plan, start_website, with_server }
+import json
+import server/scenarios { kill, start }
+import ./requests { add, complete, delete, delete_everywhere, mirror, move, named, rewrite }
+import ./scenes {
+  Plan, Website, conflict, entry_of, refusal, start_plan, start_website, with_server,
+}
 
 with scenarios
 
@@ -173,5 +176,119 @@ test "a retyped text follows only the rewrite that last changed it, by whatever 
       rewrite("$m", "Four", 2),
     ])
     expect reply.status() == 200 and ann.text_and_version(id) == ("Four", 4)
+  })
+}
+
+// ## Gathering
+
+test "a paste into a deleted branch is gathered whole, and applied whole after a restore" {
+  with_server(() => {
+    Website { ann, bo, site, people, pictures } = start_website()
+    _ = ann.remove(site.appearance)
+    changes: List<Text> = [
+      add("Post", people.item),
+      named("c", add("Captions", pictures.item)),
+      add("Credits", "$c"),
+    ]
+    entry = entry_of(bo.batch(changes))
+    expect ann.drawing() == "People"
+    expect conflict(ann.delete("/trash")) == "recovery_waiting"
+    expect refusal(ann.apply(entry)) == "409 still_deleted changes[1]"
+
+    kill()
+    start([])
+    expect ann.listed("recovery", "by") == ["bo"]
+    expect ann.get("/recovery").json_at("entries.0.changes") == json.raw_list(changes)
+    _ = ann.restore(site.appearance)
+    reply = ann.apply(entry)
+    expect reply.status() == 200 and reply.int_at("results.size") == 3
+    expect ann.drawing() == "Site(Pictures(Captions(Credits))) People(Post)"
+    expect ann.progress(ann.root) == "0 of 4" and ann.listed("recovery", "id").is_empty()
+  })
+}
+
+test "a batch of one is listed with `changes`, and a single change with `change`" {
+  with_server(() => {
+    Website { ann, bo, site, pictures, .. } = start_website()
+    _ = ann.remove(site.appearance)
+    _ = entry_of(bo.batch([complete(pictures.item)]))
+    _ = entry_of(bo.complete(pictures.item))
+    entries = json.parse(ann.get("/recovery").body)
+    expect entries.at("entries").items().map(it => it.entries().map(field => field.name).join(" "))
+      == ["id by at changes", "id by at change"]
+  })
+}
+
+test "a gathered batch's rewrites follow their sender's earlier entries, and nobody else's text" {
+  with_server(() => {
+    Website { ann, bo, site, people, pictures } = start_website()
+    id = pictures.item
+    _ = ann.remove(site.appearance)
+    entries = [
+      entry_of(bo.rewrite(id, "Two", 1)),
+      entry_of(bo.batch([rewrite(id, "Three", 1), rewrite(id, "Four", 1)])),
+      entry_of(bo.batch([add("Post", people.item), rewrite(id, "Five", 1)])),
+    ]
+    _ = ann.restore(site.appearance)
+    for entry in entries[..2] { expect ann.apply(entry).status() == 200 }
+    expect ann.text_and_version(id) == ("Four", 4)
+
+    if each(true, false) {
+      expect ann.rewrite(id, "Ann's", 4).status() == 200
+      expect refusal(ann.apply(entries[2])) == "409 stale_text changes[1]"
+      expect ann.drawing() == "Site(Ann's) People" and ann.listed("recovery", "id") == [entries[2]]
+    } else {
+      expect ann.apply(entries[2]).status() == 200 and ann.text_and_version(id) == ("Five", 5)
+    }
+  })
+}
+
+test "an entry doesn't follow a batch that was applied as it was sent" {
+  with_server(() => {
+    Website { ann, bo, site, pictures, .. } = start_website()
+    expect bo.batch([rewrite(pictures.item, "Two", 1)]).status() == 200
+    _ = ann.remove(site.appearance)
+    entry = entry_of(bo.batch([rewrite(pictures.item, "Three", 1)]))
+    _ = ann.restore(site.appearance)
+    expect refusal(ann.apply(entry)) == "409 stale_text changes[0]"
+  })
+}
+
+test "a batch about something removed is gathered and is gone, unless it has an unknown id" {
+  with_server(() => {
+    Website { ann, bo, site, people, pictures } = start_website()
+    _ = ann.remove(site.appearance)
+    expect ann.delete("/trash").status() == 204
+    changes: List<Text> = [add("Post", people.item), complete(pictures.item)]
+    for unknown in [complete("made-up"), delete(site.appearance), delete_everywhere(site.item)] {
+      expect refusal(bo.batch(changes + [unknown])) == "404 not_found changes[2]"
+    }
+
+    expect ann.listed("recovery", "id").is_empty()
+    entry = entry_of(bo.batch(changes))
+    expect refusal(ann.apply(entry)) == "409 gone changes[1]" and ann.drawing() == "People"
+
+    // That comes ahead of an earlier change's `still_deleted`.
+    _ = ann.remove(people.appearance)
+    expect refusal(ann.apply(entry)) == "409 gone changes[1]"
+  })
+}
+
+test "each change of a gathered batch counts toward the quota, and a batch that won't fit is dropped" {
+  with_server(() => {
+    Website { ann, bo, site, pictures, .. } = start_website()
+    full = List.filled(200, add("x", ann.root))
+    for _ in 0..49 { expect bo.batch(full).status() == 200 }
+    expect bo.batch(full[..196]).status() == 200
+    expect bo.batch(full[..2]).status() == 409 and ann.progress(ann.root) == "0 of 9997"
+
+    _ = ann.remove(site.appearance)
+    late = List.filled(200, complete(pictures.item))
+    entries = List.filled_by(50, _ => entry_of(bo.batch(late)))
+    expect bo.complete(pictures.item).status() == 409
+    expect ann.delete("/recovery/{entries[0]}").status() == 204
+    expect bo.complete(pictures.item).status() == 202
+    expect bo.batch(late).status() == 409 and ann.listed("recovery", "id").size == 50
+    expect bo.batch(late[..199]).status() == 202
   })
 }

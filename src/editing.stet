@@ -11,8 +11,9 @@ import ./change {
   Place, Rewrite,
 }
 import ./effects
+import ./gathered { Gathered, Sent }
 import ./item { Entry, Item }
-import ./state { database, edits_nothing_deleted, Gathered, Key, State }
+import ./state { database, edits_nothing_deleted, Key, State }
 import ./structure { Appearance, Deletion, Spot }
 import ./targets
 import ./team
@@ -33,7 +34,8 @@ fn submit(caller: SignedIn<Text>, request: Request, outline: Str, change: Change
   })
 }
 
-data Receipt is Json { recovery: Text }
+pub data Receipt { recovery: Text }
+pub Receipt is Json
 
 // `gathered` has the id of the change's entry in the recovery list.
 pub type Outcome = applied(Applied) | gathered(Text)
@@ -55,20 +57,22 @@ pub fn apply_or_gather(edit state: State, edit tx: Tx, visit: Visit, change: Cha
 
   // A change that's gathered is kept whole, in an entry of its own, and nothing else changes.
   claim if succeeds and result is :gathered(id) {
-    (old state).recovery.row(visit.key(id)) is none
-      and state.entry_at(visit.key(id))?.change == change
-      and state.recovery.differs_only_at((old state).recovery, visit.key(id))
-      and identical(state, State { ..old state, recovery: state.recovery })
+    effects.is_one_entry(old state, state, visit.key(id), :change(change))
   }
 
   if not targets.has_deleted_target(state, visit, change) {
     return :applied(apply(edit state, edit tx, visit, change, entry: none))
   }
 
+  :gathered(gather(edit state, edit tx, visit, :change(change)))
+}
+
+// Adds an entry to the recovery list, and returns its id.
+pub fn gather(edit state: State, edit tx: Tx, visit: Visit, take sent: Sent) -> Text {
   id = tx.new_id()
-  entry = Gathered { by: team.name_of(tx.members, tx.user_id), at: tx.now, change }
+  entry = Gathered { by: team.name_of(tx.members, tx.user_id), at: tx.now, sent }
   state.recovery.insert(visit.key(id), Private(visit.outline(), entry))
-  :gathered(id)
+  id
 }
 
 // What a change was applied to.

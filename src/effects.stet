@@ -1,5 +1,6 @@
 // What each change may do to the stored data, in the terms that the claims use. Nothing here runs.
 import ./change { Change }
+import ./gathered { Sent }
 import ./item { Entry, Source }
 import ./state { Key, State }
 import ./structure { Appearance }
@@ -13,6 +14,14 @@ pub spec fn is_one_deletion(was: State, now: State, key: Key) -> Bool {
     and row == Appearance { ..old_row, deletion: row.deletion }
     and structure.leaves_others_whole(was.structure, now.structure, key)
     and identical(now, State { ..was, structure: now.structure })
+}
+
+// Whether all that has changed is a new entry at `key`, which holds `sent`.
+pub spec fn is_one_entry(was: State, now: State, key: Key, sent: Sent) -> Bool {
+  was.recovery.row(key) is none
+    and now.entry_at(key)?.sent == sent
+    and now.recovery.differs_only_at(was.recovery, key)
+    and identical(now, State { ..was, recovery: now.recovery })
 }
 
 // Whether the appearance at `key` has gone to the trash.

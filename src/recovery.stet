@@ -1,16 +1,21 @@
 // The routes for the recovery list, which gathers the changes that came for something deleted.
 import error
 import json { Json }
+import system
 import server/http { Request, Response, SignedIn }
+import server/saved_state { Tx }
 import server/verbs { Verbs }
 import ./access { Visit }
-import ./change { Change }
-import ./editing
+import ./batch { Batch, Step, blame }
+import ./batches { Results }
+import ./change { Change, Target }
+import ./editing { Applied }
 import ./effects
+import ./gathered { Gathered }
 import ./item { Entry }
 import ./paging { Page, Wanted }
 import ./saving
-import ./state { database, Gathered, State }
+import ./state { database, State }
 import ./targets
 
 pub fn add_routes(edit router: http.Router<Text>) {
@@ -19,50 +24,102 @@ pub fn add_routes(edit router: http.Router<Text>) {
   router.write("DELETE /outlines/:outline/recovery/:entry", dismiss)
 }
 
-data EntryView is Json { id: Text, by: Text, at: Moment, change: Change }
+// It has `changes` if it was sent as a batch, and otherwise `change`.
+data EntryView is Json {
+  id: Text,
+  by: Text,
+  at: Moment,
+  change: Change? = none,
+  changes: List<Step>? = none,
+}
 
 // The oldest is first, which is the order to apply them in.
 fn list(caller: SignedIn<Text>, request: Request, outline: Str, wanted: Wanted) -> Page<EntryView> {
   database.read(request, state => {
     visit = access.enter(state, caller.id, outline, :view)
+    rows = state.recovery.all().under(outline)
+
+    // By default, a page of batches would end before its `limit`. The largest takes about 13 MB.
     Page.of(
-      state.recovery.all().under(outline).page(wanted.from, wanted.limit, ((_, id), stored) => {
-        Gathered { by, at, change } = visit.open(stored)
-        EntryView { id, by, at, change }
-      })
+      rows.page(
+        wanted.from,
+        wanted.limit,
+        ((_, id), stored) => view(id, visit.open(stored)),
+        max_bytes: system.no_limit,
+      )
     )
   })
 }
 
-// If the change is refused, nothing is saved, so it stays in the list.
+fn view(id: Str, entry: Gathered) -> EntryView {
+  Gathered { by, at, sent } = entry
+  match sent {
+    :change(change) => EntryView { id, by, at, change }
+    :batch(batch) => EntryView { id, by, at, changes: batch.steps }
+  }
+}
+
+// If it's refused, nothing is saved, so it stays in the list.
 fn apply(caller: SignedIn<Text>, request: Request, outline: Str, entry: Str) -> Response {
   database.write(request, caller, (state, tx) => {
     claim if succeeds {
       (old state).entry_at((outline, entry)) is some(gathered)
-        and effects.is_as_asked(
-          old state,
-          state,
-          outline,
-          gathered.change,
-          Entry { id: entry, by: gathered.by },
-          is_retyped: false,
-        )
+        and if gathered.sent is :change(change) {
+          effects.is_as_asked(
+            old state,
+            state,
+            outline,
+            change,
+            Entry { id: entry, by: gathered.by },
+            is_retyped: false,
+          )
+        }
     }
 
     visit = access.enter(state, tx.user_id, outline, :manage)
-    Gathered { by, change, .. } = take_entry(edit state, visit, entry)
-
-    // All that an entry names was in the outline once, even if its id has since been forgotten.
-    if not change.targets().all(target => targets.exists(state, visit, target)) {
-      fail error.conflict("What it changes was removed for good.", code: "gone")
+    Gathered { by, sent, .. } = take_entry(edit state, visit, entry)
+    from = Entry { id: entry, by }
+    match sent {
+      :change(change) => http.json_of(200, apply_change(edit state, edit tx, visit, change, from))
+      :batch(batch) => http.json_of(200, apply_batch(edit state, edit tx, visit, batch, from))
     }
-
-    if targets.has_deleted_target(state, visit, change) {
-      fail error.conflict("Restore what it changes first.", code: "still_deleted")
-    }
-
-    http.json_of(200, editing.apply(edit state, edit tx, visit, change, Entry { id: entry, by }))
   })
+}
+
+fn apply_change(
+  edit state: State,
+  edit tx: Tx,
+  visit: Visit,
+  change: Change,
+  entry: Entry,
+) -> Applied {
+  refuse_if_gone(state, visit, change.targets())
+  if targets.has_deleted_target(state, visit, change) { fail still_deleted() }
+
+  editing.apply(edit state, edit tx, visit, change, entry)
+}
+
+fn apply_batch(edit state: State, edit tx: Tx, visit: Visit, sent: Batch, entry: Entry) -> Results {
+  for index, step in sent.steps {
+    blame(index, () => refuse_if_gone(state, visit, step.targets()))
+  }
+
+  if batches.first_late(state, visit, sent) is some(index) {
+    fail batch.at_change(index, still_deleted())
+  }
+
+  batches.apply(edit state, edit tx, visit, sent, entry)
+}
+
+// All that an entry names was in the outline once, even if its id has since been forgotten.
+fn refuse_if_gone(state: State, visit: Visit, named: [Target]) {
+  if not named.all(target => targets.exists(state, visit, target)) {
+    fail error.conflict("What it changes was removed for good.", code: "gone")
+  }
+}
+
+fn still_deleted() -> error.Error {
+  error.conflict("Restore what it changes first.", code: "still_deleted")
 }
 
 fn dismiss(caller: SignedIn<Text>, request: Request, outline: Str, entry: Str) -> Response {

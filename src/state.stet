@@ -2,7 +2,8 @@
 import server/private_rows { Private }
 import server/saved_state { Tx }
 import server/store
-import ./change { Change, Target }
+import ./change { Target }
+import ./gathered { Gathered }
 import ./item { Item }
 import ./removals { Removals }
 import ./structure { Appearance, Structure }
@@ -24,8 +25,15 @@ pub RoleIndexes is store.Indexes<Key, Role> {
   fn add_keys(edit self, key: Key, _role: Role) { @member.add(key.1) }
 }
 
-// A change that came for something deleted. `by` is the name of whoever sent it.
-pub data Gathered { by: Text, at: Moment, change: Change }
+// This keeps a total of each outline's gathered changes.
+pub data RecoveryIndexes { changes: store.Index<Text> }
+
+pub RecoveryIndexes is store.Indexes<Key, Private<Gathered>> {
+  fn add_keys(edit self, key: Key, stored: Private<Gathered>) {
+    size = stored.read_for_index(@changes).sent.size()
+    @changes.add_amount(key.0, size)
+  }
+}
 
 pub type State {
   pub outlines: store.Table<Text, Outline, store.InMemory, OutlineIndexes> = store.Table(),
@@ -34,7 +42,8 @@ pub type State {
   // An outline's root is the item that has the outline's own id. Its text is the title.
   pub items: store.Table<Key, Private<Item>> = store.Table(),
   pub structure: Structure = Structure.new(),
-  pub recovery: store.Table<Key, Private<Gathered>> = store.Table(),
+  pub recovery: store.Table<Key, Private<Gathered>, store.InMemory, RecoveryIndexes> =
+    store.Table(),
   pub removals: store.Table<Text, Removals> = store.Table(),
 }
 
@@ -126,7 +135,7 @@ spec fn keeps_whats_named(before: State, after: State) -> Bool {
   every key: Key {
     every target: Target {
       if after.entry_at(key) is some(entry)
-          and entry.change.names(target)
+          and entry.sent.names(target)
           and before.is_stored(key.0, target) {
         after.is_stored(key.0, target)
       }
@@ -317,11 +326,11 @@ fn guard_quotas(before: State, after: State, edit tx: Tx) {
   )
 
   recovery_fits = after.recovery.all_changes(before.recovery, ((outline, _), _, _) => {
-    after.recovery.count_under(outline) <= 10_000
+    after.recovery.sum_by(it => it.changes, outline) <= 10_000
   })
 
   tx.guard_rule(
-    "a recovery list has at most 10,000 entries",
+    "a recovery list has at most 10,000 changes",
     recovery_fits,
     message: "The recovery list is full.",
   )

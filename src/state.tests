@@ -26,7 +26,12 @@ fn show(edit state: State, id: Str, item: Str) {
 }
 
 fn gather(edit state: State, id: Str, by: Str, owner: Str = "plan") {
-  entry = Gathered { by, at: Moment.epoch(), change: :delete(Delete { appearance: "first" }) }
+  entry = Gathered {
+    by,
+    at: Moment.epoch(),
+    sent: :change(:delete(Delete { appearance: "first" })),
+  }
+
   state.recovery.put(("plan", id), Private(owner, entry))
 }
 

@@ -100,14 +100,14 @@ fn is_awaited(state: State, visit: Visit, live: Set<Text>) -> Bool {
     any target: Target {
       key.0 == visit.outline()
         and state.entry_at(key) is some(entry)
-        and entry.change.names(target)
+        and entry.sent.names(target)
         and state.is_stored(visit.outline(), target)
         and targets.is_out_of_reach(state, visit.outline(), target)
     }
   }
 
   state.recovery.all().under(visit.outline()).to_list().any(((_, stored)) => {
-    visit.open(stored).change.targets().any(target => would_remove(state, visit, live, target))
+    visit.open(stored).sent.targets().any(target => would_remove(state, visit, live, target))
   })
 }
 
