@@ -3,7 +3,8 @@
 import random { Rng }
 import server/scenarios { Reply, kill, move_clock, start }
 import ./model { Beside, Model, Step, Thing }
-import ./scenes { Plan, start_plan, with_server }
+import ./requests
+import ./scenes { Plan, fill, start_plan, with_server }
 
 // The server's id for each of the model's numbers.
 data Ids { items: List<Text>, lines: List<Text> = [] }
@@ -49,48 +50,95 @@ fn draw_likely_step(edit rng: Rng, ids: Ids, model: Model) -> Step {
   draw_step(edit rng, ids)
 }
 
+// Most of its steps are about what's live, or about its own lines, so that many batches are
+// applied.
+fn draw_batch(edit rng: Rng, ids: Ids, model: Model) -> Step {
+  var steps = List<Step>(), names = List<Int>()
+  for at in 0..1 + rng.below(6) {
+    var step = draw_step(edit rng, ids)
+    for _ in 0..rng.below(20) {
+      if model.status_alone("ann", step) != 200 { step = draw_step(edit rng, ids) }
+    }
+
+    if steps.last() is some(:rewrite(item, _, version)) and rng.below(3) > 0 {
+      step = :rewrite(item, "text {rng.below(3)}", version + rng.below(4) / 3)
+    } else if rng.choice(names) is some(name) {
+      (as_item, as_line) = (rng.below(3), rng.below(3))
+      step = step.renumber(
+        item => if item % 3 == as_item { name } else { item },
+        line => if line % 3 == as_line { name } else { line },
+      )
+    }
+
+    if step is :add(_, _, _) | :mirror(_, _, _) { names.push(-1 - at) }
+    steps.push(step)
+  }
+
+  :batch(steps)
+}
+
+fn Ids.item(self, number: Int) -> Text {
+  if number < 0 { "${-1 - number}" } else { @items[number] }
+}
+
+fn Ids.line(self, number: Int) -> Text {
+  if number < 0 { "${-1 - number}" } else { @lines[number] }
+}
+
 fn Ids.place(self, parent: Int, beside: Beside) -> Text {
-  place = json.object().put("parent", @items[parent])
+  place = json.object().put("parent", @item(parent))
   match beside {
     :nothing => place.finish()
-    :before(line) => place.put("before", @lines[line]).finish()
-    :after(line) => place.put("after", @lines[line]).finish()
+    :before(line) => place.put("before", @line(line)).finish()
+    :after(line) => place.put("after", @line(line)).finish()
   }
 }
 
-fn send(plan: Plan, ids: Ids, step: Step) -> Reply {
+fn Ids.body(self, step: Step) -> Text {
   match step {
-    :add(parent, beside, is_task) => plan.send(`{"type":"add","text":"new","to":$,"task":$}`, [
-      ids.place(parent, beside),
-      "{is_task}",
-    ])
+    :add(parent, beside, is_task) =>
+      fill(`{"type":"add","text":"new","to":$,"task":$}`, [@place(parent, beside), "{is_task}"])
     :mirror(item, parent, beside) =>
-      plan.send(`{"type":"mirror","item":"$","to":$}`, [ids.items[item], ids.place(parent, beside)])
-    :move(line, parent, beside) => plan.send(`{"type":"move","appearance":"$","to":$}`, [
-      ids.lines[line],
-      ids.place(parent, beside),
-    ])
-    :indent(line, under) => plan.send(`{"type":"indent","appearance":"$","under":"$"}`, [
-      ids.lines[line],
-      ids.lines[under],
-    ])
-    :outdent(line, out_of) => plan.send(`{"type":"outdent","appearance":"$","out_of":"$"}`, [
-      ids.lines[line],
-      ids.lines[out_of],
-    ])
+      fill(`{"type":"mirror","item":"$","to":$}`, [@item(item), @place(parent, beside)])
+    :move(line, parent, beside) =>
+      fill(`{"type":"move","appearance":"$","to":$}`, [@line(line), @place(parent, beside)])
+    :indent(line, under) =>
+      fill(`{"type":"indent","appearance":"$","under":"$"}`, [@line(line), @line(under)])
+    :outdent(line, out_of) =>
+      fill(`{"type":"outdent","appearance":"$","out_of":"$"}`, [@line(line), @line(out_of)])
     :collapse(line, is_on) =>
-      plan.send(`{"type":"collapse","appearance":"$","collapsed":$}`, [ids.lines[line], "{is_on}"])
-    :rewrite(item, text, version) => plan.rewrite(ids.items[item], text, version)
-    :complete(item, is_on) => plan.complete(ids.items[item], is_on)
-    :convert(item, is_on) => plan.convert(ids.items[item], is_on)
-    :delete(line) => plan.remove(ids.lines[line])
-    :delete_everywhere(item) => plan.remove_everywhere(ids.items[item])
+      fill(`{"type":"collapse","appearance":"$","collapsed":$}`, [@line(line), "{is_on}"])
+    :rewrite(item, text, version) => requests.rewrite(@item(item), text, version)
+    :complete(item, is_on) =>
+      fill(`{"type":"complete","item":"$","done":$}`, [@item(item), "{is_on}"])
+    :convert(item, is_on) =>
+      fill(`{"type":"convert","item":"$","task":$}`, [@item(item), "{is_on}"])
+    :delete(line) => requests.delete(@line(line))
+    :delete_everywhere(item) => requests.delete_everywhere(@item(item))
+    :batch(steps) => {
+      changes = List.filled_by(steps.size, at => {
+        is_named = steps[at] is :add(_, _, _) | :mirror(_, _, _)
+        if is_named { requests.named("{at}", @body(steps[at])) } else { @body(steps[at]) }
+      })
+
+      json.object().raw_list("changes", changes).finish()
+    }
   }
 }
 
-fn Ids.record(edit self, step: Step, reply: Reply) {
-  if step is :add(_, _, _) { @items.push(reply.text_at("item")) }
-  if step is :add(_, _, _) | :mirror(_, _, _) { @lines.push(reply.text_at("appearance")) }
+// Notes the ids that a step has made. `path` is where its result is in the reply.
+fn Ids.record(edit self, step: Step, reply: Reply, path: Str = "") {
+  if step is :add(_, _, _) { @items.push(reply.text_at("{path}item")) }
+  if step is :add(_, _, _) | :mirror(_, _, _) { @lines.push(reply.text_at("{path}appearance")) }
+  if step is :batch(steps) {
+    for at, part in steps { @record(part, reply, "results.{at}.") }
+  }
+}
+
+fn expect_same_fault(model: Model, step: Step, reply: Reply) {
+  if step is :batch(_) and reply.status() >= 400 {
+    expect reply.text_at("field") == "changes[{model.at_fault}]"
+  }
 }
 
 fn expect_same(plan: Plan, ids: Ids, model: Model, top: Int) {
@@ -134,12 +182,13 @@ fn expect_same_lists(plan: Plan, ids: Ids, model: Model, gathered: [Text]) {
 }
 
 test "the server agrees with the model" with scenarios {
-  set_time_limit(120s)
-  seed = each(0..60)
+  set_time_limit(5m)
+  seed = each(0..100)
   var rng = random.new(u64(seed))
 
   // The other runs let the trash pile up until the end.
-  empties_often = seed >= 40
+  empties_often = 40 <= seed < 80
+  has_batches = seed >= 60
   with_server(() => {
     ann = start_plan("ann")
     var model = Model { things: [Thing { text: "Plan of ann", is_task: false }] }
@@ -167,6 +216,7 @@ test "the server agrees with the model" with scenarios {
         reply = ann.apply(gathered[at])
         expect reply.status() == model.apply(at)
         expect reply.contains(`"error":"gone"`) == model.names_something_gone(step)
+        expect_same_fault(model, step, reply)
         if reply.status() == 200 {
           ids.record(step, reply)
           _ = gathered.remove(at)
@@ -179,9 +229,16 @@ test "the server agrees with the model" with scenarios {
         expect ann.post("/trash/{ids.lines[line.number]}/restore", body).status()
           == model.restore_to(line.number, parent, beside)
       } else {
-        step = draw_likely_step(edit rng, ids, model)
-        reply = send(ann, ids, step)
+        is_batch = has_batches and rng.below(2) == 0
+        step = if is_batch {
+          draw_batch(edit rng, ids, model)
+        } else {
+          draw_likely_step(edit rng, ids, model)
+        }
+
+        reply = ann.post(if is_batch { "/batches" } else { "/changes" }, ids.body(step))
         expect reply.status() == model.send("ann", step)
+        expect_same_fault(model, step, reply)
         if reply.status() == 200 { ids.record(step, reply) }
         if reply.status() == 202 { gathered.push(reply.text_at("recovery")) }
       }

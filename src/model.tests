@@ -23,19 +23,23 @@ pub data Line {
   is_gone: Bool = false,
 }
 
-// `lines` is in reading order, among those with the same parent.
+// `lines` is in reading order, among those with the same parent. `at_fault` is the place of the
+// change that the latest refused batch was refused for.
 pub data Model {
   things: List<Thing>,
   lines: List<Line> = [],
   recovery: List<Sent> = [],
   steps: Int = 0,
+  at_fault: Int = 0,
 }
 
-// A step, with who sent it and how many came before.
+// A step, with who sent it and how many came before. The steps of a batch have the batch's number.
 pub data Sent { number: Int, by: Text, step: Step, was_gathered: Bool = false }
 
 pub type Beside = nothing | before(Int) | after(Int)
 
+// In a batch, -1 stands for the item or the line that its first step made, -2 for its second's, and
+// so on.
 pub type Step =
   | add(parent: Int, beside: Beside, is_task: Bool)
   | mirror(item: Int, parent: Int, beside: Beside)
@@ -48,8 +52,37 @@ pub type Step =
   | convert(item: Int, is_on: Bool)
   | delete(line: Int)
   | delete_everywhere(item: Int)
+  | batch(List<Step>)
 
-// The items and the lines that a step names. A neighbor doesn't count.
+pub inline fn Step.renumber(self, item_for: fn(Int) -> Int, line_for: fn(Int) -> Int) -> Step {
+  match self {
+    :add(parent, beside, is_task) => :add(item_for(parent), beside.renumber(line_for), is_task)
+    :mirror(item, parent, beside) =>
+      :mirror(item_for(item), item_for(parent), beside.renumber(line_for))
+    :move(line, parent, beside) =>
+      :move(line_for(line), item_for(parent), beside.renumber(line_for))
+    :indent(line, under) => :indent(line_for(line), line_for(under))
+    :outdent(line, out_of) => :outdent(line_for(line), line_for(out_of))
+    :collapse(line, is_on) => :collapse(line_for(line), is_on)
+    :rewrite(item, text, version) => :rewrite(item_for(item), text, version)
+    :complete(item, is_on) => :complete(item_for(item), is_on)
+    :convert(item, is_on) => :convert(item_for(item), is_on)
+    :delete(line) => :delete(line_for(line))
+    :delete_everywhere(item) => :delete_everywhere(item_for(item))
+    :batch(_) => panic("a batch isn't part of another")
+  }
+}
+
+inline fn Beside.renumber(self, line_for: fn(Int) -> Int) -> Beside {
+  match self {
+    :nothing => :nothing
+    :before(line) => :before(line_for(line))
+    :after(line) => :after(line_for(line))
+  }
+}
+
+// The items and the lines that a step names. A neighbor doesn't count, and nor does a batch's own
+// line.
 fn Step.named(self) -> (List<Int>, List<Int>) {
   match self {
     :mirror(item, parent, _) => ([item, parent], [])
@@ -61,6 +94,10 @@ fn Step.named(self) -> (List<Int>, List<Int>) {
       | :complete(item, _)
       | :convert(item, _)
       | :delete_everywhere(item) => ([item], [])
+    :batch(steps) => (
+      steps.flat_map(step => step.named().0).filter(item => item >= 0),
+      steps.flat_map(step => step.named().1).filter(line => line >= 0),
+    )
   }
 }
 
@@ -169,6 +206,11 @@ pub fn Model.send(edit self, by: Str, step: Step) -> Int {
 
 // Applies the entry at that place in the recovery list.
 pub fn Model.apply(edit self, at: Int) -> Int {
+  if @recovery[at].step is :batch(steps)
+      and steps.find_where(step => @names_something_gone(:batch([step]))) is some(gone) {
+    @at_fault = gone
+  }
+
   if @names_something_gone(@recovery[at].step) { return 409 }
 
   status = @perform(@recovery[at])
@@ -176,11 +218,14 @@ pub fn Model.apply(edit self, at: Int) -> Int {
   if status == 202 { 409 } else { status }
 }
 
-// Whether both are gathered rewrites that one person made from one copy, and this is the later.
+// Whether both are rewrites that one person made from one copy, in one batch or else in two entries
+// of which this is the later.
 fn Sent.follows(self, other: Sent?) -> Bool {
   first = other else return false
   :rewrite(_, _, first_version) = first.step else return false
   :rewrite(_, _, version) = @step else return false
+  if first.number == @number { return first_version == version }
+
   (first.was_gathered, @was_gathered, first.by, first_version) == (true, true, @by, version)
     and first.number < @number
 }
@@ -188,6 +233,8 @@ fn Sent.follows(self, other: Sent?) -> Bool {
 fn Model.perform(edit self, sent: Sent) -> Int {
   step = sent.step
   @steps += 1
+  if step is :batch(steps) { return @perform_batch(sent, steps) }
+
   if @names_something_gone(step) {
     return if step is :delete(_) | :delete_everywhere(_) { 404 } else { 202 }
   }
@@ -254,7 +301,45 @@ fn Model.perform(edit self, sent: Sent) -> Int {
         if line.item == item { line.delete(@steps) }
       }
     }
+    :batch(_) => panic("that was done above")
   }
 
+  200
+}
+
+// What a step of a batch would get alone, if the lines that its batch makes were live.
+pub fn Model.status_alone(self, by: Str, step: Step) -> Int {
+  var trial = copy self
+  _ = trial.send(by, :add(0, :nothing, true))
+  alone = step.renumber(
+    item => if item < 0 { @things.size } else { item },
+    line => if line < 0 { @lines.size } else { line },
+  )
+  trial.send(by, alone)
+}
+
+fn Model.perform_batch(edit self, sent: Sent, steps: [Step]) -> Int {
+  alone = steps.map(step => @status_alone(sent.by, step))
+  for status in [404, 202] {
+    @at_fault = alone.find(status) else continue
+    return status
+  }
+
+  // `newest` has the number of the newest line after each step.
+  var trial = copy self, newest = List<Int>()
+  for at, step in steps {
+    real = step.renumber(
+      item => if item < 0 { trial.line(newest[-1 - item]).item } else { item },
+      line => if line < 0 { newest[-1 - line] } else { line },
+    )
+    if trial.perform(Sent { ..sent, step: real }) != 200 {
+      @at_fault = at
+      return 409
+    }
+
+    newest.push(trial.lines.size - 1)
+  }
+
+  self = trial
   200
 }

@@ -38,15 +38,19 @@ pub fn Plan.invite(self, name: Str, role: Str) -> Plan {
   Plan { client, root: @root }
 }
 
-// Sends a change, with each $ in its JSON replaced by the next value.
-pub fn Plan.send(self, template: Str, values: [Str]) -> Reply {
+// Replaces each $ in some JSON by the next value.
+pub fn fill(template: Str, values: [Str]) -> Text {
   var body = ""
   for index, piece in template.split('$').list() {
     if index > 0 { body.add(values[index - 1]) }
     body.add(piece)
   }
 
-  @post("/changes", body)
+  body
+}
+
+pub fn Plan.send(self, template: Str, values: [Str]) -> Reply {
+  @post("/changes", fill(template, values))
 }
 
 pub data Placed { item: Text, appearance: Text }
