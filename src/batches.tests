@@ -1,4 +1,5 @@
 import json
+import tasks
 import server/scenarios { kill, start }
 import ./requests { add, complete, delete, delete_everywhere, mirror, move, named, rewrite }
 import ./scenes {
@@ -290,5 +291,43 @@ test "each change of a gathered batch counts toward the quota, and a batch that 
     expect bo.complete(pictures.item).status() == 202
     expect bo.batch(late).status() == 409 and ann.listed("recovery", "id").size == 50
     expect bo.batch(late[..199]).status() == 202
+  })
+}
+
+// ## At the same time
+
+test "when two batches clash, one is applied whole, and no reader sees part of either" {
+  with_server(() => {
+    Website { ann, bo, site, people, .. } = start_website()
+    (anns, bos, seen) = simulate(
+      only: [],
+      () => tasks.all(
+        () => ann.batch([add("Ann's", ann.root), move(site.appearance, people.item)]).status(),
+        () => bo.batch([add("Bo's", ann.root), move(people.appearance, site.item)]).status(),
+        () => ann.drawing(),
+      ),
+    )
+    expect (anns, bos, ann.drawing()) is (200, 409, "People(Site(Pictures)) Ann's")
+      | (409, 200, "Site(Pictures People) Bo's")
+    expect seen == "Site(Pictures) People" or seen == ann.drawing()
+  })
+}
+
+test "a batch that races a deletion is applied whole or gathered whole" {
+  with_server(() => {
+    Website { ann, bo, site, people, pictures } = start_website()
+    (_, status) = simulate(
+      only: [],
+      () => tasks.all(
+        () => ann.remove(site.appearance).status(),
+        () => bo.batch([add("Post", people.item), rewrite(pictures.item, "Two", 1)]).status(),
+      ),
+    )
+    _ = ann.restore(site.appearance)
+    expect (status, ann.drawing(), ann.listed("recovery", "id").size) is (
+      200,
+      "Site(Two) People(Post)",
+      0,
+    ) | (202, "Site(Pictures) People", 1)
   })
 }

@@ -1,11 +1,12 @@
 // Sends each kind of write many times, with a crash, a power loss, a full disk or a failed sync at
 // each step of saving it.
 import server/scenarios { Reply, power_loss, start }
+import ./requests { add, complete, delete, named }
 import ./scenes { Placed, Plan, start_plan, with_server }
 
 with scenarios
 
-// `entry` is a gathered change that adds "late" under a.
+// `entry` is a gathered change that adds "late" under a, or else a batch that pastes there.
 data Sample {
   ann: Plan,
   a: Placed,
@@ -18,7 +19,9 @@ data Sample {
 
 const at_first = "a(c) b(c) | done: 0 | trash: old | recovery: 1 | inner: 200"
 
-fn sample() -> Sample {
+fn paste(parent: Str) -> List<Text> { [named("x", add("x", parent)), add("y", "$x")] }
+
+fn sample(gathers_batch: Bool) -> Sample {
   ann = start_plan("ann")
   (a, b) = (ann.add(ann.root, "a"), ann.add(ann.root, "b"))
   c = ann.add(a.item, "c")
@@ -29,7 +32,12 @@ fn sample() -> Sample {
   _ = ann.remove(old_branch.appearance)
 
   _ = ann.remove(a.appearance)
-  late = ann.send(`{"type":"add","text":"late","to":{"parent":"$"}}`, [a.item])
+  late = if gathers_batch {
+    ann.batch(paste(a.item))
+  } else {
+    ann.post("/changes", add("late", a.item))
+  }
+
   _ = ann.restore(a.appearance)
   Sample { ann, a, b, c, old_branch, inner, entry: late.text_at("recovery") }
 }
@@ -54,6 +62,9 @@ table Write         | status: Int | outcome: Str {
   restore           | 200         | "a(c) b(c) old(inner c) | done: 0 | trash:  | recovery: 1 | inner: 200"
   apply_entry       | 200         | "a(c late) b(c) | done: 0 | trash: old | recovery: 0 | inner: 200"
   dismiss_entry     | 204         | "a(c) b(c) | done: 0 | trash: old | recovery: 0 | inner: 200"
+  batch             | 200         | "a(x(y)) b(c) | done: 1 | trash: c old | recovery: 1 | inner: 200"
+  gather_batch      | 202         | "a(c) b(c) | done: 0 | trash: old | recovery: 2 | inner: 200"
+  apply_batch       | 200         | "a(c x(y)) b(c) | done: 0 | trash: old | recovery: 0 | inner: 200"
   empty_trash       | 204         | "a(c) b(c) | done: 0 | trash:  | recovery: 1 | inner: 404"
 }
 
@@ -69,8 +80,10 @@ fn Sample.send(self, write: Write) -> Reply {
     :delete_everywhere => ann.remove_everywhere(@c.item)
     :gather => ann.rewrite(@inner.item, "new", 1)
     :restore => ann.restore(@old_branch.appearance)
-    :apply_entry => ann.post("/recovery/{@entry}/apply", "")
+    :apply_entry | :apply_batch => ann.post("/recovery/{@entry}/apply", "")
     :dismiss_entry => ann.delete("/recovery/{@entry}")
+    :batch => ann.batch(paste(@a.item) + [complete(@c.item), delete(@c.appearance)])
+    :gather_batch => ann.batch(paste(@a.item) + [complete(@inner.item)])
     :empty_trash => ann.delete("/trash")
   }
 }
@@ -79,7 +92,7 @@ test "a write is saved whole or not at all, is kept once acknowledged, and isn't
   set_time_limit(5m)
   write = each(Write.all)
   with_server(() => {
-    sent_to = sample()
+    sent_to = sample(gathers_batch: write == :apply_batch)
     expect sent_to.summary() == at_first
 
     reply = simulate(() => sent_to.send(write))
