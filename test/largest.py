@@ -1,5 +1,5 @@
 #!/usr/bin/env python3
-"""Runs the widest and the deepest outlines, and the fullest trash, that the quotas allow through the built server.
+"""Runs the widest and the deepest outlines, the fullest trash and the largest batches through the built server.
 
 With --mirrors it also runs the most mirrored one, which takes about a minute.
 """
@@ -54,6 +54,9 @@ class Outline:
     def add(self, parent, text="step", status=200):
         return self.change("add", status, text=text, to={"parent": parent})
 
+    def batch(self, changes, status=200):
+        return call("POST", f"{self.path}/batches", {"changes": changes}, status)
+
     def totals(self):
         return [item["progress"]["total"] for item in call("GET", self.path)["items"]]
 
@@ -102,6 +105,58 @@ def fullest_trash():
     call("DELETE", outline.path, status=204)
 
 
+def paste(parent, after=None):
+    """A full batch of new lines, each of which goes just after the one before."""
+    afters = [after] + [f"${number}" for number in range(199)]
+    return [
+        {"type": "add", "ref": str(number), "text": "step", "to": {"parent": parent, "after": after}}
+        for number, after in enumerate(afters)
+    ]
+
+
+def quickly(label, work):
+    began = time.monotonic()
+    result = work()
+    took = time.monotonic() - began
+    print(f"{label} took {took:.3f} s")
+    assert took < 1, label
+    return result
+
+
+def full_batches():
+    # These are 49 nested lists, with 200 lines in each.
+    outline = Outline()
+    lists = [outline.batch(paste(outline.root))["results"]]
+    for _ in range(48):
+        lists.append(outline.batch(paste(lists[-1][0]["item"]))["results"])
+    bottom = lists[-1]
+    quickly("a paste", lambda: outline.batch(paste(lists[-2][0]["item"], bottom[0]["appearance"])))
+    moves = [{"type": "move", "appearance": each["appearance"], "to": {"parent": bottom[0]["item"]}} for each in lists[0][1:]]
+    quickly("a drag", lambda: outline.batch(moves))
+
+    # These are the largest batches that fit in a request, and as many as the recovery list holds.
+    outline.change("delete", appearance=lists[0][0]["appearance"])
+    rewrites = [
+        {"type": "rewrite", "item": bottom[0]["item"], "text": str(number).ljust(225, "x"), "text_version": 1}
+        for number in range(200)
+    ]
+    entries = [outline.batch(rewrites, 202)["recovery"] for _ in range(50)]
+    outline.batch(rewrites[:1], 409)
+    assert [entry["changes"] for entry in call("GET", f"{outline.path}/recovery")["entries"]] == [rewrites] * 50
+    call("DELETE", f"{outline.path}/trash", status=409)
+    call("POST", f"{outline.path}/trash/{lists[0][0]['appearance']}/restore", {})
+    for entry in entries[:2]:
+        quickly("an entry", lambda: call("POST", f"{outline.path}/recovery/{entry}/apply"))
+    call("DELETE", outline.path, status=204)
+
+    # A paste into the middle of one long list uses up the room between two positions many times.
+    outline = Outline()
+    first = [outline.batch(paste(outline.root))["results"][0] for _ in range(49)][0]
+    outline.batch(paste(outline.root, first["appearance"]))
+    assert outline.totals()[0] == LIMIT
+    call("DELETE", outline.path, status=204)
+
+
 def most_mirrored():
     outline = Outline()
     first = outline.add(outline.root)
@@ -128,6 +183,7 @@ try:
     headers["authorization"] = f"Bearer {token}"
     widest()
     fullest_trash()
+    full_batches()
     if "--mirrors" in sys.argv:
         most_mirrored()
     deep = deepest()
