@@ -29,6 +29,10 @@ pub spec fn Step.names(self, target: Target) -> Bool {
 
 pub data Batch { steps: List<Step> }
 
+pub spec fn Batch.mirrors(self, item: Text) -> Bool {
+  not is_name(item) and any step in @steps { step.change.value is :mirror(it) and it.item == item }
+}
+
 // No real id begins with `$`.
 pub fn is_name(id: Str) -> Bool { id.starts_with("$") }
 
@@ -85,6 +89,8 @@ pub data Line { item: Id, appearance: Id }
 
 // Returns the change with a real id in place of each name.
 pub fn resolve(change: Change, lines: Map<Text, Line>) -> Change {
+  claim is_resolution(change, lines, result)
+
   change.map_ids(target => real_id(target, lines))
 }
 
@@ -93,4 +99,42 @@ fn real_id(target: Target, lines: Map<Text, Line>) -> Id {
 
   line = lines.get(target.id()) else panic("an earlier change gave each name")
   if target is :item(_) { line.item } else { line.appearance }
+}
+
+// Whether `real` is what `id` stands for where an item belongs.
+spec fn means_item(id: Text, lines: Map<Text, Line>, real: Text) -> Bool {
+  if is_name(id) { lines.get(id)?.item == real } else { id == real }
+}
+
+spec fn means_appearance(id: Text, lines: Map<Text, Line>, real: Text) -> Bool {
+  if is_name(id) { lines.get(id)?.appearance == real } else { id == real }
+}
+
+// Whether `real` is the same kind of change as `sent`, and names what its ids stand for.
+pub spec fn is_resolution(sent: Change, lines: Map<Text, Line>, real: Change) -> Bool {
+  match sent {
+    :add(it) => real is :add(now) and means_item(it.to.parent, lines, now.to.parent)
+    :mirror(it) => real is :mirror(now)
+      and means_item(it.item, lines, now.item)
+      and means_item(it.to.parent, lines, now.to.parent)
+    :move(it) => real is :move(now)
+      and means_appearance(it.appearance, lines, now.appearance)
+      and means_item(it.to.parent, lines, now.to.parent)
+    :indent(it) => real is :indent(now)
+      and means_appearance(it.appearance, lines, now.appearance)
+      and means_appearance(it.under, lines, now.under)
+    :outdent(it) => real is :outdent(now)
+      and means_appearance(it.appearance, lines, now.appearance)
+      and means_appearance(it.out_of, lines, now.out_of)
+    :collapse(it) =>
+      real is :collapse(now) and means_appearance(it.appearance, lines, now.appearance)
+    :rewrite(it) => real is :rewrite(now)
+      and means_item(it.item, lines, now.item)
+      and (it.text, it.text_version) == (now.text, now.text_version)
+    :complete(it) => real is :complete(now) and means_item(it.item, lines, now.item)
+    :convert(it) => real is :convert(now) and means_item(it.item, lines, now.item)
+    :delete(it) => real is :delete(now) and means_appearance(it.appearance, lines, now.appearance)
+    :delete_everywhere(it) =>
+      real is :delete_everywhere(now) and means_item(it.item, lines, now.item)
+  }
 }

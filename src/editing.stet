@@ -94,6 +94,27 @@ pub fn apply(
   claim effects.is_as_asked(old state, state, visit.outline(), change, entry, is_retyped)
   claim if succeeds { edits_nothing_deleted(old state, state) }
 
+  // A batch's proof adds these up over its changes.
+  claim if succeeds {
+    effects.edits_only_its_items(old state, state, visit.outline(), change)
+  }
+
+  claim if succeeds {
+    effects.edits_only_its_appearances(old state, state, visit.outline(), change)
+  }
+
+  claim if (old state).structure.has_no_loop() { state.structure.has_no_loop() }
+  claim if succeeds and (old state).has_no_loose_end() { state.has_no_loose_end() }
+  claim if succeeds and change is :rewrite(it) {
+    state.item_at(visit.key(it.item))?.text == it.text
+  }
+
+  claim if succeeds and change is :add(_) { (old state).items.row(visit.key(result.item)) is none }
+  claim if succeeds and change is :mirror(it) { result.item == it.item }
+  claim if succeeds and change is :add(_) | :mirror(_) {
+    result.appearance is some(id) and (old state).structure.appearances.row(visit.key(id)) is none
+  }
+
   // A deletion of any appearance that the outline has succeeds, and does nothing else.
   claim if change is :delete(it)
       and (old state).structure.appearances.row(visit.key(it.appearance)) is not none {

@@ -1,6 +1,7 @@
 // What each change may do to the stored data, in the terms that the claims use. Nothing here runs.
+import ./batch { Batch, is_name }
 import ./change { Change }
-import ./gathered { Sent }
+import ./gathered { Gathered, Sent }
 import ./item { Entry, Source }
 import ./state { Key, State }
 import ./structure { Appearance }
@@ -100,5 +101,156 @@ pub spec fn is_as_asked(
 pub spec fn rewords_and_trashes_nothing(was: State, now: State) -> Bool {
   every key: Key {
     not is_reworded(was, now, key) and not is_trashed(was, now, key)
+  }
+}
+
+// ## Which rows a change may touch
+
+// The item that a change puts an appearance under.
+pub spec fn destination(was: State, outline: Text, change: Change) -> Text? {
+  match change {
+    :add(it) => it.to.parent
+    :mirror(it) => it.to.parent
+    :move(it) => it.to.parent
+    :indent(it) => was.structure.appearances.row((outline, it.under))?.item
+    :outdent(it) => was.structure.appearances.row((outline, it.out_of))?.parent
+    else => none
+  }
+}
+
+// Whether each item is as it was, unless it's new or `change` is an edit of it.
+pub spec fn edits_only_its_items(was: State, now: State, outline: Text, change: Change) -> Bool {
+  every key: Key {
+    identical(now.items.row(key), was.items.row(key))
+      or (key.0 == outline
+        and now.items.row(key)?.owner == outline
+        and change is not :delete(_) | :delete_everywhere(_)
+        and (was.items.row(key) is none or change.names(:item(key.1))))
+  }
+}
+
+pub spec fn edits_only_its_appearances(
+  was: State,
+  now: State,
+  outline: Text,
+  change: Change,
+) -> Bool {
+  every key: Key {
+    if now.structure.appearances.row(key) is some(row) {
+      may_save(was, outline, change, key, row)
+    } else {
+      was.structure.appearances.row(key) is none
+    }
+  }
+}
+
+// Whether `change` may leave `row` as the appearance at `key`.
+spec fn may_save(was: State, outline: Text, change: Change, key: Key, row: Appearance) -> Bool {
+  is_at_destination = key.0 == outline and destination(was, outline, change) == row.parent
+  old_row = was.structure.appearances.row(key)
+    else return is_at_destination
+      and (was.items.row((outline, row.item)) is none or change.names(:item(row.item)))
+
+  if change is :delete(_) | :delete_everywhere(_) {
+    return row == Appearance { ..old_row, deletion: old_row.deletion else row.deletion }
+  }
+
+  if key.0 == outline and change.names(:appearance(key.1)) {
+    return (row.item, row.deletion) == (old_row.item, old_row.deletion)
+      and (row.parent == old_row.parent or is_at_destination)
+  }
+
+  row == old_row or (is_at_destination and row == Appearance { ..old_row, position: row.position })
+}
+
+// Whether no item or appearance was removed, restored or misfiled, and each appearance has the item
+// that it had.
+pub spec fn keeps_every_row(was: State, now: State) -> Bool {
+  every key: Key {
+    (identical(now.items.row(key), was.items.row(key)) or now.items.row(key)?.owner == key.0)
+      and if was.structure.appearances.row(key) is some(old_row) {
+        now.structure.appearances.row(key) is some(row)
+          and row.item == old_row.item
+          and (old_row.deletion is none or row.deletion == old_row.deletion)
+      }
+  }
+}
+
+// ## Batches
+
+// Whether a name in `sent` could stand for `item`, since that's new or the batch mirrors it.
+pub spec fn may_be_named(was: State, outline: Text, sent: Batch, item: Text) -> Bool {
+  was.items.row((outline, item)) is none or sent.mirrors(item)
+}
+
+pub spec fn may_mean(was: State, outline: Text, sent: Batch, id: Text, item: Text) -> Bool {
+  if is_name(id) { may_be_named(was, outline, sent, item) } else { id == item }
+}
+
+// Whether one of the batch's rewrites was entitled to replace the text that the item had, one of
+// them has its new text, and every earlier copy is stale.
+pub spec fn is_fairly_retyped(
+  was: State,
+  now: State,
+  outline: Text,
+  sent: Batch,
+  entry: Entry?,
+  key: Key,
+) -> Bool {
+  old_item = was.item_at(key) else return false
+  item = now.item_at(key) else return false
+  is_entitled = any step in sent.steps {
+    step.change.value is :rewrite(it)
+      and may_mean(was, outline, sent, it.item, key.1)
+      and old_item.may_be_replaced(it.text_version, entry)
+  }
+
+  has_sent_text = any step in sent.steps {
+    step.change.value is :rewrite(it)
+      and may_mean(was, outline, sent, it.item, key.1)
+      and item.text == it.text
+      and item.source == entry.map(from => Source { entry: from, seen_version: it.text_version })
+  }
+
+  key.0 == outline and is_entitled and has_sent_text and item.text_version > old_item.text_version
+}
+
+pub spec fn batch_asks_to_trash(was: State, outline: Text, sent: Batch, key: Key) -> Bool {
+  any step in sent.steps {
+    match step.change.value {
+      :delete(it) => key == (outline, it.appearance)
+      :delete_everywhere(it) => was.structure.appearances.row(key) is some(row)
+        and may_mean(was, outline, sent, it.item, row.item)
+      else => false
+    }
+  }
+}
+
+// Whether all the texts and deletions between two states are ones that the batch asked for.
+pub spec fn is_as_batch_asked(
+  was: State,
+  now: State,
+  outline: Text,
+  sent: Batch,
+  entry: Entry?,
+) -> Bool {
+  every key: Key {
+    (if is_reworded(was, now, key) { is_fairly_retyped(was, now, outline, sent, entry, key) })
+      and (if is_trashed(was, now, key) { batch_asks_to_trash(was, outline, sent, key) })
+  }
+}
+
+// The same for the entry of the recovery list that has that id.
+pub spec fn is_as_gathered(
+  was: State,
+  now: State,
+  outline: Text,
+  id: Text,
+  gathered: Gathered,
+) -> Bool {
+  entry = Entry { id, by: gathered.by }
+  match gathered.sent {
+    :change(change) => is_as_asked(was, now, outline, change, entry, is_retyped: false)
+    :batch(sent) => is_as_batch_asked(was, now, outline, sent, entry)
   }
 }

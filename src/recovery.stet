@@ -64,16 +64,7 @@ fn apply(caller: SignedIn<Text>, request: Request, outline: Str, entry: Str) -> 
   database.write(request, caller, (state, tx) => {
     claim if succeeds {
       (old state).entry_at((outline, entry)) is some(gathered)
-        and if gathered.sent is :change(change) {
-          effects.is_as_asked(
-            old state,
-            state,
-            outline,
-            change,
-            Entry { id: entry, by: gathered.by },
-            is_retyped: false,
-          )
-        }
+        and effects.is_as_gathered(old state, state, outline, entry, gathered)
     }
 
     visit = access.enter(state, tx.user_id, outline, :manage)

@@ -93,7 +93,7 @@ spec fn keeps_whats_live(before: State, after: State) -> Bool {
 }
 
 // Whether that item is stored, but no path leads to it from its outline's root.
-spec fn State.has_deleted_item(self, outline: Text, id: Text) -> Bool {
+pub spec fn State.has_deleted_item(self, outline: Text, id: Text) -> Bool {
   @items.row((outline, id)) is not none and not @structure.contains(outline, id)
 }
 

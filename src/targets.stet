@@ -2,7 +2,7 @@
 // the root, and an appearance is deleted if it's in the trash, or under a deleted item. Either
 // stays deleted once emptying the trash has removed it.
 import ./access { Visit }
-import ./batch { Step }
+import ./batch { Batch, Step }
 import ./change { Change, Target }
 import ./state { State }
 
@@ -17,6 +17,9 @@ pub fn has_deleted_target(state: State, visit: Visit, change: Change) -> Bool {
 
 // The same for a change in a batch, whose `$` names count as live.
 pub fn step_has_deleted_target(state: State, visit: Visit, step: Step) -> Bool {
+  claim if succeeds { result == is_step_too_late(state, visit.outline(), step) }
+  claim succeeds == step_has_known_ids(state, visit.outline(), step)
+
   named = step.targets()
   not named.is_empty()
     and not is_done_already(state, visit, step.change.value)
@@ -24,6 +27,14 @@ pub fn step_has_deleted_target(state: State, visit: Visit, step: Step) -> Bool {
 }
 
 fn any_is_deleted(state: State, visit: Visit, named: [Target]) -> Bool {
+  claim if succeeds {
+    result == any target in named { is_out_of_reach(state, visit.outline(), target) }
+  }
+
+  claim succeeds == every target in named {
+    state.is_stored(visit.outline(), target) or state.knows_as_removed(visit.outline(), target)
+  }
+
   named.count(target => was_removed(state, visit, target) or is_deleted(state, visit, target)) > 0
 }
 
@@ -111,14 +122,33 @@ pub spec fn is_too_late(state: State, outline: Text, change: Change) -> Bool {
   }
 }
 
-// Whether the outline has all that a change names, or knows that it was removed. There's nothing
-// left of that to delete.
+// Whether a step is too late on account of something other than its batch's own lines.
+pub spec fn is_step_too_late(state: State, outline: Text, step: Step) -> Bool {
+  is_too_late(state, outline, step.change.value) and any target: Target {
+    step.names(target) and is_out_of_reach(state, outline, target)
+  }
+}
+
+pub spec fn is_batch_too_late(state: State, outline: Text, sent: Batch) -> Bool {
+  any step in sent.steps { is_step_too_late(state, outline, step) }
+}
+
+// Whether the outline has what a change names, or knows that it was removed. There's nothing left
+// of that to delete.
+spec fn is_known(state: State, outline: Text, change: Change, target: Target) -> Bool {
+  state.is_stored(outline, target)
+    or (state.knows_as_removed(outline, target)
+      and change is not :delete(_) | :delete_everywhere(_))
+}
+
 pub spec fn has_known_ids(state: State, outline: Text, change: Change) -> Bool {
   every target: Target {
-    if change.names(target) {
-      state.is_stored(outline, target)
-        or (state.knows_as_removed(outline, target)
-          and change is not :delete(_) | :delete_everywhere(_))
-    }
+    if change.names(target) { is_known(state, outline, change, target) }
+  }
+}
+
+pub spec fn step_has_known_ids(state: State, outline: Text, step: Step) -> Bool {
+  every target: Target {
+    if step.names(target) { is_known(state, outline, step.change.value, target) }
   }
 }
