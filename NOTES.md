@@ -1,7 +1,9 @@
 # Notes
 
 ## Open questions about the spec
-None.
+- **Must a full batch work on an extreme outline too?** It doesn't. Under about 1,000 levels, or on an
+  item with about 3,000 appearances, it holds up other writers for a second and then gets 422. A
+  gathered batch like that can only be dismissed, until the outline is shallower.
 
 ## Rules that must always hold
 1. No branch is ever inside itself, whether by a move, a mirror or a restore.

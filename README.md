@@ -40,10 +40,11 @@ are under `/outlines/:outline`, and give 404 to anyone who isn't on its team.
 | `GET` | viewer | Returns the root's branch. The root item has the outline's id, and its text is the title |
 | `GET /items/:item` | viewer | Returns that item's branch, even if it's deleted |
 | `POST /changes` | editor | Applies a change (200), or gathers it if it's about something deleted (202) |
+| `POST /batches` | editor | Applies several changes (200), or gathers them as one entry (202) |
 | `GET /trash` | viewer | Lists the deleted appearances, latest first |
 | `POST /trash/:appearance/restore` | owner | Restores one to where it was with `{}`, or elsewhere with `{to}` |
 | `DELETE /trash` | owner | Removes all that's deleted, for good, unless an entry names any of it |
-| `GET /recovery` | viewer | Lists the gathered changes as `{id, by, at, change}`, oldest first |
+| `GET /recovery` | viewer | Lists the gathered changes as `{id, by, at, change}`, oldest first. A batch has `changes` in place of `change` |
 | `POST /recovery/:entry/apply` | owner | Applies one, once what it's about is restored |
 | `DELETE /recovery/:entry` | owner | Dismisses one |
 | `GET /members` | viewer | Lists the team |
@@ -82,13 +83,13 @@ send it with an `idempotency-key` header.
 A client sends only a `text_version` that it was told. Versions count up, so one that counts ahead,
 as for edits queued offline, can overwrite text that it hasn't seen.
 
-A `rewrite` with any but the current version gets `stale_text`, unless it leaves the text as it is.
+A single `rewrite` with any but the current version gets `stale_text`, unless it leaves the text as it is.
 A gathered one also applies if the text was last changed by applying an earlier entry with the same
 sender and the same `text_version`. So an editor may go on rewriting a deleted item from one copy.
 
 An error is `{error, message}`. The codes of a 409 include `inside_itself`, `stale_text`,
-`not_a_task`, `is_root`, `not_in_trash`, `parent_deleted`, `still_deleted`, `recovery_waiting`
-and `gone`.
+`not_a_task`, `is_root`, `not_in_trash`, `parent_deleted`, `still_deleted`, `recovery_waiting`,
+`gone` and `deleted_in_batch`.
 
 Emptying the trash gets `recovery_waiting`, and removes nothing, while an entry names an item or an
 appearance that it would remove. The owner first applies or dismisses those entries. `before` and
@@ -103,7 +104,50 @@ by a release that didn't keep them.
 
 A text has at most 1,000 characters. A write gets 409 if it would pass a quota: 100 outlines started
 by one member, and in each outline 1,000 members, 10,000 appearances (counting the deleted ones) and
-10,000 gathered changes.
+10,000 gathered changes, counting each change of a batch.
+
+## Batches
+
+`POST /batches` takes `{changes}`, with 1 to 200 changes in at most 64 KiB. A batch is applied whole,
+gathered whole or refused whole. This one goes on from the session above:
+
+```sh
+api "/outlines/$plan/batches" --json '{"changes":[
+  {"type":"add","ref":"copy","text":"Copy","to":{"parent":"'$project'"}},
+  {"type":"add","ref":"draft","text":"Draft","to":{"parent":"$copy"}},
+  {"type":"add","text":"Brief","to":{"parent":"$copy","before":"$draft"}},
+  {"type":"mirror","item":"$copy","to":{"parent":"'$person'"}},
+  {"type":"complete","item":"$draft","done":true}]}'
+api "/outlines/$plan" | field '["items"][0]["progress"]'    # {'done': 2, 'total': 4}
+```
+
+An `add` or a `mirror` in a batch may have a `ref` of 1 to 32 ASCII letters or digits. A later change
+may write `$` and that name for an id. It means that change's item where an item belongs, and its new
+appearance anywhere else.
+
+1. A malformed batch gets 400, as does a `ref` that's given twice, or a name that no earlier change
+   gave.
+2. Each change is judged against the outline as it stands, with names counting as live. If any would
+   get 404 alone, the batch gets 404.
+3. Otherwise, if any would be gathered alone, the batch is gathered as one entry, and gets 202 with
+   `{recovery}`.
+4. Otherwise the changes are applied in order, and the reply is `{results}`, with each one's usual
+   reply. If one is refused, the batch gets that refusal and nothing changes. One that's about
+   something that the batch has deleted gets 409 `deleted_in_batch`.
+
+An error's `field` begins with `changes[N]`, for the first change that causes it, counting from 0. A
+quota's error has none.
+
+A `rewrite` in a batch also applies if the text was last changed by an earlier one in that batch with
+the same `text_version`. In a gathered batch it's a gathered rewrite too.
+
+A gathered batch names all that its changes name, apart from `$` names. So it can hold up emptying,
+and applying it can get `gone` or `still_deleted`. Past those, applying it is step 4.
+
+A full batch on a full outline that's 50 levels deep takes about 0.05 s, and a paste into one list of
+10,000 lines about 0.3 s. Each change searches all that's above it, so a full batch gets 422
+`over_cpu`, and changes nothing, under about 1,000 levels or on an item with about 3,000 appearances.
+Send fewer changes at once there.
 
 ## What's proved, and what isn't
 
@@ -118,9 +162,12 @@ so reading a request, signing in, and a reply's status and JSON are only tested.
 - An item or an appearance that's removed for good is recorded as removed from its outline, and no
   other id is.
 - A text changes only by a `rewrite` of that item, sent or gathered, that has its current version,
-  or by an entry that follows the one that wrote the text, with the same sender and version. Every
+  or by an entry that follows the one that wrote the text, with the same sender and version. A batch
+  changes a text only if it has such a `rewrite`, and leaves the text of one of its rewrites. Every
   earlier copy is then stale.
-- An appearance goes to the trash only by a `delete` of it, or a `delete_everywhere` of its item.
+- An appearance goes to the trash only by a `delete` of it, or a `delete_everywhere` of its item. In
+  this rule and the last, a `$` name may stand for any item that its batch adds or mirrors. That it
+  stands for the right one is only tested.
 - Nothing that's deleted is edited. A deleted item keeps its text and status, and isn't mirrored.
   Nothing is added or moved into a deleted branch. A deleted appearance isn't moved or folded,
   though it may be restored, go to the trash by the rule above, or be renumbered under a live
@@ -147,6 +194,10 @@ so reading a request, signing in, and a reply's status and JSON are only tested.
   holds that same change, and nothing else is altered. Nor can an entry be applied while what it's
   about is deleted. The entry's `by` and `at`, listing it, and that applying it takes effect are
   only tested.
+- **Batches.** One whose ids are known is gathered exactly when one of its changes would be, with
+  `$` names counting as live. A new entry then holds the whole batch, and nothing else is altered.
+  Nor can it be applied while what it's about is deleted. That an applied batch makes each of its
+  changes in order, that a refused one saves nothing, and an error's `field` are only tested.
 - **Emptying the trash.** It removes exactly the outline's items and appearances that can't be
   reached from its root. The rest are unchanged, and can still be reached. The check before it finds
   a waiting entry exactly when one names something that would go. Adding to the record of removed
@@ -166,8 +217,8 @@ checks in the code: a new appearance's id is unused, and renumbered siblings are
 
 **Only tested:** everything else. That includes restoring, when an entry is `gone`, the order of the
 trash, editors who act at once, and that no reply to an outsider depends on what's in an outline,
-for which timing isn't compared. Random changes, restores and emptyings of the trash are compared
-with a plain model, under a clock that jumps about. Crashes, power losses and disk faults are
+for which timing isn't compared. Random changes, batches, restores and emptyings of the trash are
+compared with a plain model, under a clock that jumps about. Crashes, power losses and disk faults are
 simulated while the server adds, mirrors, moves, rewrites, completes, deletes, gathers, restores,
-applies or dismisses an entry, and empties the trash. test/largest.py and slow/most_mirrored.sh run
-the largest outlines through the built server.
+applies or dismisses an entry, applies or gathers a batch, and empties the trash. test/largest.py and
+slow/most_mirrored.sh run the largest outlines and batches through the built server.
