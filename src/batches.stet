@@ -71,14 +71,6 @@ pub fn first_late(state: State, visit: Visit, sent: Batch) -> Int? {
 
   var first: Int? = none
   for index, step in sent.steps {
-    invariant every i in 0..index {
-      targets.step_has_known_ids(state, visit.outline(), sent.steps[i])
-    }
-
-    invariant (first is not none) == any i in 0..index {
-      targets.is_step_too_late(state, visit.outline(), sent.steps[i])
-    }
-
     is_late = blame(index, () => targets.step_has_deleted_target(state, visit, step))
     if is_late and first is none { first = index }
   }

@@ -208,6 +208,7 @@ pub fn apply(
       deletion = new_deletion(edit tx)
       keys = state.structure.appearances_of(item)
       for done, key in keys {
+        // Each of its appearances that isn't in the trash is still to come.
         invariant every each: Key {
           if state.structure.appearances.row(each) is some(row)
               and row.item == item

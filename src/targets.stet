@@ -12,6 +12,8 @@ pub fn has_deleted_target(state: State, visit: Visit, change: Change) -> Bool {
 
   claim succeeds == has_known_ids(state, visit.outline(), change)
 
+  prove if change is :delete(it) { change.names(:appearance(it.appearance)) }
+  prove if change is :delete_everywhere(it) { change.names(:item(it.item)) }
   not is_done_already(state, visit, change) and any_is_deleted(state, visit, change.targets())
 }
 

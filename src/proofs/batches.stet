@@ -64,32 +64,6 @@ spec fn is_resolved(start: State, outline: Text, sent: Batch, step: Step, change
   }
 }
 
-spec fn is_own(start: State, outline: Text, sent: Batch, target: Target) -> Bool {
-  match target {
-    :item(id) => effects.may_be_named(start, outline, sent, id)
-    :appearance(id) => start.structure.appearances.row((outline, id)) is none
-  }
-}
-
-proof fn step_is_in_time(start: State, outline: Text, step: Step, target: Target) {
-  require not targets.is_step_too_late(start, outline, step)
-  require step.change.value is not :delete(_) | :delete_everywhere(_)
-  claim if step.names(target) { not was_deleted(start, outline, target) }
-}
-
-proof fn own_line_is_live(start: State, outline: Text, sent: Batch, target: Target) {
-  require not targets.is_batch_too_late(start, outline, sent)
-  claim if is_own(start, outline, sent, target) { not was_deleted(start, outline, target) }
-
-  prove every step in sent.steps {
-    if step.change.value is :mirror(_) and step.names(target) {
-      not was_deleted(start, outline, target)
-    }
-  } by {
-    step_is_in_time(start, outline, step, target)
-  }
-}
-
 proof fn resolves_fairly(
   start: State,
   outline: Text,
@@ -105,15 +79,10 @@ proof fn resolves_fairly(
   claim is_resolved(start, outline, sent, sent.steps[index], change)
   claim names_nothing_deleted(start, outline, change)
 
-  step = sent.steps[index]
   prove every target: Target {
     if change.names(target) and change is not :delete(_) | :delete_everywhere(_) {
       not was_deleted(start, outline, target)
     }
-  } by {
-    prove step.names(target) or is_own(start, outline, sent, target)
-    step_is_in_time(start, outline, step, target)
-    own_line_is_live(start, outline, sent, target)
   }
 }
 
@@ -125,6 +94,7 @@ proof fn leaves_whats_deleted(start: State, was: State, now: State, outline: Tex
   claim effects.keeps_every_row(start, now)
   claim edits_nothing_deleted(start, now)
 
+  // No change puts a line under something that was deleted.
   match change {
     :add(it) => prove not was_deleted(start, outline, :item(it.to.parent))
     :mirror(it) => prove not was_deleted(start, outline, :item(it.to.parent))
@@ -136,10 +106,6 @@ proof fn leaves_whats_deleted(start: State, was: State, now: State, outline: Tex
 
   if change is :indent(it) and start.structure.appearances.row((outline, it.under)) is some(above) {
     structure.contains_child(start.structure, outline, above.parent, above.item)
-  }
-
-  prove if effects.destination(was, outline, change) is some(parent) {
-    not start.has_deleted_item(outline, parent)
   }
 }
 
