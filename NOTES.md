@@ -1,9 +1,11 @@
 # Notes
 
 ## Open questions about the spec
-- **Must a full batch work on an extreme outline too?** It doesn't. Under about 1,000 levels, or on an
-  item with about 3,000 appearances, it holds up other writers for a second and then gets 422. A
-  gathered batch like that can only be dismissed, until the outline is shallower.
+- **Should removing a branch take what also appears outside it?** It doesn't, by rules 2 and 9, even
+  if that other appearance is in the trash. Such an item keeps all that's under it, so lines that
+  were deleted from it earlier stay listed too. To be rid of it, an owner removes each appearance.
+- **Should a waiting entry hold up removing a branch?** It does, by rule 8. If an entry names
+  something that would go, the owner gets 409 `recovery_waiting`, as for emptying.
 
 ## Rules that must always hold
 1. No branch is ever inside itself, whether by a move, a mirror or a restore.
@@ -15,15 +17,16 @@
 5. Nobody's rewrite replaces someone else's text that they haven't seen, so a version is only told
    to someone who has its text.
 6. Only its team sees an outline, only its editors and owners change it, and only its owners restore
-   a branch.
+   a branch or remove one for good.
 7. A change that was acknowledged survives a crash.
-8. Emptying the trash leaves all that's live as it was, and never removes anything that a waiting
-   entry names.
+8. Emptying the trash, or removing one branch from it, leaves all that's live as it was, and never
+   removes anything that a waiting entry names.
 9. An item exists for as long as any appearance names it, even one in the trash.
 10. A batch is applied whole, gathered whole or refused whole. No reader, other editor or crash ever
     meets part of one.
 11. An applied batch leaves what its changes would leave if sent one by one, except that a rewrite
     may follow an earlier one in the batch that had the same version.
+12. What's been removed for good can't be read or restored, even after a restart.
 
 All of these hold for batches as they do for single changes.
 
@@ -37,8 +40,8 @@ All of these hold for batches as they do for single changes.
   the later text is refused.
 - Versions count up, and the server trusts that a sender saw the one that they send.
 - Restoring a branch doesn't apply what was gathered for it. An owner applies or dismisses each
-  entry, one at a time. So an editor who keeps editing something deleted can hold up emptying until
-  they lose that role.
+  entry, one at a time. So an editor who keeps editing something deleted can hold up its removal
+  until they lose that role.
 - An entry that changes nothing isn't the later one. If Bo sends "Two", "Three" and "Two", and an
   owner applies the first and the third, "Three" still applies. Nor is a rewrite that changes
   nothing the earlier one in its batch.
@@ -68,5 +71,8 @@ All of these hold for batches as they do for single changes.
 - A move or a mirror into a deleted branch is gathered, so a live branch never vanishes into one.
 - A gathered change stays in the list if it's refused when applied, or its sender leaves the team.
 - A batch is gathered even if one of its changes would be refused when applied.
+- A batch that's too slow for an extreme outline gets 422 and changes nothing, after holding up other
+  writers for a second. A gathered one like that can only be dismissed, until the outline is
+  shallower.
 - Quotas are counted once a batch's last change is made, so any other refusal in it comes first.
 - An entry's changes are listed with their defaults, so an `add` that left out `task` shows it.
