@@ -1,5 +1,5 @@
-// The ids that emptying an outline's trash has removed, so that a late edit to one can be told from
-// an id that the outline never had.
+// The ids that were removed from an outline's trash for good, so that a late edit to one can be
+// told from an id that the outline never had.
 import ./change { Target }
 
 // One full trash has 10,000 appearances, and at most as many items.
@@ -9,7 +9,7 @@ const max_ids = 20_000
 // frees, and a server that's short of memory would then refuse it.
 pub data Removals { ids: List<Target> = [] }
 
-// Adds what one emptying has removed, after forgetting as many of the oldest ids as that takes.
+// Adds what one request has removed, after forgetting as many of the oldest ids as that takes.
 pub fn Removals.add(edit self, removed: [Target]) {
   claim @ids == (old @ids + removed)[(old @ids).size + removed.size - @ids.size..]
   claim @ids.size == max(min((old @ids).size + removed.size, 20_000), removed.size)

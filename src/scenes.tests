@@ -103,6 +103,8 @@ pub fn Plan.restore(self, appearance: Str, under: Str? = none) -> Reply {
   @post("/trash/{appearance}/restore", body.finish())
 }
 
+pub fn Plan.remove_for_good(self, appearance: Str) -> Reply { @delete("/trash/{appearance}") }
+
 // The values of one field in the entries of the trash or the recovery list.
 pub fn Plan.listed(self, list: Str, field: Str) -> List<Text> {
   reply = @get("/{list}?limit=200")

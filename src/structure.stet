@@ -106,6 +106,30 @@ pub spec fn Structure.is_under(self, key: Key, outline: Text, parent: Text) -> B
   key.0 == outline and @appearances.row(key)?.parent == parent
 }
 
+// Whether an appearance other than `without` puts `child` under `parent`, even from the trash.
+pub spec fn Structure.has_link(self, parent: Text, child: Text, without: Key) -> Bool {
+  any key: Key {
+    key != without
+      and @appearances.row(key) is some(row)
+      and row.parent == parent
+      and row.item == child
+  }
+}
+
+pub spec fn Structure.links_to(self, top: Text, item: Text, without: Key, levels: Int) -> Bool {
+  decreases levels
+
+  item == top
+    or (levels > 0 and any parent: Text {
+      @has_link(parent, item, without) and @links_to(top, parent, without, levels - 1)
+    })
+}
+
+// This is `contains`, for paths that may go through the trash, but not through `without`.
+pub spec fn Structure.holds(self, top: Text, item: Text, without: Key) -> Bool {
+  any levels: Levels { @links_to(top, item, without, levels.count) }
+}
+
 // Whether no branch is inside itself.
 pub spec fn Structure.has_no_loop(self) -> Bool {
   opaque
@@ -253,6 +277,22 @@ pub fn Structure.branch(self, top: Text) -> Branch {
   }
 
   Branch { items, children }
+}
+
+// `top` and the items that would still be below it without one appearance, counting what's in the
+// trash. Appearances in the trash can form loops, so it isn't enough that an item has another.
+pub fn Structure.held_items(self, top: Text, without: Key) -> Set<Text> {
+  claim every item: Text { result.has(item) == @holds(top, item, without) }
+
+  graph.reachable([top], parent => @linked_items(parent, without))
+}
+
+fn Structure.linked_items(self, parent: Str, without: Key) -> List<Text> {
+  claim every child: Text { result.has(child) == @has_link(parent, child, without) }
+
+  var links = @all_under(parent)
+  links.retain(((key, _)) => key != without)
+  links.map(((_, link)) => link.item)
 }
 
 // ## Changing

@@ -1,6 +1,6 @@
 // Whether what a change is about has been deleted. An item is deleted when no path leads to it from
 // the root, and an appearance is deleted if it's in the trash, or under a deleted item. Either
-// stays deleted once emptying the trash has removed it.
+// stays deleted once it has been removed for good.
 import ./access { Visit }
 import ./batch { Batch, Step }
 import ./change { Change, Target }
@@ -58,7 +58,7 @@ fn was_removed(state: State, visit: Visit, target: Target) -> Bool {
     and state.removals.read(visit.outline(), removals => removals.ids.has(target)) == true
 }
 
-// This is true of something deleted too, until the trash is emptied.
+// This is true of something deleted too, until it's removed for good.
 pub fn exists(state: State, visit: Visit, target: Target) -> Bool {
   claim result == state.is_stored(visit.outline(), target)
 

@@ -17,6 +17,7 @@ pub fn add_routes(edit router: http.Router<Text>) {
   router.read("GET /outlines/:outline/trash", list)
   router.write("POST /outlines/:outline/trash/:appearance/restore", restore)
   router.write("DELETE /outlines/:outline/trash", empty)
+  router.write("DELETE /outlines/:outline/trash/:appearance", remove_branch)
 }
 
 data TrashView is Json {
@@ -55,11 +56,7 @@ fn restore(
 ) -> Response {
   saving.write(request, caller, (state, tx) => {
     visit = access.enter(state, tx.user_id, outline, :manage)
-    deleted = visit.appearance(state, appearance)
-    if not deleted.is_in_trash() {
-      fail error.conflict("That isn't in the trash.", code: "not_in_trash")
-    }
-
+    deleted = listed_appearance(state, visit, appearance)
     to = body.to else Place { parent: deleted.parent, after: appearance }
     if targets.is_deleted(state, visit, :item(to.parent)) {
       fail error.conflict("Restore its parent first, or say where it goes.", code: "parent_deleted")
@@ -71,66 +68,107 @@ fn restore(
   })
 }
 
+// An appearance that's only inside a deleted branch isn't listed.
+fn listed_appearance(state: State, visit: Visit, id: Str) -> Appearance {
+  appearance = visit.appearance(state, id)
+  if not appearance.is_in_trash() {
+    fail error.conflict("That isn't in the trash.", code: "not_in_trash")
+  }
+
+  appearance
+}
+
 fn empty(caller: SignedIn<Text>, request: Request, outline: Str) -> Response {
   saving.write(request, caller, (state, tx) => {
     visit = access.enter(state, tx.user_id, outline, :manage)
     live = state.structure.branch(outline).items  // The root has the outline's id.
-    if is_awaited(state, visit, live) {
-      fail error.conflict(
-        "Apply or dismiss the gathered changes to what's deleted first.",
-        code: "recovery_waiting",
-      )
-    }
-
-    removed = remove_deleted(edit state, outline, live)
-    if not removed.is_empty() {
-      var removals = state.removals.get(outline) else Removals {}
-      removals.add(removed)
-      state.removals.put(outline, removals)
-    }
-
+    remove_for_good(edit state, visit, :whole_trash, live)
     http.empty(204)
   })
 }
 
-// Whether an entry of the recovery list names something that emptying would remove.
-fn is_awaited(state: State, visit: Visit, live: Set<Text>) -> Bool {
-  proved require lists_live_items(state, visit.outline(), live)
+fn remove_branch(
+  caller: SignedIn<Text>,
+  request: Request,
+  outline: Str,
+  appearance: Str,
+) -> Response {
+  saving.write(request, caller, (state, tx) => {
+    visit = access.enter(state, tx.user_id, outline, :manage)
+    _ = listed_appearance(state, visit, appearance)
+    kept = state.structure.held_items(outline, without: visit.key(appearance))
+    remove_for_good(edit state, visit, :branch(appearance), kept)
+    http.empty(204)
+  })
+}
+
+// Which of the trash's appearances to remove. All that the root leads to only through those goes
+// with them.
+type Scope = whole_trash | branch(Text)
+
+// `kept` has the items that stay.
+fn remove_for_good(edit state: State, visit: Visit, scope: Scope, kept: Set<Text>) {
+  if is_awaited(state, visit, scope, kept) {
+    fail error.conflict(
+      "Apply or dismiss the gathered changes to what's deleted first.",
+      code: "recovery_waiting",
+    )
+  }
+
+  removed = remove_deleted(edit state, visit.outline(), scope, kept)
+  if not removed.is_empty() {
+    var removals = state.removals.get(visit.outline()) else Removals {}
+    removals.add(removed)
+    state.removals.put(visit.outline(), removals)
+  }
+}
+
+// Whether an entry of the recovery list names something that would be removed.
+fn is_awaited(state: State, visit: Visit, scope: Scope, kept: Set<Text>) -> Bool {
+  proved require lists_kept_items(state, visit.outline(), scope, kept)
   claim result == any key: Key {
     any target: Target {
       key.0 == visit.outline()
         and state.entry_at(key) is some(entry)
         and entry.sent.names(target)
         and state.is_stored(visit.outline(), target)
-        and targets.is_out_of_reach(state, visit.outline(), target)
+        and not stays(state, visit.outline(), scope, target)
     }
   }
 
   state.recovery.all().under(visit.outline()).to_list().any(((_, stored)) => {
-    visit.open(stored).sent.targets().any(target => would_remove(state, visit, live, target))
+    visit.open(stored).sent.targets().any(target => would_remove(state, visit, scope, kept, target))
   })
 }
 
-fn would_remove(state: State, visit: Visit, live: Set<Text>, target: Target) -> Bool {
+fn would_remove(state: State, visit: Visit, scope: Scope, kept: Set<Text>, target: Target) -> Bool {
   match target {
-    :item(id) => state.items.has(visit.key(id)) and not live.has(id)
+    :item(id) => state.items.has(visit.key(id)) and not kept.has(id)
     :appearance(id) => state.structure.appearances.get(visit.key(id)) is some(appearance)
-      and not is_kept(appearance, live)
+      and not is_kept(id, appearance, scope, kept)
   }
 }
 
-fn is_kept(appearance: Appearance, live: Set<Text>) -> Bool {
-  not appearance.is_in_trash() and live.has(appearance.parent)
+fn is_kept(id: Str, appearance: Appearance, scope: Scope, kept: Set<Text>) -> Bool {
+  is_in_scope = match scope {
+    :whole_trash => appearance.is_in_trash()
+    :branch(top) => id == top
+  }
+
+  not is_in_scope and kept.has(appearance.parent)
 }
 
-// Removes all that's deleted for good, which makes room in the outline, and returns what has gone.
-fn remove_deleted(edit state: State, outline: Str, live: Set<Text>) -> List<Target> {
-  proved require lists_live_items(state, outline, live)
+// Removes the rows, which makes room in the outline, and returns what has gone.
+fn remove_deleted(edit state: State, outline: Str, scope: Scope, kept: Set<Text>) -> List<Target> {
+  proved require lists_kept_items(state, outline, scope, kept)
+  proved require if scope is :branch(top) {
+    state.structure.appearances.row((outline, top))?.deletion is not none
+  }
 
-  // All that's live, or is in another outline, stays as it was. The rest goes.
+  // All that stays, or is in another outline, is as it was. The rest goes.
   claim every key: Key {
     state.structure.appearances.row(key)
-      == if key.0 != outline or (old state).structure.is_live(key) {
+      == if key.0 != outline or appearance_stays(old state, scope, key) {
         (old state).structure.appearances.row(key)
       } else {
         none
@@ -138,7 +176,7 @@ fn remove_deleted(edit state: State, outline: Str, live: Set<Text>) -> List<Targ
   }
 
   claim every key: Key {
-    if key.0 != outline or (old state).structure.contains(outline, key.1) {
+    if key.0 != outline or item_stays(old state, outline, scope, key.1) {
       identical(state.items.row(key), (old state).items.row(key))
     } else {
       state.items.row(key) is none
@@ -158,9 +196,9 @@ fn remove_deleted(edit state: State, outline: Str, live: Set<Text>) -> List<Targ
 
   prove every key: Key {
     if key.0 == outline
-        and state.structure.is_live(key)
+        and appearance_stays(state, scope, key)
         and state.structure.appearances.row(key) is some(row) {
-      live.has(row.item)
+      kept.has(row.item)
     }
   } by {
     if state.structure.appearances.row(key) is some(row) {
@@ -175,16 +213,17 @@ fn remove_deleted(edit state: State, outline: Str, live: Set<Text>) -> List<Targ
       state.structure.appearances.row(each) == (old state).structure.appearances.row(each)
         or (state.structure.appearances.row(each) is none
           and each.0 == outline
-          and not (old state).structure.is_live(each))
+          and not appearance_stays(old state, scope, each))
     }
 
     invariant every i in 0..done {
-      (old state).structure.is_live(rows[i].0) or state.structure.appearances.row(rows[i].0) is none
+      appearance_stays(old state, scope, rows[i].0)
+        or state.structure.appearances.row(rows[i].0) is none
     }
 
     invariant lists_whats_gone(old state, state, outline, removed)
 
-    if not is_kept(appearance, live) {
+    if not is_kept(key.1, appearance, scope, kept) {
       state.structure.remove(key)
       removed.push(:appearance(key.1))
     }
@@ -195,14 +234,14 @@ fn remove_deleted(edit state: State, outline: Str, live: Set<Text>) -> List<Targ
   for done, key in keys {
     invariant every each: Key {
       identical(state.items.row(each), (old state).items.row(each))
-        or (state.items.row(each) is none and each.0 == outline and not live.has(each.1))
+        or (state.items.row(each) is none and each.0 == outline and not kept.has(each.1))
     }
 
-    invariant every i in 0..done { live.has(keys[i].1) or state.items.row(keys[i]) is none }
+    invariant every i in 0..done { kept.has(keys[i].1) or state.items.row(keys[i]) is none }
 
     invariant lists_whats_gone(old state, state, outline, removed)
 
-    if not live.has(key.1) {
+    if not kept.has(key.1) {
       state.items.remove(key)
       removed.push(:item(key.1))
     }
@@ -213,8 +252,31 @@ fn remove_deleted(edit state: State, outline: Str, live: Set<Text>) -> List<Targ
 
 // ## The terms that the claims use
 
-spec fn lists_live_items(state: State, outline: Text, live: Set<Text>) -> Bool {
-  every item: Text { live.has(item) == state.structure.contains(outline, item) }
+spec fn item_stays(state: State, outline: Text, scope: Scope, item: Text) -> Bool {
+  match scope {
+    :whole_trash => state.structure.contains(outline, item)
+    :branch(top) => state.structure.holds(outline, item, without: (outline, top))
+  }
+}
+
+spec fn appearance_stays(state: State, scope: Scope, key: Key) -> Bool {
+  match scope {
+    :whole_trash => state.structure.is_live(key)
+    :branch(top) => key.1 != top
+      and state.structure.appearances.row(key) is some(row)
+      and item_stays(state, key.0, scope, row.parent)
+  }
+}
+
+spec fn stays(state: State, outline: Text, scope: Scope, target: Target) -> Bool {
+  match target {
+    :item(id) => item_stays(state, outline, scope, id)
+    :appearance(id) => appearance_stays(state, scope, (outline, id))
+  }
+}
+
+spec fn lists_kept_items(state: State, outline: Text, scope: Scope, kept: Set<Text>) -> Bool {
+  every item: Text { kept.has(item) == item_stays(state, outline, scope, item) }
 }
 
 spec fn lists_whats_gone(was: State, now: State, outline: Text, gone: [Target]) -> Bool {

@@ -1,5 +1,8 @@
-import server/scenarios
-import ./scenes { DeletedSite, conflict, delete_site, entry_of, start_plan, with_server }
+import server/scenarios { kill, start }
+import ./requests
+import ./scenes {
+  DeletedSite, Placed, Plan, conflict, delete_site, entry_of, sign_up, start_plan, with_server,
+}
 
 with scenarios
 
@@ -169,4 +172,201 @@ test "the text of what was removed isn't kept, and removing the outline forgets 
 
 fn is_in_a_row(text: Str) -> Bool {
   scenarios.stored_rows().any(row => row.key.contains(text) or row.value.contains(text))
+}
+
+// ## Removing one branch
+
+// Ann owns "Site(Pictures(Captions)) Old(Notes) Post", and Bo edits it. Site and Old are headings.
+data Sample {
+  ann: Plan,
+  bo: Plan,
+  site: Placed,
+  pictures: Placed,
+  captions: Placed,
+  old_branch: Placed,
+  notes: Placed,
+  post: Placed,
+}
+
+fn sample() -> Sample {
+  ann = start_plan("ann")
+  heading = `{"type":"add","text":"$","task":false,"to":{"parent":"$"}}`
+  site = ann.applied(heading, ["Site", ann.root])
+  old_branch = ann.applied(heading, ["Old", ann.root])
+  pictures = ann.add(site.item, "Pictures")
+  Sample {
+    ann,
+    bo: ann.invite("bo", "editor"),
+    site,
+    pictures,
+    captions: ann.add(pictures.item, "Captions"),
+    old_branch,
+    notes: ann.add(old_branch.item, "Notes"),
+    post: ann.add(ann.root, "Post"),
+  }
+}
+
+fn delete_each(plan: Plan, lines: [Placed]) {
+  for line in lines { expect plan.remove(line.appearance).status() == 200 }
+}
+
+test "one branch is removed for good, and the rest of the trash stays" {
+  with_server(() => {
+    Sample { ann, site, old_branch, notes, post, .. } = sample()
+    delete_each(ann, [site, old_branch, post])
+    expect is_in_a_row("Notes")
+    expect ann.remove_for_good(old_branch.appearance).status() == 204
+    kill()
+    start([])
+
+    expect ann.listed("trash", "text") == ["Post", "Site"]
+    for line in [old_branch, notes] { expect ann.get("/items/{line.item}").status() == 404 }
+    expect not is_in_a_row("Notes")
+    expect ann.restore(old_branch.appearance).status() == 404
+    expect ann.restore(site.appearance).status() == 200
+    expect ann.progress(ann.root) == "0 of 2"
+  })
+}
+
+test "lines that were deleted earlier from inside a branch are removed with it" {
+  with_server(() => {
+    Sample { ann, site, pictures, captions, .. } = sample()
+    delete_each(ann, [pictures, site])
+    expect ann.remove_for_good(site.appearance).status() == 204
+    expect ann.listed("trash", "text").is_empty()
+    for line in [site, pictures, captions] { expect ann.get("/items/{line.item}").status() == 404 }
+    expect ann.restore(pictures.appearance).status() == 404
+    expect ann.progress(ann.root) == "0 of 2"
+  })
+}
+
+test "a branch is removed from inside a deleted one, which can still be restored" {
+  with_server(() => {
+    Sample { ann, site, pictures, captions, .. } = sample()
+    delete_each(ann, [pictures, site])
+    expect ann.remove_for_good(pictures.appearance).status() == 204
+    expect ann.listed("trash", "text") == ["Site"]
+    expect ann.get("/items/{captions.item}").status() == 404
+    expect ann.restore(site.appearance).status() == 200
+    expect ann.drawing() == "Site Old(Notes) Post"
+  })
+}
+
+test "only an owner removes a branch, and only one that the trash lists" {
+  with_server(() => {
+    Sample { ann, bo, site, pictures, post, .. } = sample()
+    delete_each(ann, [site])
+    for member in [bo, ann.invite("cy", "viewer")] {
+      expect member.remove_for_good(site.appearance).status() == 403
+    }
+
+    expect Plan { ..ann, client: sign_up("eve") }.remove_for_good(site.appearance).status() == 404
+    for line in [post, pictures] {
+      expect conflict(ann.remove_for_good(line.appearance)) == "not_in_trash"
+    }
+
+    // An empty id mustn't be taken for emptying the trash.
+    for id in [site.item, ann.root, "made-up", ""] {
+      expect ann.remove_for_good(id).status() == 404
+    }
+
+    expect ann.listed("trash", "text") == ["Site"]
+
+    keyed = Plan { ..ann, client: ann.client.with_header("idempotency-key", "the-key") }
+    for _ in 0..2 {
+      expect keyed.remove_for_good(site.appearance).status() == 204
+    }
+
+    expect ann.remove_for_good(site.appearance).status() == 404
+  })
+}
+
+test "a late edit to a removed branch is gathered, and is gone" {
+  with_server(() => {
+    Sample { ann, bo, site, pictures, captions, .. } = sample()
+    delete_each(ann, [site])
+    expect ann.remove_for_good(site.appearance).status() == 204
+    entry = entry_of(bo.complete(pictures.item))
+    expect conflict(ann.apply(entry)) == "gone"
+    expect ann.listed("recovery", "id") == [entry]
+    expect bo.remove(captions.appearance).status() == 404
+  })
+}
+
+test "a removed branch stops counting toward the quota at once" {
+  set_time_limit(120s)
+  with_server(() => {
+    Sample { ann, bo, site, old_branch, .. } = sample()
+    for count in 6..10_000 by 200 {
+      adds = List.filled(min(10_000 - count, 200), requests.add("Task", old_branch.item))
+      expect bo.batch(adds).status() == 200
+    }
+
+    one_more = requests.add("More", ann.root)
+    delete_each(ann, [site])
+    expect bo.post("/changes", one_more).status() == 409
+    expect ann.remove_for_good(site.appearance).status() == 204
+    expect bo.batch(List.filled(3, one_more)).status() == 200
+    expect bo.post("/changes", one_more).status() == 409
+  })
+}
+
+test "what also appears outside a removed branch stays whole, until that's removed too" {
+  with_server(() => {
+    Sample { ann, site, pictures, captions, old_branch, .. } = sample()
+    mirror = ann.mirror(pictures.item, old_branch.item)
+    credits = ann.add(pictures.item, "Credits")
+
+    // The mirror is live, is in the trash, or is inside another deleted branch.
+    var others: List<Placed> = [credits]
+    if each(false, true) { others.push(mirror) }
+    if each(false, true) { others.push(old_branch) }
+    delete_each(ann, others + [site])
+    expect ann.remove_for_good(site.appearance).status() == 204
+    expect ann.remove(pictures.appearance).status() == 404
+    expect ann.listed("trash", "appearance") == others.reversed().map(line => line.appearance)
+    for line in others.reversed() { expect ann.restore(line.appearance).status() == 200 }
+    expect ann.drawing() == "Old(Notes Pictures(Captions Credits)) Post"
+
+    delete_each(ann, [mirror])
+    expect ann.remove_for_good(mirror.appearance).status() == 204
+    expect ann.get("/items/{captions.item}").status() == 404
+  })
+}
+
+test "a loop through the trash doesn't keep a removed branch" {
+  with_server(() => {
+    Sample { ann, site, pictures, captions, .. } = sample()
+    mirror = ann.mirror(pictures.item, ann.root)
+    delete_each(ann, [pictures])
+    expect ann.move(site.appearance, pictures.item).status() == 200
+    delete_each(ann, [mirror])
+    expect ann.remove_for_good(mirror.appearance).status() == 204
+    expect ann.listed("trash", "text").is_empty()
+    for line in [site, pictures, captions] { expect ann.get("/items/{line.item}").status() == 404 }
+  })
+}
+
+test "a branch isn't removed while an entry names something that would go, though others may wait" {
+  with_server(() => {
+    Sample { ann, bo, site, pictures, captions, old_branch, notes, .. } = sample()
+    _ = ann.mirror(notes.item, site.item)
+    delete_each(ann, [site, old_branch])
+    other = entry_of(bo.complete(notes.item))
+    change = each(
+      requests.complete(captions.item),
+      requests.move(site.appearance, ann.root),
+      requests.delete(pictures.appearance),
+    )
+    entry =
+      entry_of(if each(false, true) { bo.batch([change]) } else { bo.post("/changes", change) })
+    expect conflict(ann.remove_for_good(site.appearance)) == "recovery_waiting"
+    expect ann.listed("trash", "text") == ["Old", "Site"] and ann.progress(site.item) == "0 of 3"
+
+    expect ann.delete("/recovery/{entry}").status() == 204
+    expect ann.remove_for_good(site.appearance).status() == 204
+    expect ann.restore(old_branch.appearance).status() == 200
+    expect ann.apply(other).status() == 200
+    expect ann.progress(ann.root) == "1 of 2"
+  })
 }
