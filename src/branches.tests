@@ -183,12 +183,13 @@ fn expect_same_lists(plan: Plan, ids: Ids, model: Model, gathered: [Text]) {
 
 test "the server agrees with the model" with scenarios {
   set_time_limit(5m)
-  seed = each(0..100)
+  seed = each(0..140)
   var rng = random.new(u64(seed))
 
   // The other runs let the trash pile up until the end.
   empties_often = 40 <= seed < 80
   has_batches = seed >= 60
+  removes_branches = seed >= 100
   with_server(() => {
     ann = start_plan("ann")
     var model = Model { things: [Thing { text: "Plan of ann", is_task: false }] }
@@ -202,6 +203,23 @@ test "the server agrees with the model" with scenarios {
         loop {
           expect ann.delete("/trash").status() == model.empty_trash()
           at = model.recovery.find_where(entry => model.holds_up_emptying(entry)) else break
+          expect ann.delete("/recovery/{gathered.remove(at)}").status() == 204
+          _ = model.recovery.remove(at)
+        }
+
+        expect_same_lists(ann, ids, model, gathered)
+        for item in 0..ids.items.size { expect_same(ann, ids, model, item) }
+      } else if removes_branches and choice == 3 and rng.choice(model.trash()) is some(line) {
+        // Any line may be asked for, even one that the trash doesn't list.
+        other = rng.below(ids.lines.size)
+        expect ann.remove_for_good(ids.lines[other]).status() == model.remove_for_good(other)
+
+        loop {
+          status = ann.remove_for_good(ids.lines[line.number]).status()
+          expect status == model.remove_for_good(line.number)
+          if status != 409 { break }
+          at = model.recovery.find_where(entry => model.holds_up_removing(entry, line.number))
+            else panic("only an entry holds up a listed line")
           expect ann.delete("/recovery/{gathered.remove(at)}").status() == 204
           _ = model.recovery.remove(at)
         }

@@ -166,6 +166,32 @@ pub fn Model.holds_up_emptying(self, entry: Sent) -> Bool {
     or lines.any(line => not @shows_line(line) and not @line(line).is_gone)
 }
 
+// The items and the lines that go if that line is removed for good.
+fn Model.removed_with(self, number: Int) -> (List<Int>, List<Int>) {
+  others = @lines.filter(line => not line.is_gone and line.number != number)
+
+  // That's everything beneath it, even what was deleted from there earlier.
+  var items: List<Int> = [@line(number).item]
+  while others.first_where(line => items.has(line.parent) and not items.has(line.item))
+      is some(inner) {
+    items.push(inner.item)
+  }
+
+  // But an item exists for as long as any line names it.
+  while others.first_where(line => items.has(line.item) and not items.has(line.parent))
+      is some(outer) {
+    items.retain(item => item != outer.item)
+  }
+
+  (items, [number] + others.filter(line => items.has(line.parent)).map(line => line.number))
+}
+
+pub fn Model.holds_up_removing(self, entry: Sent, number: Int) -> Bool {
+  (items, lines) = @removed_with(number)
+  (named_items, named_lines) = entry.step.named()
+  named_items.any(item => items.has(item)) or named_lines.any(line => lines.has(line))
+}
+
 // This and those below return the status that the server should answer with.
 pub fn Model.empty_trash(edit self) -> Int {
   if @recovery.any(entry => @holds_up_emptying(entry)) { return 409 }
@@ -176,6 +202,20 @@ pub fn Model.empty_trash(edit self) -> Int {
   }
 
   for item in 0..@things.size { @things[item].is_gone = not was.shows(item) }
+  204
+}
+
+pub fn Model.remove_for_good(edit self, number: Int) -> Int {
+  if @line(number).is_gone { return 404 }
+  if not @line(number).is_deleted { return 409 }
+  if @recovery.any(entry => @holds_up_removing(entry, number)) { return 409 }
+
+  (items, lines) = @removed_with(number)
+  for item in items { @things[item].is_gone = true }
+  for edit line in @lines {
+    if lines.has(line.number) { line = Line { ..line, is_deleted: true, is_gone: true } }
+  }
+
   204
 }
 
