@@ -66,6 +66,7 @@ table Write         | status: Int | outcome: Str {
   gather_batch      | 202         | "a(c) b(c) | done: 0 | trash: old | recovery: 2 | inner: 200"
   apply_batch       | 200         | "a(c x(y)) b(c) | done: 0 | trash: old | recovery: 0 | inner: 200"
   empty_trash       | 204         | "a(c) b(c) | done: 0 | trash:  | recovery: 1 | inner: 404"
+  remove_branch     | 204         | "a(c) b(c) | done: 0 | trash:  | recovery: 1 | inner: 404"
 }
 
 // It has the same idempotency key each time.
@@ -85,6 +86,7 @@ fn Sample.send(self, write: Write) -> Reply {
     :batch => ann.batch(paste(@a.item) + [complete(@c.item), delete(@c.appearance)])
     :gather_batch => ann.batch(paste(@a.item) + [complete(@inner.item)])
     :empty_trash => ann.delete("/trash")
+    :remove_branch => ann.remove_for_good(@old_branch.appearance)
   }
 }
 

@@ -114,9 +114,11 @@ test "no reply to an outsider depends on what's in an outline" {
     }
 
     _ = eve.restore(theirs.appearance)
+    _ = eve.remove_for_good(theirs.appearance)
     _ = eve.remove(own.appearance)
     _ = eve.restore(own.appearance, under: theirs.item)
     _ = Plan { ..ann, client: eve.client }.restore(theirs.appearance)
+    _ = Plan { ..ann, client: eve.client }.remove_for_good(theirs.appearance)
   })
 }
 
@@ -171,9 +173,14 @@ fn set_up_team(name: Str) -> Customer {
 test "each route keeps teams apart" {
   set_time_limit(5m)
 
+  // With both of these in one run, the access test finds no working request for one type of change.
+  // So each is tested in the run that leaves out the other.
+  left_out = each("DELETE /outlines/:outline/trash/:appearance", "POST /outlines/:outline/changes")
+
   // An owner may add anyone to their team by name, and that gives them nothing of that person's.
   access_test.run(with_server, set_up_team, [
     :shared_input("POST /outlines/:outline/members", "name"),
+    :untested(left_out),
   ])
 }
 

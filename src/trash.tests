@@ -1,3 +1,4 @@
+import tasks
 import server/scenarios { kill, start }
 import ./requests
 import ./scenes {
@@ -368,5 +369,31 @@ test "a branch isn't removed while an entry names something that would go, thoug
     expect ann.restore(old_branch.appearance).status() == 200
     expect ann.apply(other).status() == 200
     expect ann.progress(ann.root) == "1 of 2"
+  })
+}
+
+test "a removal that races a restore and an edit either takes the whole branch or leaves it whole" {
+  with_server(() => {
+    Sample { ann, bo, site, pictures, .. } = sample()
+    cy = ann.invite("cy", "owner")
+    delete_each(ann, [site])
+    replies = simulate(only: [], () => tasks.map_index(3, i => match i {
+      0 => ann.remove_for_good(site.appearance)
+      1 => cy.restore(site.appearance)
+      else => bo.complete(pictures.item)
+    }))
+
+    (removed, restored, edited) = (replies[0], replies[1], replies[2])
+    if removed.status() == 204 {
+      expect restored.status() == 404 and conflict(ann.apply(entry_of(edited))) == "gone"
+      expect ann.drawing() == "Old(Notes) Post"
+    } else {
+      expect restored.status() == 200
+      expect (conflict(removed), edited.status()) is ("not_in_trash", 200 | 202)
+        | ("recovery_waiting", 202)
+      if edited.status() == 202 { expect ann.apply(entry_of(edited)).status() == 200 }
+      expect ann.drawing() == "Site(Pictures(Captions)) Old(Notes) Post"
+      expect ann.progress(site.item) == "1 of 2"
+    }
   })
 }
