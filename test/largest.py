@@ -57,6 +57,9 @@ class Outline:
     def batch(self, changes, status=200):
         return call("POST", f"{self.path}/batches", {"changes": changes}, status)
 
+    def remove_for_good(self, line, status=204):
+        call("DELETE", f"{self.path}/trash/{line['appearance']}", status=status)
+
     def totals(self):
         return [item["progress"]["total"] for item in call("GET", self.path)["items"]]
 
@@ -88,6 +91,7 @@ def deepest():
     outline.change("delete", appearance=top["appearance"])
     outline.change("complete", 202, item=bottom["item"], done=True)
     call("DELETE", f"{outline.path}/trash", status=409)
+    outline.remove_for_good(top, 409)
     call("POST", f"{outline.path}/trash/{top['appearance']}/restore", {})
     call("DELETE", f"{outline.path}/trash", status=204)
     return outline
@@ -102,6 +106,23 @@ def fullest_trash():
         call("DELETE", f"{outline.path}/trash", status=204)
         for each in [top, added[0], added[-1]]:
             outline.change("move", 202, appearance=each["appearance"], to={"parent": each["item"]})
+    call("DELETE", outline.path, status=204)
+
+
+def largest_removals():
+    outline = Outline()
+    top = outline.add(outline.root)
+    added = in_parallel(LIMIT - 1, lambda _: outline.add(top["item"], LONGEST_TEXT))
+    for line in [added[0], top]:  # These leave the most, and then remove the most.
+        outline.change("delete", appearance=line["appearance"])
+        outline.remove_for_good(line)
+    outline.change("complete", 202, item=added[0]["item"], done=True)
+
+    # That made 20,000 ids, so emptying one more line forgets the first.
+    outline.change("delete", appearance=outline.add(outline.root)["appearance"])
+    call("DELETE", f"{outline.path}/trash", status=204)
+    outline.change("complete", 404, item=added[0]["item"], done=True)
+    outline.change("move", 202, appearance=top["appearance"], to={"parent": added[-1]["item"]})
     call("DELETE", outline.path, status=204)
 
 
@@ -161,7 +182,7 @@ def most_mirrored():
     outline = Outline()
     first = outline.add(outline.root)
     item = first["item"]
-    in_parallel(LIMIT - 1, lambda _: outline.change("mirror", item=item, to={"parent": outline.root}))
+    mirrors = in_parallel(LIMIT - 1, lambda _: outline.change("mirror", item=item, to={"parent": outline.root}))
     assert outline.totals() == [1, 0]
     outline.change("delete_everywhere", item=item)
     in_parallel(LIMIT, lambda _: outline.change("rewrite", 202, item=item, text=LONGEST_TEXT, text_version=1))
@@ -169,6 +190,7 @@ def most_mirrored():
     for name in ["trash", "recovery"]:
         assert call("GET", f"{outline.path}/{name}?limit=200")["next"]
     call("DELETE", f"{outline.path}/trash", status=409)
+    outline.remove_for_good(mirrors[0])
 
     # Once the item is back, emptying has to read every entry to find that none is in the way.
     call("POST", f"{outline.path}/trash/{first['appearance']}/restore", {})
@@ -183,6 +205,7 @@ try:
     headers["authorization"] = f"Bearer {token}"
     widest()
     fullest_trash()
+    largest_removals()
     full_batches()
     if "--mirrors" in sys.argv:
         most_mirrored()
@@ -192,6 +215,12 @@ try:
     server.wait()
     server = start()
     assert deep.totals() == list(range(LIMIT, -1, -1))
+    [entry] = call("GET", f"{deep.path}/recovery")["entries"]
+    call("DELETE", f"{deep.path}/recovery/{entry['id']}", status=204)
+    top = call("GET", deep.path)["items"][0]["children"][0]
+    deep.change("delete", appearance=top["appearance"])
+    deep.remove_for_good(top)
+    call("GET", f"{deep.path}/items/{top['item']}", status=404)
     server.terminate()
     assert server.wait(20) == 0
 finally:
