@@ -284,7 +284,45 @@ pub fn Structure.branch(self, top: Text) -> Branch {
 pub fn Structure.held_items(self, top: Text, without: Key) -> Set<Text> {
   claim every item: Text { result.has(item) == @holds(top, item, without) }
 
-  graph.reachable([top], parent => @linked_items(parent, without))
+  // The items are also the queue of those to visit.
+  var held = Set.of([top]), visited = 0
+  proof has_links(self, top, top, without, Levels { count: 0 })
+  while visited < held.size {
+    invariant 0 <= visited <= held.size and held.has(top)
+    invariant every item in held { @holds(top, item, without) }
+    invariant every i in 0..visited {
+      every child: Text {
+        if @has_link(held.keys()[i], child, without) { held.has(child) }
+      }
+    }
+
+    spec parent = held.keys()[visited]
+    spec earlier = held.keys()
+    linked = @linked_items(held.key_at(visited), without)
+    prove every child in linked { @holds(top, child, without) } by {
+      holds_child(self, top, parent, child, without)
+    }
+
+    for done, child in linked {
+      invariant earlier.is_prefix_of(held.keys())
+      invariant every item in held { @holds(top, item, without) }
+      invariant every i in 0..done { held.has(linked[i]) }
+
+      held.add(child)
+    }
+
+    visited += 1
+  }
+
+  prove every item: Text {
+    every levels: Levels {
+      if @links_to(top, item, without, levels.count) { held.has(item) }
+    }
+  } by {
+    links_miss_nothing(self, held, top, item, without, levels.count)
+  }
+
+  held
 }
 
 fn Structure.linked_items(self, parent: Str, without: Key) -> List<Text> {

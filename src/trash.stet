@@ -94,6 +94,31 @@ fn remove_branch(
   appearance: Str,
 ) -> Response {
   saving.write(request, caller, (state, tx) => {
+    claim succeeds
+      == ((old state).roles.row((outline, old tx.user_id)) == :owner
+        and is_in_trash(old state, outline, :branch(appearance))
+        and not is_held_up(old state, outline, :branch(appearance)))
+
+    // That line goes, with just what the root led to only through it.
+    claim if succeeds {
+      every target: Target {
+        state.is_stored(outline, target)
+          == ((old state).is_stored(outline, target)
+            and stays(old state, outline, :branch(appearance), target))
+      }
+    }
+
+    // This doesn't rest on `stays`. An item that's left loses no other line, even one in the trash.
+    claim if succeeds {
+      every key: Key {
+        if key != (outline, appearance)
+            and (old state).structure.appearances.row(key) is some(row)
+            and state.is_stored(key.0, :item(row.parent)) {
+          state.structure.appearances.row(key) == row
+        }
+      }
+    }
+
     visit = access.enter(state, tx.user_id, outline, :manage)
     _ = listed_appearance(state, visit, appearance)
     kept = state.structure.held_items(outline, without: visit.key(appearance))
@@ -108,6 +133,9 @@ type Scope = whole_trash | branch(Text)
 
 // `kept` has the items that stay.
 fn remove_for_good(edit state: State, visit: Visit, scope: Scope, kept: Set<Text>) {
+  proved require lists_kept_items(state, visit.outline(), scope, kept)
+  proved require is_in_trash(state, visit.outline(), scope)
+
   if is_awaited(state, visit, scope, kept) {
     fail error.conflict(
       "Apply or dismiss the gathered changes to what's deleted first.",
@@ -126,15 +154,7 @@ fn remove_for_good(edit state: State, visit: Visit, scope: Scope, kept: Set<Text
 // Whether an entry of the recovery list names something that would be removed.
 fn is_awaited(state: State, visit: Visit, scope: Scope, kept: Set<Text>) -> Bool {
   proved require lists_kept_items(state, visit.outline(), scope, kept)
-  claim result == any key: Key {
-    any target: Target {
-      key.0 == visit.outline()
-        and state.entry_at(key) is some(entry)
-        and entry.sent.names(target)
-        and state.is_stored(visit.outline(), target)
-        and not stays(state, visit.outline(), scope, target)
-    }
-  }
+  claim result == is_held_up(state, visit.outline(), scope)
 
   state.recovery.all().under(visit.outline()).to_list().any(((_, stored)) => {
     visit.open(stored).sent.targets().any(target => would_remove(state, visit, scope, kept, target))
@@ -161,9 +181,7 @@ fn is_kept(id: Str, appearance: Appearance, scope: Scope, kept: Set<Text>) -> Bo
 // Removes the rows, which makes room in the outline, and returns what has gone.
 fn remove_deleted(edit state: State, outline: Str, scope: Scope, kept: Set<Text>) -> List<Target> {
   proved require lists_kept_items(state, outline, scope, kept)
-  proved require if scope is :branch(top) {
-    state.structure.appearances.row((outline, top))?.deletion is not none
-  }
+  proved require is_in_trash(state, outline, scope)
 
   // All that stays, or is in another outline, is as it was. The rest goes.
   claim every key: Key {
@@ -194,6 +212,10 @@ fn remove_deleted(edit state: State, outline: Str, scope: Scope, kept: Set<Text>
   claim if (old state).structure.has_no_loop() { state.structure.has_no_loop() }
   claim if (old state).has_no_loose_end() { state.has_no_loose_end() }
 
+  proof if scope is :branch(top) {
+    structure.holds_whats_live(state.structure, outline, (outline, top))
+  }
+
   prove every key: Key {
     if key.0 == outline
         and appearance_stays(state, scope, key)
@@ -203,6 +225,9 @@ fn remove_deleted(edit state: State, outline: Str, scope: Scope, kept: Set<Text>
   } by {
     if state.structure.appearances.row(key) is some(row) {
       structure.contains_child(state.structure, outline, row.parent, row.item)
+      if scope is :branch(top) {
+        structure.holds_child(state.structure, outline, row.parent, row.item, (outline, top))
+      }
     }
   }
 
@@ -252,6 +277,11 @@ fn remove_deleted(edit state: State, outline: Str, scope: Scope, kept: Set<Text>
 
 // ## The terms that the claims use
 
+spec fn is_in_trash(state: State, outline: Text, scope: Scope) -> Bool {
+  :branch(top) = scope else return true
+  state.structure.appearances.row((outline, top))?.deletion is not none
+}
+
 spec fn item_stays(state: State, outline: Text, scope: Scope, item: Text) -> Bool {
   match scope {
     :whole_trash => state.structure.contains(outline, item)
@@ -272,6 +302,18 @@ spec fn stays(state: State, outline: Text, scope: Scope, target: Target) -> Bool
   match target {
     :item(id) => item_stays(state, outline, scope, id)
     :appearance(id) => appearance_stays(state, scope, (outline, id))
+  }
+}
+
+spec fn is_held_up(state: State, outline: Text, scope: Scope) -> Bool {
+  any key: Key {
+    any target: Target {
+      key.0 == outline
+        and state.entry_at(key) is some(entry)
+        and entry.sent.names(target)
+        and state.is_stored(outline, target)
+        and not stays(state, outline, scope, target)
+    }
   }
 }
 

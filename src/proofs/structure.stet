@@ -290,3 +290,88 @@ pub proof fn kept_links_keep_branch(was: Structure, now: Structure, top: Text) {
     kept_path(was, now, top, item, levels.count)
   }
 }
+
+// ## Paths that may go through the trash
+
+pub proof fn holds_child(structure: Structure, top: Text, parent: Text, child: Text, without: Key) {
+  claim if structure.holds(top, parent, without) and structure.has_link(parent, child, without) {
+    structure.holds(top, child, without)
+  }
+
+  prove every levels: Levels {
+    if structure.links_to(top, parent, without, levels.count)
+        and structure.has_link(parent, child, without) {
+      structure.holds(top, child, without)
+    }
+  } by {
+    prove structure.links_to(top, parent, without, max(levels.count, 0))
+    has_links(structure, top, child, without, Levels { count: max(levels.count, 0) + 1 })
+  }
+}
+
+proof fn has_links(structure: Structure, top: Text, item: Text, without: Key, levels: Levels) {
+  require structure.links_to(top, item, without, levels.count)
+  claim structure.holds(top, item, without)
+}
+
+proof fn links_miss_nothing(
+  structure: Structure,
+  found: Set<Text>,
+  top: Text,
+  item: Text,
+  without: Key,
+  levels: Int,
+) {
+  require found.has(top)
+  require every parent in found {
+    every child: Text {
+      if structure.has_link(parent, child, without) { found.has(child) }
+    }
+  }
+
+  decreases levels
+  claim if structure.links_to(top, item, without, levels) { found.has(item) }
+
+  if levels > 0 {
+    prove every parent: Text {
+      if structure.links_to(top, parent, without, levels - 1) { found.has(parent) }
+    } by {
+      links_miss_nothing(structure, found, top, parent, without, levels - 1)
+    }
+  }
+}
+
+proof fn live_path_is_held(structure: Structure, top: Text, item: Text, without: Key, levels: Int) {
+  require structure.appearances.row(without)?.deletion is not none
+  decreases levels
+  claim if structure.leads_to(top, item, levels) { structure.links_to(top, item, without, levels) }
+
+  if levels > 0 {
+    prove every parent: Text {
+      if structure.has_child(parent, item) and structure.leads_to(top, parent, levels - 1) {
+        structure.has_link(parent, item, without)
+          and structure.links_to(top, parent, without, levels - 1)
+      }
+    } by {
+      live_path_is_held(structure, top, parent, without, levels - 1)
+    }
+  }
+}
+
+// Nothing that's live depends on an appearance in the trash.
+pub proof fn holds_whats_live(structure: Structure, top: Text, without: Key) {
+  require structure.appearances.row(without)?.deletion is not none
+  claim every item: Text {
+    if structure.contains(top, item) { structure.holds(top, item, without) }
+  }
+
+  prove every item: Text {
+    every levels: Levels {
+      if structure.leads_to(top, item, levels.count) {
+        structure.links_to(top, item, without, levels.count)
+      }
+    }
+  } by {
+    live_path_is_held(structure, top, item, without, levels.count)
+  }
+}
