@@ -43,6 +43,7 @@ are under `/outlines/:outline`, and give 404 to anyone who isn't on its team.
 | `POST /batches` | editor | Applies several changes (200), or gathers them as one entry (202) |
 | `GET /trash` | viewer | Lists the deleted appearances, latest first |
 | `POST /trash/:appearance/restore` | owner | Restores one to where it was with `{}`, or elsewhere with `{to}` |
+| `DELETE /trash/:appearance` | owner | Removes one and what's beneath it, for good, unless an entry names any of that |
 | `DELETE /trash` | owner | Removes all that's deleted, for good, unless an entry names any of it |
 | `GET /recovery` | viewer | Lists the gathered changes as `{id, by, at, change}`, oldest first. A batch has `changes` in place of `change` |
 | `POST /recovery/:entry/apply` | owner | Applies one, once what it's about is restored |
@@ -91,16 +92,22 @@ An error is `{error, message}`. The codes of a 409 include `inside_itself`, `sta
 `not_a_task`, `is_root`, `not_in_trash`, `parent_deleted`, `still_deleted`, `recovery_waiting`,
 `gone` and `deleted_in_batch`.
 
-Emptying the trash gets `recovery_waiting`, and removes nothing, while an entry names an item or an
-appearance that it would remove. The owner first applies or dismisses those entries. `before` and
-`after` don't count as naming.
+Removing one branch takes an appearance that the trash lists. Any other gets `not_in_trash`, even if
+it's inside a deleted branch. The line goes with everything beneath it, including lines that were
+deleted from there earlier, and they stop counting toward the quota. But an item that also appears
+outside the branch, even in the trash, stays with all that's under it. To be rid of such an item,
+remove each of its appearances.
 
-A change that names something that emptying has removed is still gathered, so that the team sees it.
-Applying it gets `gone`, ahead of `still_deleted`, and it stays listed until it's dismissed.
-Reading, restoring or deleting what was removed gets 404, as does a change that names any id that
-the outline never had. An outline recognizes the 20,000 ids that it removed most recently, which is
-one full trash, and they count toward no quota. An older one gets 404, as does one that was removed
-by a release that didn't keep them.
+Emptying the trash or removing a branch gets `recovery_waiting`, and removes nothing, while an entry
+names an item or an appearance that it would remove. The owner first applies or dismisses those
+entries. `before` and `after` don't count as naming.
+
+A change that names something that was removed in either way is still gathered, so that the team sees
+it. Applying it gets `gone`, ahead of `still_deleted`, and it stays listed until it's dismissed.
+Reading, restoring, deleting or removing what was removed gets 404, as does a change that names any
+id that the outline never had. An outline recognizes the 20,000 ids that it removed most recently,
+which is one full trash, and they count toward no quota. An older one gets 404, as does one that was
+removed by a release that didn't keep them.
 
 A text has at most 1,000 characters. A write gets 409 if it would pass a quota: 100 outlines started
 by one member, and in each outline 1,000 members, 10,000 appearances (counting the deleted ones) and
@@ -202,6 +209,11 @@ so reading a request, signing in, and a reply's status and JSON are only tested.
   reached from its root. The rest are unchanged, and can still be reached. The check before it finds
   a waiting entry exactly when one names something that would go. Adding to the record of removed
   ids keeps the latest 20,000. That the route adds to the record that it had is only tested.
+- **Removing a branch.** It succeeds exactly when the caller is an owner, the appearance is in the
+  trash, and no entry names something that would go. It removes that appearance, and exactly the
+  outline's items and appearances that the root doesn't lead to without it, even through the trash.
+  The rest are unchanged, and an item that's left loses no other line. That all that goes was beneath
+  that line is only tested, since it rests on the root leading to everything that's stored.
 - **Totals.** A branch lists its own item and each one that the stored appearances put below it,
   once, with its stored text and status. Each item's `total` and `done` count each task below it
   exactly once. Its `children` are only tested.
@@ -216,9 +228,10 @@ from reaching another team's outline if two ids were ever the same. The proofs a
 checks in the code: a new appearance's id is unused, and renumbered siblings are in one outline.
 
 **Only tested:** everything else. That includes restoring, when an entry is `gone`, the order of the
-trash, editors who act at once, and that no reply to an outsider depends on what's in an outline,
-for which timing isn't compared. Random changes, batches, restores and emptyings of the trash are
-compared with a plain model, under a clock that jumps about. Crashes, power losses and disk faults are
-simulated while the server adds, mirrors, moves, rewrites, completes, deletes, gathers, restores,
-applies or dismisses an entry, applies or gathers a batch, and empties the trash. test/largest.py and
+trash, that what was removed stays so after a restart, editors who act at once, and that no reply to
+an outsider depends on what's in an outline, for which timing isn't compared. Random changes, batches,
+restores, removals of a branch and emptyings of the trash are compared with a plain model, under a
+clock that jumps about. Crashes, power losses and disk faults are simulated while the server adds,
+mirrors, moves, rewrites, completes, deletes, gathers, restores, applies or dismisses an entry,
+applies or gathers a batch, removes a branch, and empties the trash. test/largest.py and
 slow/most_mirrored.sh run the largest outlines and batches through the built server.
