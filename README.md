@@ -96,7 +96,7 @@ Removing one branch takes an appearance that the trash lists. Any other gets `no
 it's inside a deleted branch. The line goes with everything beneath it, including lines that were
 deleted from there earlier, and they stop counting toward the quota. But an item that also appears
 outside the branch, even in the trash, stays with all that's under it. To be rid of such an item,
-remove each of its appearances.
+remove each of its appearances. Removing doesn't scrub the server's data files or its backups.
 
 Emptying the trash or removing a branch gets `recovery_waiting`, and removes nothing, while an entry
 names an item or an appearance that it would remove. The owner first applies or dismisses those
