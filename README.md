@@ -168,34 +168,33 @@ so reading a request, signing in, and a reply's status and JSON are only tested.
   changes or removed ids behind.
 - An item or an appearance that's removed for good is recorded as removed from its outline, and no
   other id is.
-- A text changes only by a `rewrite` of that item, sent or gathered, that has its current version,
-  or by an entry that follows the one that wrote the text, with the same sender and version. A batch
-  changes a text only if it has such a `rewrite`, and leaves the text of one of its rewrites. Every
-  earlier copy is then stale.
-- An appearance goes to the trash only by a `delete` of it, or a `delete_everywhere` of its item. In
-  this rule and the last, a `$` name may stand for any item that its batch adds or mirrors. That it
-  stands for the right one is only tested.
+- A text changes only by a `rewrite` of that item, and every earlier copy is then stale. The rewrite
+  has the current version, or is a **follow-up**: a gathered one with the same sender and version as
+  the earlier entry that wrote the text. A batch changes a text only if it has such a rewrite, and
+  leaves the text of one of its rewrites.
+- An appearance goes to the trash only by a `delete` of it, or a `delete_everywhere` of its item.
 - Nothing that's deleted is edited. A deleted item keeps its text and status, and isn't mirrored.
   Nothing is added or moved into a deleted branch. A deleted appearance isn't moved or folded,
   though it may be restored, go to the trash by the rule above, or be renumbered under a live
   parent. That a new route gathers such an edit, and doesn't just refuse it, is up to that route.
 - Only an owner removes an outline or changes its team, though anyone may leave. A gathered change
   stays as it is until an owner removes it.
-- A search for an item's appearances, or for all that's above or below it, starts only from an item
-  that was found in the caller's outline.
+- Before the server looks for an item's appearances, or for all that's above or below it, it has
+  found that item in the caller's outline.
 
-**Proved of one step,** before the save, which a quota may still refuse:
+**Proved of one step** inside a route. That the route runs the step on what was sent, and returns its
+answer, is only tested, except for removing a branch. A quota may still refuse the save.
 - **Placing.** A branch is refused as inside itself exactly when its new parent is within it. No
   other appearance changes, apart from its position number. The order of siblings is only tested.
 - **Deleting.** A `delete` of a live appearance succeeds, puts it in the trash and changes nothing
   else. Its item keeps all that was below it, and the item's other places can still be reached. A
   `delete_everywhere` that succeeds misses none.
-- **Editing.** A `rewrite` of a live item succeeds if it has the current version, or is such a later
-  entry. A change returns a version only if it carried that version's text. A `complete` that
+- **Editing.** A `rewrite` of a live item succeeds if it has the current version, or is a
+  follow-up. A change returns a version only if it carried that version's text. A `complete` that
   succeeds takes effect, and only a `complete` or a `convert` of an item alters its status. A change
   to the shared item alters no appearance, and a change to an appearance alters no item. The rest is
-  only tested, such as that a line goes where it was sent, and that moving it never takes it out of
-  the root's reach.
+  only tested, such as that a valid `add`, `move`, `mirror` or `complete` is accepted, that a line
+  goes where it was sent, and that moving it never takes it out of the root's reach.
 - **Gathering.** A change whose ids are known is gathered exactly when it's about something deleted
   or removed, and isn't a deletion that's done already. One with an unknown id never is. A new entry
   holds that same change, and nothing else is altered. Nor can an entry be applied while what it's
@@ -204,22 +203,24 @@ so reading a request, signing in, and a reply's status and JSON are only tested.
 - **Batches.** One whose ids are known is gathered exactly when one of its changes would be, with
   `$` names counting as live. A new entry then holds the whole batch, and nothing else is altered.
   Nor can it be applied while what it's about is deleted. That an applied batch makes each of its
-  changes in order, that a refused one saves nothing, and an error's `field` are only tested.
+  changes in order, that a refused one saves nothing, and an error's `field` are only tested. So is
+  which line a `$` name means: the rules above let it be any that its batch adds or mirrors.
 - **Emptying the trash.** It removes exactly the outline's items and appearances that can't be
   reached from its root. The rest are unchanged, and can still be reached. The check before it finds
-  a waiting entry exactly when one names something that would go. Adding to the record of removed
-  ids keeps the latest 20,000. That the route adds to the record that it had is only tested.
+  a waiting entry exactly when one names something that would go.
 - **Removing a branch.** It succeeds exactly when the caller is an owner, the appearance is in the
-  trash, and no entry names something that would go. It removes that appearance, and exactly the
-  outline's items and appearances that the root doesn't lead to without it, even through the trash.
-  The rest are unchanged, and an item that's left loses no other line. That all that goes was beneath
-  that line is only tested, since it rests on the root leading to everything that's stored.
+  trash, and no entry names something that would go. It removes that appearance. Each other item and
+  appearance stays, unchanged, exactly when the root still leads to it, counting paths through the
+  trash. An item that's left loses no other line. That all that goes was beneath the removed line is
+  only tested.
+- **Removed ids.** Adding to their record keeps the latest 20,000. That emptying the trash and
+  removing a branch keep the ids that were recorded earlier is only tested.
 - **Totals.** A branch lists its own item and each one that the stored appearances put below it,
   once, with its stored text and status. Each item's `total` and `done` count each task below it
   exactly once. Its `children` are only tested.
 - **Roles.** The check that a route starts with lets in exactly the roles that may view, change or
-  manage, and gives 404 to anyone who isn't on the team. Only that check can unlock an outline's
-  texts. That each route asks it for the right role is tested.
+  manage, and gives 404 to anyone who isn't on the team. A route needs that check to read an
+  outline's texts. That each route checks the actual caller, and for the right role, is only tested.
 
 **Checked on every save,** and not proved: only editors and owners change an outline's items and
 appearances, only owners restore an appearance, remove one for good or change the record of removed
