@@ -60,3 +60,69 @@ These are gaps that README.md or NOTES.md names. I tried each, and each could hu
   batches against 20,000 removed ids. Each request that I timed alone took under a second.
 
 I didn't open data from an earlier release.
+
+## 2027-01-07, at c4de74d
+
+I looked where the review above didn't: accounts and teams, upgrades, a full server, paging and load.
+I found two more bugs, and no lost data, wrong total, loop, panic or access across teams. The code is
+unchanged, so the two bugs above are still open.
+
+### Bugs
+
+1. **Someone whose name is an email address can't be added to a team.**
+   - Input: `POST /join` with the name `bo@example.com`, which gets 200 and a working token. Ann then
+     sends `POST /members` to her outline with `{"name":"bo@example.com","role":"editor"}`.
+   - Right answer: 200, and Bo is an editor. NOTES.md says that an owner adds someone by their
+     account's name, and nothing rules this name out.
+   - The program: 404, "Nobody has that name.", even after a restart. So it is for `bo@work` and
+     `Bo @ Acme`, though not for `@bo`. If Bo starts an outline and makes Ann an owner, `GET /members`
+     lists him, but changing his role gets the same 404. No route renames an account.
+2. **A full server with little memory refuses the removals that would make room.**
+   - Input: start with `STET_MEMORY=512M`, and fill outlines with about 9,800 lines of 60 characters
+     each, under one top line. Delete that line in the first two. In the 83rd, an add gets 507. As
+     their owner, remove the first one's branch, empty the second one's trash, and remove the third
+     outline.
+   - Right answer: 204 for each. NOTES.md says that a full server refuses additions, and these are
+     the only ways to free its room.
+   - The program: 507 `memory`, "there's no room to save it", for all three, even after a restart.
+     Removing one line or an empty outline worked, but every team's adds were still refused. It's the
+     same with 128M and 256M. They succeeded once I raised the limit, and on a server filled at 1G.
+
+### For the owner to decide
+
+I tried each of these, and each could hurt a user.
+
+- **A retry after a day is applied twice.** README.md calls a retry with an `idempotency-key` safe,
+  and gives no time limit. In a scene, a repeated `add` did nothing after 23 hours, and made a second
+  line after 25. An editor who loses a reply and is offline for a weekend would meet that.
+- **A shallow outline can get 422 too.** Mirror each of 100 projects under each of 50 people, and one
+  checklist under every project. A batch of 200 adds to the checklist gets `over_cpu`. That's three
+  levels, and no item has more than 101 appearances, so README.md's limits don't warn of it.
+- **An old entry undoes newer work.** Bo reopens a deleted task, which is gathered. Ann restores it,
+  and Bo completes it. Applying the entry gets 200 and reopens it, with no warning.
+- **A starter can lose their quota for good.** Cy starts 100 outlines, hands them over and leaves
+  them. Cy's list is empty, but a new outline gets 409 until someone else removes one.
+- **Names can look the same.** `ann` and `аnn`, with a Cyrillic first letter, are two accounts. A name
+  is all that the trash and the recovery list show of a sender.
+
+### What I tried, on the built server unless it says otherwise
+
+- Data from four earlier releases (a0c5f57, 1b405ec, a44971d and 09b7e2f), opened directly and through
+  each in turn, after a clean stop and after a kill. Every branch, list, token and stored reply was the
+  same, and old entries could be applied and counted toward the quota.
+- Signing up, in and out, with odd names, other cases and repeated keys. The log had no text,
+  password or token.
+- About 2,700 changes with a wrong, missing or extra field, alone and in a batch. They showed no new
+  difference that matters.
+- Two owners who leave or demote each other at once, an outline removed during a batch, and an entry
+  applied twice at once.
+- Paging through the trash and the recovery list while restoring and applying, and through 121
+  deletions that tie.
+- 4,000 adds, moves, deletions and restores crowded around the same siblings, against a plain list.
+- Up to 100 readers at once of full outlines, a reply of 62 MB, 60 levels of doubled mirrors, and
+  eight pastes at once. Another team's writes waited about half a second at most.
+- A data file that can't grow, which gave 507 and lost nothing. In a scene, a clock that's set back
+  two days over a restart, which left both lists in order.
+- The two sessions in README.md.
+
+I didn't try backups, or check again what README.md calls proved.
