@@ -1,4 +1,4 @@
-import server/scenarios
+import server/scenarios { kill, start }
 import ./scenes { Plan, sign_up, start_plan, with_server }
 
 with scenarios
@@ -36,5 +36,32 @@ test "anyone may leave, apart from the last owner" {
     expect ann.delete("/members/{ann_id}").status() == 204
     expect ann.get("/members").status() == 404
     expect bo.get("/members").int_at("members.size") == 1
+  })
+}
+
+test "someone whose name is an email address can be put on a team" {
+  with_server(() => {
+    ann = start_plan("ann")
+    one = ann.add(ann.root, "One")
+    bo = Plan { ..ann, client: sign_up("bo@example.com") }
+    added = ann.set_role("BO@Example.com", "editor")
+    expect added.status() == 200 and added.text_at("name") == "bo@example.com"
+    expect bo.complete(one.item).status() == 200
+
+    expect ann.set_role("bo@example.com", "viewer").status() == 200
+    expect bo.complete(one.item, done: false).status() == 403
+    expect ann.set_role("nobody@example.com", "editor").status() == 404
+  })
+}
+
+test "a stored account with an @ is found without logging in again" {
+  with_server(() => {
+    (ann, cy) = (start_plan("ann"), start_plan("Cy @ Acme"))
+    expect cy.set_role("ann", "owner").status() == 200
+
+    kill()
+    start([])
+    expect Plan { ..cy, client: ann.client }.set_role("Cy @ Acme", "viewer").status() == 200
+    expect ann.set_role("Cy @ Acme", "editor").status() == 200
   })
 }
