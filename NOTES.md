@@ -1,11 +1,7 @@
 # Notes
 
 ## Open questions about the spec
-- **Should removing a branch take what also appears outside it?** It doesn't, by rules 2 and 9, even
-  if that other appearance is in the trash. Such an item keeps all that's under it, so lines that
-  were deleted from it earlier stay listed too. To be rid of it, an owner removes each appearance.
-- **Should a waiting entry hold up removing a branch?** It does, by rule 8. If an entry names
-  something that would go, the owner gets 409 `recovery_waiting`, as for emptying.
+None.
 
 ## Rules that must always hold
 1. No branch is ever inside itself, whether by a move, a mirror or a restore.
@@ -27,6 +23,7 @@
 11. An applied batch leaves what its changes would leave if sent one by one, except that a rewrite
     may follow an earlier one in the batch that had the same version.
 12. What's been removed for good can't be read or restored, even after a restart.
+13. Anyone who can log in can be put on a team by the name that they log in with.
 
 All of these hold for batches as they do for single changes.
 
@@ -54,7 +51,6 @@ All of these hold for batches as they do for single changes.
 - An outline counts toward its starter's 100 until it's removed, even if they have left its team.
 - Those who sign up are trusted with the server. The quotas let one account store about 8 GB, which
   is held in memory, and a full server refuses every team's additions.
-- An owner adds someone to a team by their account's name, ignoring case.
 - A repeat of a write's `idempotency-key` gets the first reply, even if its sender has left the team.
 - An account can't be deleted.
 - If `before` or `after` names no appearance under that parent, the change goes last there.

@@ -35,6 +35,9 @@ api "/outlines/$plan" | field '["items"][0]["progress"]'    # {'done': 1, 'total
 it. `POST /outlines` takes `{title}`, and makes you the owner. `GET /outlines` lists yours. The rest
 are under `/outlines/:outline`, and give 404 to anyone who isn't on its team.
 
+An owner can add any account to a team by the name that it logs in with, ignoring case. An email
+address is a name like any other: nobody checks whose it is, so anyone may have signed up with it.
+
 | Route | Least role | What it does |
 |-|-|-|
 | `GET` | viewer | Returns the root's branch. The root item has the outline's id, and its text is the title |

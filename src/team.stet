@@ -39,7 +39,9 @@ data NewRole is Json { name: Text, role: Role }
 fn set_role(caller: SignedIn<Text>, request: Request, outline: Str, new: NewRole) -> Response {
   saving.write(request, caller, (state, tx) => {
     _ = access.enter(state, tx.user_id, outline, :manage)
-    member = tx.members.by_name(new.name) else fail error.not_found("Nobody has that name.")
+
+    // A name with an @ counts as an unconfirmed address, which `by_name` wouldn't find.
+    member = tx.members.any_by_name(new.name) else fail error.not_found("Nobody has that name.")
     state.roles.put((outline, member.id), new.role)
     http.json_of(200, MemberView { id: member.id, name: member.name, role: new.role })
   })

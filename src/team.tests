@@ -1,4 +1,5 @@
-import server/scenarios { kill, start }
+import json
+import server/scenarios { Reply, anonymous, kill, start }
 import ./scenes { Plan, sign_up, start_plan, with_server }
 
 with scenarios
@@ -63,5 +64,36 @@ test "a stored account with an @ is found without logging in again" {
     start([])
     expect Plan { ..cy, client: ann.client }.set_role("Cy @ Acme", "viewer").status() == 200
     expect ann.set_role("Cy @ Acme", "editor").status() == 200
+  })
+}
+
+table Piece | joined: Str | typed: Str {
+  word      | "bo"        | "BO"
+  at        | "@"         | "@"
+  domain    | "@mail.com" | "@Mail.com"
+  space     | " "         | " "
+  tag       | "+1"        | "+1"
+  accent    | "é"         | "E\u{301}"
+}
+
+fn send_name(path: Str, name: Str) -> Reply {
+  body = json.object().put("name", name).put("password", "a long password").finish()
+  anonymous().post(path, body)
+}
+
+test "an owner finds just the account that a name logs in to" (pieces: List<Piece>, pad: Bool) {
+  with_server(() => {
+    ann = start_plan("ann")
+    name = pieces.first_items(5).map(it => it.joined).join("")
+    typed = pieces.first_items(5).map(it => it.typed).join("") + if pad { " " } else { "" }
+    has_joined = send_name("/join", name).status() == 200
+    for spelling in [name, typed] {
+      added = ann.set_role(spelling, "editor")
+      if has_joined {
+        expect added.text_at("id") == send_name("/login", spelling).text_at("id")
+      } else {
+        expect added.status() == 404
+      }
+    }
   })
 }
