@@ -1,0 +1,119 @@
+#!/usr/bin/env python3
+"""Fills the built server's memory until it refuses additions, and then makes room.
+
+MEMORY is the server's limit, if it isn't 256M.
+"""
+import http.client
+import json
+import os
+import subprocess
+import tempfile
+import time
+
+
+class Server:
+    def __enter__(self):
+        self.data = tempfile.TemporaryDirectory(dir=".")
+        self.headers = {}
+        self.start()
+        token = self.call("POST", "/join", {"name": "ann", "password": "a long password"})["token"]
+        self.headers["authorization"] = f"Bearer {token}"
+        return self
+
+    def __exit__(self, *_):
+        self.kill()
+        self.data.cleanup()
+
+    def start(self):
+        settings = {**os.environ, "DATA": self.data.name, "STET_MEMORY": os.environ.get("MEMORY", "256M")}
+        self.process = subprocess.Popen([os.environ["PROGRAM"]], env=settings, stdout=subprocess.PIPE, stderr=open("log", "a"))
+        assert self.process.stdout.readline(), "the server didn't start"
+        self.connection = http.client.HTTPConnection("127.0.0.1", int(os.environ["PORT"]), timeout=60)
+
+    def kill(self):
+        self.process.kill()
+        self.process.wait()
+
+    def call(self, method, path, body=None, status=200):
+        text = None if body is None else json.dumps(body, ensure_ascii=False).encode()
+        self.connection.request(method, path, text, self.headers)
+        response = self.connection.getresponse()
+        reply = json.loads(response.read() or "null")
+        if response.status == 507 and reply["error"] == "memory":
+            raise Full(method, path, reply)
+        assert response.status == status, (method, path, response.status, str(reply)[:200])
+        return reply
+
+
+class Full(Exception):
+    pass
+
+
+class Outline:
+    """All of its lines go under one top line."""
+
+    def __init__(self, server):
+        self.server = server
+        self.root = server.call("POST", "/outlines", {"title": "Plan"}, 201)["id"]
+        self.top = self.change({"type": "add", "text": "Top", "to": {"parent": self.root}})
+
+    def call(self, method, path="", body=None, status=200):
+        return self.server.call(method, f"/outlines/{self.root}{path}", body, status)
+
+    def change(self, change):
+        return self.call("POST", "/changes", change)
+
+    def batch(self, changes):
+        return self.call("POST", "/batches", {"changes": changes})
+
+    def line(self, text="x" * 60):
+        return {"type": "add", "text": text, "to": {"parent": self.top["item"]}}
+
+    def add_lines(self):
+        for _ in range(49):
+            self.batch([self.line()] * 200)
+
+    def delete_top(self):
+        self.change({"type": "delete", "appearance": self.top["appearance"]})
+
+
+def fill(server):
+    """Returns the outlines that were started. The first two have their lines in the trash."""
+    outlines = []
+    try:
+        while True:
+            outlines.append(Outline(server))
+            outlines[-1].add_lines()
+            if len(outlines) <= 2:
+                outlines[-1].delete_top()
+    except Full:
+        return outlines
+
+
+def make_room(outlines):
+    assert len(outlines[4].call("GET")["items"]) == 9_802
+    outlines[3].delete_top()
+    outlines[0].call("DELETE", f"/trash/{outlines[0].top['appearance']}", status=204)
+    outlines[1].call("DELETE", "/trash", status=204)
+    outlines[2].call("DELETE", status=204)
+
+
+def add_soon(outline):
+    for _ in range(10):
+        try:
+            return outline.change(outline.line())
+        except Full:
+            time.sleep(0.5)
+    raise AssertionError("additions are still refused")
+
+
+for restarts in [False, True]:
+    with Server() as server:
+        outlines = fill(server)
+        print(f"adding was refused in outline {len(outlines)}")
+        assert len(outlines) >= 21
+        if restarts:
+            server.kill()
+            server.start()
+        make_room(outlines)
+        add_soon(outlines[-1])
