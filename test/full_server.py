@@ -3,18 +3,23 @@
 
 MEMORY is the server's limit, if it isn't 256M.
 """
+import contextlib
 import http.client
 import json
 import os
 import subprocess
 import tempfile
 import time
+import uuid
+
+LONGEST_TEXT = "\U0001F600" * 1_000
 
 
 class Server:
     def __enter__(self):
         self.data = tempfile.TemporaryDirectory(dir=".")
         self.headers = {}
+        self.sends_keys = False
         self.start()
         token = self.call("POST", "/join", {"name": "ann", "password": "a long password"})["token"]
         self.headers["authorization"] = f"Bearer {token}"
@@ -36,7 +41,8 @@ class Server:
 
     def call(self, method, path, body=None, status=200):
         text = None if body is None else json.dumps(body, ensure_ascii=False).encode()
-        self.connection.request(method, path, text, self.headers)
+        key = {"idempotency-key": str(uuid.uuid4())} if self.sends_keys else {}
+        self.connection.request(method, path, text, {**self.headers, **key})
         response = self.connection.getresponse()
         reply = json.loads(response.read() or "null")
         if response.status == 507 and reply["error"] == "memory":
@@ -63,15 +69,14 @@ class Outline:
     def change(self, change):
         return self.call("POST", "/changes", change)
 
-    def batch(self, changes):
-        return self.call("POST", "/batches", {"changes": changes})
+    def batch(self, changes, status=200):
+        return self.call("POST", "/batches", {"changes": changes}, status)
 
     def line(self, text="x" * 60):
         return {"type": "add", "text": text, "to": {"parent": self.top["item"]}}
 
     def add_lines(self):
-        for _ in range(49):
-            self.batch([self.line()] * 200)
+        self.lines = [line for _ in range(49) for line in self.batch([self.line()] * 200)["results"]]
 
     def delete_top(self):
         self.change({"type": "delete", "appearance": self.top["appearance"]})
@@ -80,14 +85,13 @@ class Outline:
 def fill(server):
     """Returns the outlines that were started. The first two have their lines in the trash."""
     outlines = []
-    try:
+    with contextlib.suppress(Full):
         while True:
             outlines.append(Outline(server))
             outlines[-1].add_lines()
             if len(outlines) <= 2:
                 outlines[-1].delete_top()
-    except Full:
-        return outlines
+    return outlines
 
 
 def make_room(outlines):
@@ -107,7 +111,7 @@ def add_soon(outline):
     raise AssertionError("additions are still refused")
 
 
-for restarts in [False, True]:
+def with_lines(restarts):
     with Server() as server:
         outlines = fill(server)
         print(f"adding was refused in outline {len(outlines)}")
@@ -117,3 +121,46 @@ for restarts in [False, True]:
             server.start()
         make_room(outlines)
         add_soon(outlines[-1])
+
+
+# These are the other ways to store much. Each could take all of the memory if it weren't refused.
+
+
+def lengthen(outline):
+    for at in range(0, len(outline.lines), 15):
+        items = [line["item"] for line in outline.lines[at : at + 15]]
+        outline.batch([{"type": "rewrite", "item": item, "text": LONGEST_TEXT, "text_version": 1} for item in items])
+
+
+def gather(outline):
+    outline.delete_top()
+    for _ in range(666):
+        outline.batch([outline.line(LONGEST_TEXT)] * 15, 202)
+
+
+def mirror(outline):
+    for _ in range(49):
+        outline.batch([{"type": "mirror", "item": outline.top["item"], "to": {"parent": outline.root}}] * 200)
+
+
+def use_keys(outline):
+    outline.server.sends_keys = True
+    while True:
+        outline.batch([{"type": "complete", "item": outline.top["item"], "done": True}] * 40)
+
+
+def in_every_way():
+    with Server() as server:
+        spare = [Outline(server) for _ in range(40)]
+        outlines = fill(server)
+        for store, places in [(lengthen, outlines[5:-1]), (gather, spare[:10]), (mirror, spare[10:]), (use_keys, outlines[-1:])]:
+            with contextlib.suppress(Full):
+                for outline in places:
+                    store(outline)
+                raise AssertionError(f"{store.__name__} was never refused")
+        make_room(outlines)  # These still have keys.
+
+
+with_lines(restarts=False)
+with_lines(restarts=True)
+in_every_way()
