@@ -24,6 +24,8 @@ None.
     may follow an earlier one in the batch that had the same version.
 12. What's been removed for good can't be read or restored, even after a restart.
 13. Anyone who can log in can be put on a team by the name that they log in with.
+14. A server that refuses additions for lack of memory still allows reading, deleting and removing,
+    and then accepts additions again, within the limits in README.md.
 
 All of these hold for batches as they do for single changes.
 
@@ -51,6 +53,8 @@ All of these hold for batches as they do for single changes.
 - An outline counts toward its starter's 100 until it's removed, even if they have left its team.
 - Those who sign up are trusted with the server. The quotas let one account store about 8 GB, which
   is held in memory, and a full server refuses every team's additions.
+- A full server refuses an edit to something deleted, since gathering it is an addition. It refuses
+  a batch whole if that adds anything, even if it also deletes.
 - A repeat of a write's `idempotency-key` gets the first reply, even if its sender has left the team.
 - An account can't be deleted.
 - If `before` or `after` names no appearance under that parent, the change goes last there.

@@ -159,6 +159,30 @@ A full batch on a full outline that's 50 levels deep takes about 0.05 s, and a p
 `over_cpu`, and changes nothing, under about 1,000 levels or on an item with about 3,000 appearances.
 Send fewer changes at once there.
 
+## When memory is full
+
+All of the data is held in memory. `STET_MEMORY` sets the limit, as in `STET_MEMORY=2G`, and it's
+otherwise the container's or the machine's. 256M holds about 24 full outlines of 60-character lines.
+
+| Memory in use | What gets 507 `memory`, and changes nothing |
+|-|-|
+| From 49% | An addition: a new line, mirror, outline, member of a team or gathered change, or a longer text. But about as many lines as were removed can be added again |
+| From 55% | Every addition, a sign-up, and a write with a new `idempotency-key` unless it deletes or removes something |
+
+The rest is kept free. So with 256M or more, a full server still lets an outline be read, a line be
+deleted, and a branch, a trash or an outline be removed, and it then accepts additions again. That
+stops holding in these cases:
+- **Data that an earlier release filled,** or a limit that was lowered, can be past 55%. From about
+  70%, large reads and removals fail too.
+- **Keys** stay until they expire, and no removal frees them. If they've taken the server to 55%,
+  additions may be refused until then.
+- **A reply of over 20 MB** may get 503 or 507. That's a full outline whose lines average 2,000
+  bytes, and it can still be removed. 512M has room for 40 MB, and 1G for any reply.
+- **Many large requests at once** share the free part, so one that gets 503 or 507 should be retried.
+
+In each case, restart with a higher `STET_MEMORY`. Twice the old limit is enough for data that an
+earlier release filled. To go back to the old limit, first remove outlines until they take under half.
+
 ## What's proved, and what isn't
 
 The proofs take the store's tables at their word. They stop at the values that a handler works with,
@@ -238,4 +262,5 @@ restores, removals of a branch and emptyings of the trash are compared with a pl
 clock that jumps about. Crashes, power losses and disk faults are simulated while the server adds,
 mirrors, moves, rewrites, completes, deletes, gathers, restores, applies or dismisses an entry,
 applies or gathers a batch, removes a branch, and empties the trash. test/largest.py and
-slow/most_mirrored.sh run the largest outlines and batches through the built server.
+slow/most_mirrored.sh run the largest outlines and batches through the built server, and
+test/full_server.py fills its memory and then makes room.

@@ -2,6 +2,7 @@
 import server/http { Anyone, NoLimit, Request, Response, SignedIn }
 import server/members
 import server/verbs { Verbs }
+import ./room
 import ./state { database }
 
 pub fn add_routes(edit router: http.Router<Text>) {
@@ -16,6 +17,7 @@ pub fn add_routes(edit router: http.Router<Text>) {
 
 // server/members limits these two itself.
 fn join(_: Anyone<NoLimit>, request: Request) -> Response {
+  room.check_for_new_account()
   members.sign_up_by_name(request, database)
 }
 

@@ -13,7 +13,8 @@ import ./change { Change, Target }
 import ./editing { Applied, Receipt }
 import ./effects
 import ./item { Entry }
-import ./state { database, edits_nothing_deleted, Key, State }
+import ./room
+import ./state { edits_nothing_deleted, Key, State }
 import ./structure
 import ./targets
 
@@ -23,7 +24,7 @@ pub fn add_routes(edit router: http.Router<Text>) {
 
 fn submit(caller: SignedIn<Text>, request: Request, outline: Str, body: Body) -> Response {
   sent = body.read()
-  database.write(request, caller, (state, tx) => {
+  room.write(request, caller, (state, tx) => {
     claim if succeeds {
       effects.is_as_batch_asked(old state, state, outline, sent, none)
     }

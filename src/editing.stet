@@ -13,7 +13,8 @@ import ./change {
 import ./effects
 import ./gathered { Gathered, Sent }
 import ./item { Entry, Item }
-import ./state { database, edits_nothing_deleted, Key, State }
+import ./room
+import ./state { edits_nothing_deleted, Key, State }
 import ./structure { Appearance, Deletion, Spot }
 import ./targets
 import ./team
@@ -23,7 +24,7 @@ pub fn add_routes(edit router: http.Router<Text>) {
 }
 
 fn submit(caller: SignedIn<Text>, request: Request, outline: Str, change: Change) -> Response {
-  database.write(request, caller, (state, tx) => {
+  room.write(request, caller, (state, tx) => {
     claim effects.is_as_asked(old state, state, outline, change, none, is_retyped: false)
 
     visit = access.enter(state, tx.user_id, outline, :change)

@@ -17,6 +17,7 @@ import ./branches
 import ./editing
 import ./outlines
 import ./recovery
+import ./room
 import ./saving
 import ./state { database }
 import ./structure { Structure }
@@ -42,6 +43,8 @@ claim never uses saved_state.Database.write except [
   recovery.apply,
 ]
 
+// No route can use up the memory that reads and removals need.
+claim never uses saved_state.Database.write except [room.write]
 claim never uses saved_state.Database.change
 
 fn add_routes(edit router: http.Router<Text>) {

@@ -14,6 +14,7 @@ import ./effects
 import ./gathered { Gathered }
 import ./item { Entry }
 import ./paging { Page, Wanted }
+import ./room
 import ./saving
 import ./state { database, State }
 import ./targets
@@ -61,7 +62,7 @@ fn view(id: Str, entry: Gathered) -> EntryView {
 
 // If it's refused, nothing is saved, so it stays in the list.
 fn apply(caller: SignedIn<Text>, request: Request, outline: Str, entry: Str) -> Response {
-  database.write(request, caller, (state, tx) => {
+  room.write(request, caller, (state, tx) => {
     claim if succeeds {
       (old state).entry_at((outline, entry)) is some(gathered)
         and effects.is_as_gathered(old state, state, outline, entry, gathered)

@@ -2,16 +2,17 @@
 import server/http { Request, Response, SignedIn }
 import server/saved_state
 import ./effects
-import ./state { database, State }
+import ./room
+import ./state { State }
 
-// This is `database.write`, for a route that has to prove that it alters no text and puts nothing
+// This is `room.write`, for a route that has to prove that it alters no text and puts nothing
 // in the trash.
 pub inline fn write(
   request: Request,
   caller: SignedIn<Text>,
   work: saved_state.Edit<State, Response>,
 ) -> Response {
-  database.write(request, caller, (state, tx) => run_without_edits(edit state, edit tx, work))
+  room.write(request, caller, (state, tx) => run_without_edits(edit state, edit tx, work))
 }
 
 inline fn run_without_edits(

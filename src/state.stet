@@ -45,6 +45,9 @@ pub type State {
   pub recovery: store.Table<Key, Private<Gathered>, store.InMemory, RecoveryIndexes> =
     store.Table(),
   pub removals: store.Table<Text, Removals> = store.Table(),
+
+  // The most rows that these tables have held, which src/room.stet keeps.
+  pub most_rows: Int = 0,
 }
 
 pub State is store.Tables
@@ -182,7 +185,15 @@ pub State is saved_state.Stored {
   // This runs after every change. If a rule is broken, nothing is saved.
   fn rules(before: State, after: State, edit tx: Tx) {
     // A new table won't compile until it's listed here.
-    State { outlines: _, roles: _, items: _, structure: _, recovery: _, removals: _ } = after
+    State {
+      outlines: _,
+      roles: _,
+      items: _,
+      structure: _,
+      recovery: _,
+      removals: _,
+      most_rows: _,
+    } = after
 
     guard_permissions(before, after, edit tx)
     guard_contents(before, after, edit tx)

@@ -1,15 +1,11 @@
 #!/usr/bin/env python3
-"""Fills the built server's memory until it refuses additions, and then makes room.
-
-MEMORY is the server's limit, if it isn't 256M.
-"""
+"""Fills the built server's memory until it refuses additions, and then makes room."""
 import contextlib
 import http.client
 import json
 import os
 import subprocess
 import tempfile
-import time
 import uuid
 
 LONGEST_TEXT = "\U0001F600" * 1_000
@@ -30,7 +26,7 @@ class Server:
         self.data.cleanup()
 
     def start(self):
-        settings = {**os.environ, "DATA": self.data.name, "STET_MEMORY": os.environ.get("MEMORY", "256M")}
+        settings = {**os.environ, "DATA": self.data.name, "STET_MEMORY": "256M"}
         self.process = subprocess.Popen([os.environ["PROGRAM"]], env=settings, stdout=subprocess.PIPE, stderr=open("log", "a"))
         assert self.process.stdout.readline(), "the server didn't start"
         self.connection = http.client.HTTPConnection("127.0.0.1", int(os.environ["PORT"]), timeout=60)
@@ -102,15 +98,6 @@ def make_room(outlines):
     outlines[2].call("DELETE", status=204)
 
 
-def add_soon(outline):
-    for _ in range(10):
-        try:
-            return outline.change(outline.line())
-        except Full:
-            time.sleep(0.5)
-    raise AssertionError("additions are still refused")
-
-
 def with_lines(restarts):
     with Server() as server:
         outlines = fill(server)
@@ -120,7 +107,8 @@ def with_lines(restarts):
             server.kill()
             server.start()
         make_room(outlines)
-        add_soon(outlines[-1])
+        outlines[-1].change(outlines[-1].line())
+        Outline(server).add_lines()
 
 
 # These are the other ways to store much. Each could take all of the memory if it weren't refused.
