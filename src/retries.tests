@@ -1,7 +1,8 @@
 // Repeats writes under their idempotency keys, days later.
-import server/scenarios { Reply, day, kill, start, wait }
-import ./requests { add }
-import ./scenes { Plan, start_plan, with_server }
+import runtime
+import server/scenarios { Reply, day, kill, move_clock, start, wait }
+import ./requests { add, complete, delete }
+import ./scenes { Plan, sign_up, start_plan, with_server }
 
 with scenarios
 
@@ -29,5 +30,79 @@ test "a retry after a weekend, or nearly a week, gets the first reply" {
       wait(pause)
       expect add_three_tasks(ann) == first and ann.progress(ann.root) == "0 of 4"
     }
+  })
+}
+
+// Writes to every route that takes a key, and returns the replies. Each write has a key of its own,
+// and takes its ids from earlier replies, so a second call repeats them all.
+fn write_to_every_route(ann: Plan) -> List<Text> {
+  started = ann.with_key("start").client.post("/outlines", `{"title":"Other"}`)
+  other = Plan { ..ann, root: started.text_at("id") }
+  member = ann.with_key("invite").set_role("bo", "editor")
+  (a, b, c) = (
+    ann.with_key("a").add(ann.root, "a"),
+    ann.with_key("b").add(ann.root, "b"),
+    ann.with_key("c").add(ann.root, "c"),
+  )
+  deleted = ann.with_key("delete").batch([delete(a.appearance), delete(b.appearance)])
+  late = ann.with_key("late").post("/changes", add("late", a.item))
+  unwanted = ann.with_key("unwanted").batch([complete(a.item)])
+  replies = [
+    started,
+    member,
+    deleted,
+    late,
+    unwanted,
+    ann.with_key("restore").restore(a.appearance),
+    ann.with_key("apply").post("/recovery/{late.text_at("recovery")}/apply", ""),
+    ann.with_key("dismiss").delete("/recovery/{unwanted.text_at("recovery")}"),
+    ann.with_key("remove-branch").remove_for_good(b.appearance),
+    ann.with_key("delete-c").remove(c.appearance),
+    ann.with_key("empty").delete("/trash"),
+    ann.with_key("expel").delete("/members/{member.text_at("id")}"),
+    other.with_key("remove-outline").delete(""),
+  ]
+  expect replies.all(reply => reply.status() < 300)
+  replies.map(reply => summary(reply))
+}
+
+type Minutes = Int where 0 <= it < 7 * 24 * 60
+
+test "a write that's repeated within seven days takes effect once" (
+  early: Minutes,
+  restarts: Bool,
+) {
+  with_server(() => {
+    ann = start_plan("ann")
+    _ = sign_up("bo")
+    first = write_to_every_route(ann)
+
+    // These would be undone if emptying the trash or removing Bo were done again.
+    _ = ann.remove(ann.add(ann.root, "kept").appearance)
+    _ = ann.set_role("bo", "viewer")
+
+    // It's repeated at some time in the week, and again with half a minute to go.
+    for pause in [1m * early, day * 7 - 1m * early - 30s] {
+      move_clock(pause)
+      if restarts {
+        kill()
+        start([])
+      }
+
+      expect write_to_every_route(ann) == first
+      expect ann.drawing() == "a(late)" and ann.listed("trash", "text") == ["kept"]
+      expect ann.get("/members").int_at("members.size") == 2
+    }
+  })
+}
+
+test "a repeat gets its first reply from a server that has since filled up" {
+  with_server(() => {
+    ann = start_plan("ann")
+    first = add_three_tasks(ann)
+    runtime.simulate_memory_shortage(true)
+    expect ann.post("/changes", add("Five", ann.root)).status() == 507
+    expect add_three_tasks(ann) == first
+    runtime.simulate_memory_shortage(false)
   })
 }
