@@ -26,6 +26,7 @@ None.
 13. Anyone who can log in can be put on a team by the name that they log in with.
 14. A server that refuses additions for lack of memory still allows reading, deleting and removing,
     and then accepts additions again, within the limits in README.md.
+15. A write that's repeated under its key within seven days takes effect once.
 
 All of these hold for batches as they do for single changes.
 

@@ -81,8 +81,14 @@ A change names things by id, so it means the same when it comes from a stale cop
 | `convert` | `item`, `task` | The shared item, to a task or a heading |
 
 A 200 has the `item`, and the `appearance` if the change was to one. Only a `rewrite` returns a
-`text_version`, and a new item's is 1. A 202 has the `recovery` entry's id. To retry a write safely,
-send it with an `idempotency-key` header.
+`text_version`, and a new item's is 1. A 202 has the `recovery` entry's id.
+
+To retry a write safely, send it with an `idempotency-key` header, which every write under `/outlines`
+takes. For seven days from the first write, even across restarts, a repeat gets the first reply and
+changes nothing. After that it may count as a new request, as it may after one day if an earlier
+release saved the key. One person may have 700,000 keys at a time, and a further one gets 429. If
+memory was half full, a reply of over 2,000 bytes isn't kept, so its repeat gets 409 `already_done`
+and changes nothing.
 
 A client sends only a `text_version` that it was told. Versions count up, so one that counts ahead,
 as for edits queued offline, can overwrite text that it hasn't seen.

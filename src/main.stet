@@ -63,6 +63,12 @@ fn sign_in(request: http.SignInRequest) -> auth.SignIn<Text> {
   members.identify_caller(request, database.members())
 }
 
+// One person may use 100,000 keys a day, for each day that they last.
+const store_options = saved_state.Options {
+  idempotency_key_ttl: 24h * 7,
+  max_idempotency_keys_per_caller: 700_000,
+}
+
 // HOSTS lists the names that the server answers to, and DATA is the folder for its data.
 pub fn main() {
   system.private_file_modes()  // so that this machine's other users can't read what it saves
@@ -73,7 +79,7 @@ pub fn main() {
 
   // Check the settings first, since opening the data may upgrade it, and that can't be undone.
   http_config.validate(host)
-  with saved_state.Store = database.open() {
+  with saved_state.Store = database.open(store_options) {
     // Up to four cores serve requests. They share what's provided above, and each has its own
     // copy of anything that's created inside this call.
     cores.each(config.core_count(port), _ => {
