@@ -3,7 +3,7 @@ import tasks
 import server/scenarios { kill, start }
 import ./requests { add, complete, delete, delete_everywhere, mirror, move, named, rewrite }
 import ./scenes {
-  Plan, Website, conflict, entry_of, refusal, start_plan, start_website, with_server,
+  Plan, Website, conflict, entry_of, fill, refusal, start_plan, start_website, with_server,
 }
 
 with scenarios
@@ -329,5 +329,49 @@ test "a batch that races a deletion is applied whole or gathered whole" {
       "Site(Two) People(Post)",
       0,
     ) | (202, "Site(Pictures) People", 1)
+  })
+}
+
+// ## Reading one
+
+fn rewrite_from(version: Str, item: Str, text: Str) -> Text {
+  fill(`{"type":"rewrite","item":"$","text":"$","text_version":$}`, [item, text, version])
+}
+
+test "a batch takes a version that's written as a float, as a single change does" {
+  with_server(() => {
+    ann = start_plan("ann")
+    one = ann.add(ann.root, "One")
+    reply = ann.batch([rewrite_from("1.0", one.item, "Two")])
+    expect reply.status() == 200 and reply.int_at("results.0.text_version") == 2
+
+    _ = ann.remove(one.appearance)
+    entry = entry_of(ann.batch([rewrite_from("2.0", one.item, "Three")]))
+    _ = ann.restore(one.appearance)
+    expect ann.apply(entry).status() == 200 and ann.drawing() == "Three"
+
+    for version in ["1.5", "1e0", `"1"`] {
+      expect refusal(ann.batch([rewrite_from(version, one.item, "Four")]))
+        == "400 bad_request changes[0].text_version"
+    }
+  })
+}
+
+test "a repeated key's error says which change has it" {
+  with_server(() => {
+    ann = start_plan("ann")
+    one = ann.add(ann.root, "One").item
+    done_twice = fill(`{"type":"complete","item":"$","done":true,"done":true}`, [one])
+    parent_twice = fill(`{"type":"add","text":"","to":{"parent":"$","parent":"$"}}`, [one, one])
+    for (first, second, field) in [
+      (complete(one), done_twice, "changes[1].done"),
+      (complete(one), parent_twice, "changes[1].to.parent"),
+      (`{"type":"nope"}`, done_twice, "changes[0].type"),
+      (complete("$a"), done_twice, "changes[0]"),
+    ] {
+      expect refusal(ann.batch([first, second])) == "400 bad_request {field}"
+    }
+
+    expect ann.progress(ann.root) == "0 of 1"
   })
 }
