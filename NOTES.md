@@ -27,6 +27,8 @@ None.
 14. A server that refuses additions for lack of memory still allows reading, deleting and removing,
     and then accepts additions again, within the limits in README.md.
 15. A write that's repeated under its key within seven days takes effect once.
+16. Apart from `ref` and `$` names, a change is well formed in a batch exactly when it is alone, and
+    a malformed one's error says which change it is. A body that isn't JSON has no changes to name.
 
 All of these hold for batches as they do for single changes.
 

@@ -152,7 +152,8 @@ appearance anywhere else.
    something that the batch has deleted gets 409 `deleted_in_batch`.
 
 An error's `field` begins with `changes[N]`, for the first change that causes it, counting from 0. A
-quota's error has none.
+quota's error has none, and nor does a full server's, or that of a body that isn't JSON in UTF-8.
+Apart from `ref` and `$` names, a change is well formed in a batch exactly when it is alone.
 
 A `rewrite` in a batch also applies if the text was last changed by an earlier one in that batch with
 the same `text_version`. In a gathered batch it's a gathered rewrite too.

@@ -2,6 +2,7 @@
 import error
 import format { Flat }
 import json { Json, RawJson }
+import server/http
 import ./change { Change, Id, Target }
 
 pub type Ref = Text
@@ -44,7 +45,21 @@ pub Body is Json
 
 pub type Unread = List<RawJson> where 1 <= it.size <= 200, "must have 1 to 200 changes"
 
-pub fn Body.read(self) -> Batch {
+// The server's reader refuses a whole body, and names no field, if an unread change repeats a key
+// or is nested too deeply. A looser one gets far enough to find which change is at fault.
+pub fn read_body(body: http.Later<Body>, source: http.TextBody) -> Batch {
+  unread = body.read() catch e {
+    if error.field_of(e).is_empty() and json.try_decode<Body>(source.text) is some(loose) {
+      _ = loose.read()
+    }
+
+    fail e
+  }
+
+  unread.read()
+}
+
+fn Body.read(self) -> Batch {
   var steps = List<Step>(), given = Set<Text>()
   for index, raw in @changes { steps.push(blame(index, () => read_step(raw, edit given))) }
   Batch { steps }
@@ -52,8 +67,14 @@ pub fn Body.read(self) -> Batch {
 
 // `given` has the names that the steps so far have given.
 fn read_step(raw: RawJson, edit given: Set<Text>) -> Step {
-  step = json.decode_strict<Step>(raw.text()) catch e {
-    fail e.copy_path_to(error.bad_request(e.reason_as_sentence()))
+  // This is how the server reads a single change. `decode_strict` would refuse 1.0 for an integer.
+  step = json.decode_known<Step>(
+    raw.text(),
+    :known,
+    accepts_quoted_numbers: false,
+    accepts_null_as_empty: false,
+  ) catch stop {
+    fail stop.error.copy_path_to(error.bad_request(stop.error.reason_as_sentence()))
   }
 
   if step.change.value.ids().any(id => is_name(id) and not given.has(id)) {

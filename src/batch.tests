@@ -47,14 +47,15 @@ fn spellings(members: [Text]) -> List<Text> {
   var spelled = List<List<Text>>()
   for at, member in members {
     others = members[..at] + members[at + 1..]
+    name = member.cut(':').0
     spelled.append([
       copy others,
       others + [member],
       [member] + members,
-      members + [member.upper_ascii()],
-      others + [member.replace("e", `\u0065`)],
+      members + ["{name.upper_ascii()}:true"],
+      others + [name.replace("e", `\u0065`) + member[name.size..]],
     ])
-    for value in odd_values { spelled.push(others + ["{member.cut(':').0}:{value}"]) }
+    for value in odd_values { spelled.push(others + ["{name}:{value}"]) }
   }
 
   spelled.map(it => "\{{it.join(",")}}") + odd_values

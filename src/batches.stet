@@ -22,8 +22,14 @@ pub fn add_routes(edit router: http.Router<Text>) {
   router.write("POST /outlines/:outline/batches", submit)
 }
 
-fn submit(caller: SignedIn<Text>, request: Request, outline: Str, body: Body) -> Response {
-  sent = body.read()
+fn submit(
+  caller: SignedIn<Text>,
+  request: Request,
+  outline: Str,
+  body: http.Later<Body>,
+  source: http.TextBody,
+) -> Response {
+  sent = batch.read_body(body, source)
   room.write(request, caller, (state, tx) => {
     claim if succeeds {
       effects.is_as_batch_asked(old state, state, outline, sent, none)
