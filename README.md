@@ -180,14 +180,14 @@ The rest is kept free. So with 256M or more, a full server still lets an outline
 deleted, and a branch, a trash or an outline be removed, and it then accepts additions again. That
 stops holding in these cases:
 - **Data that an earlier release filled,** or a limit that was lowered, can be past 55%. From about
-  70%, large reads and removals fail too.
+  70%, reading, deleting and removing may fail too.
 - **Keys** stay until they expire, and no removal frees them. If they've taken the server to 55%,
   additions may be refused until then.
 - **A reply of over 20 MB** may get 503 or 507. That's a full outline whose lines average 2,000
   bytes, and it can still be removed. 512M has room for 40 MB, and 1G for any reply.
 - **Many large requests at once** share the free part, so one that gets 503 or 507 should be retried.
 
-In each case, restart with a higher `STET_MEMORY`. Twice the old limit is enough for data that an
+The cure is to restart with a higher `STET_MEMORY`. Twice the old limit is enough for data that an
 earlier release filled. To go back to the old limit, first remove outlines until they take under half.
 
 ## What's proved, and what isn't
@@ -217,7 +217,8 @@ so reading a request, signing in, and a reply's status and JSON are only tested.
   found that item in the caller's outline.
 
 **Proved of one step** inside a route. That the route runs the step on what was sent, and returns its
-answer, is only tested, except for removing a branch. A quota may still refuse the save.
+answer, is only tested, except for removing a branch. A quota or a full server may still refuse the
+save.
 - **Placing.** A branch is refused as inside itself exactly when its new parent is within it. No
   other appearance changes, apart from its position number. The order of siblings is only tested.
 - **Deleting.** A `delete` of a live appearance succeeds, puts it in the trash and changes nothing
@@ -262,12 +263,13 @@ ids, an outline keeps an owner, and the quotas. The first of those is also what 
 from reaching another team's outline if two ids were ever the same. The proofs also rest on two
 checks in the code: a new appearance's id is unused, and renumbered siblings are in one outline.
 
-**Only tested:** everything else. That includes restoring, when an entry is `gone`, the order of the
-trash, that what was removed stays so after a restart, editors who act at once, and that no reply to
-an outsider depends on what's in an outline, for which timing isn't compared. Random changes, batches,
-restores, removals of a branch and emptyings of the trash are compared with a plain model, under a
-clock that jumps about. Crashes, power losses and disk faults are simulated while the server adds,
-mirrors, moves, rewrites, completes, deletes, gathers, restores, applies or dismisses an entry,
-applies or gathers a batch, removes a branch, and empties the trash. test/largest.py and
-slow/most_mirrored.sh run the largest outlines and batches through the built server, and
-test/full_server.py fills its memory and then makes room.
+**Only tested:** everything else. That includes restoring, finding a member by name, how long a key
+lasts, what a full server allows, when an entry is `gone`, the order of the trash, that what was
+removed stays so after a restart, editors who act at once, and that no reply to an outsider depends
+on what's in an outline, for which timing isn't compared. Random changes, batches, restores,
+removals of a branch and emptyings of the trash are compared with a plain model, under a clock that
+jumps about. Crashes, power losses and disk faults are simulated while the server adds, mirrors,
+moves, rewrites, completes, deletes, gathers, restores, applies or dismisses an entry, applies or
+gathers a batch, removes a branch, and empties the trash. test/largest.py and slow/most_mirrored.sh
+run the largest outlines and batches through the built server, and test/full_server.py fills its
+memory and then makes room.

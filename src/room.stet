@@ -26,7 +26,7 @@ pub fn check_for_new_account() {
 }
 
 // This is `database.write`, but it refuses a change that there's no room for. It does that last, so
-// that a repeat still gets its first reply, and any other refusal comes first.
+// that a repeat still gets its first reply, and the route's own refusals come first.
 pub inline fn write(
   request: Request,
   caller: SignedIn<Text>,
