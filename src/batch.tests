@@ -1,5 +1,6 @@
 // Spells each kind of change in many odd ways, and sends it both alone and in a batch.
 import server/scenarios { Reply }
+import ./requests
 import ./scenes { start_plan, with_server }
 
 with scenarios
@@ -67,10 +68,10 @@ test "a change is well formed in a batch just when it is alone, and its error sa
   sample = each(samples)
   with_server(() => {
     ann = start_plan("ann")
-    good = `{"type":"delete","appearance":"a"}`
+    good = requests.delete("a")
     bad = `{"type":"delete","appearance":"a","appearance":"a"}`
     for change in spellings(sample.words().map(word => copy word)) {
-      alone = ann.post("/changes", change)
+      alone = ann.send(change)
       expect alone.status() is 400 | 404
       expect ann.batch([good, change]).status() == alone.status()
 

@@ -3,7 +3,7 @@ import tasks
 import server/scenarios { kill, start }
 import ./requests { add, complete, delete, delete_everywhere, mirror, move, named, rewrite }
 import ./scenes {
-  Plan, Website, conflict, entry_of, fill, refusal, start_plan, start_website, with_server,
+  Plan, Website, conflict, entry_of, refusal, start_plan, start_website, with_server,
 }
 
 with scenarios
@@ -83,7 +83,7 @@ test "later changes name the lines that earlier ones made, and a repeat adds not
     changes: List<Text> = [
       named("c", add("Copy", site.item)),
       named("d", add("Draft", "$c")),
-      `{"type":"add","text":"Brief","to":{"parent":"$c","before":"$d"}}`,
+      add("Brief", "$c", :before("$d")),
       mirror("$c", people.item),
       complete("$d"),
     ]
@@ -128,13 +128,13 @@ test "a name is given once, by an earlier add or mirror" {
       (complete("$later"), "changes[1]"),
       (complete("$A"), "changes[1]"),
       (delete("$"), "changes[1]"),
-      (`{"type":"move","appearance":"$a","to":{"parent":"made-up","after":"$b"}}`, "changes[1]"),
+      (move("$a", "made-up", :after("$b")), "changes[1]"),
     ] {
       reply = bo.batch([named("a", line), malformed, named("later", line), "null"])
       expect reply.status() == 400 and reply.text_at("field") == field
     }
 
-    expect bo.post("/changes", named("a", line)).status() == 400
+    expect bo.send(named("a", line)).status() == 400
     expect bo.complete("$a").status() == 404
     expect ann.drawing() == "Site(Pictures) People"
   })
@@ -187,9 +187,9 @@ test "a paste into a deleted branch is gathered whole, and applied whole after a
     Website { ann, bo, site, people, pictures } = start_website()
     _ = ann.remove(site.appearance)
     changes: List<Text> = [
-      add("Post", people.item),
-      named("c", add("Captions", pictures.item)),
-      add("Credits", "$c"),
+      add("Post", people.item, task: true),
+      named("c", add("Captions", pictures.item, task: true)),
+      add("Credits", "$c", task: true),
     ]
     entry = entry_of(bo.batch(changes))
     expect ann.drawing() == "People"
@@ -334,24 +334,20 @@ test "a batch that races a deletion is applied whole or gathered whole" {
 
 // ## Reading one
 
-fn rewrite_from(version: Str, item: Str, text: Str) -> Text {
-  fill(`{"type":"rewrite","item":"$","text":"$","text_version":$}`, [item, text, version])
-}
-
 test "a batch takes a version that's written as a float, as a single change does" {
   with_server(() => {
     ann = start_plan("ann")
-    one = ann.add(ann.root, "One")
-    reply = ann.batch([rewrite_from("1.0", one.item, "Two")])
+    one = ann.add("One", ann.root)
+    reply = ann.batch([requests.rewrite_with_raw_version(one.item, "Two", "1.0")])
     expect reply.status() == 200 and reply.int_at("results.0.text_version") == 2
 
     _ = ann.remove(one.appearance)
-    entry = entry_of(ann.batch([rewrite_from("2.0", one.item, "Three")]))
+    entry = entry_of(ann.batch([requests.rewrite_with_raw_version(one.item, "Three", "2.0")]))
     _ = ann.restore(one.appearance)
     expect ann.apply(entry).status() == 200 and ann.drawing() == "Three"
 
     for version in ["1.5", "1e0", `"1"`] {
-      expect refusal(ann.batch([rewrite_from(version, one.item, "Four")]))
+      expect refusal(ann.batch([requests.rewrite_with_raw_version(one.item, "Four", version)]))
         == "400 bad_request changes[0].text_version"
     }
   })
@@ -360,9 +356,9 @@ test "a batch takes a version that's written as a float, as a single change does
 test "a repeated key's error says which change has it" {
   with_server(() => {
     ann = start_plan("ann")
-    one = ann.add(ann.root, "One").item
-    done_twice = fill(`{"type":"complete","item":"$","done":true,"done":true}`, [one])
-    parent_twice = fill(`{"type":"add","text":"","to":{"parent":"$","parent":"$"}}`, [one, one])
+    one = ann.add("One", ann.root).item
+    done_twice = `{"type":"complete","item":"a","done":true,"done":true}`
+    parent_twice = `{"type":"add","text":"","to":{"parent":"a","parent":"a"}}`
     for (first, second, field) in [
       (complete(one), done_twice, "changes[1].done"),
       (complete(one), parent_twice, "changes[1].to.parent"),

@@ -4,7 +4,8 @@ import random { Rng }
 import server/scenarios { Reply, kill, move_clock, start }
 import ./model { Beside, Model, Step, Thing }
 import ./requests
-import ./scenes { Plan, fill, start_plan, with_server }
+import ./scenes { Plan, start_plan, with_server }
+import ./structure { Spot }
 
 // The server's id for each of the model's numbers.
 data Ids { items: List<Text>, lines: List<Text> = [] }
@@ -85,45 +86,39 @@ fn Ids.line(self, number: Int) -> Text {
   if number < 0 { "${-1 - number}" } else { @lines[number] }
 }
 
-fn Ids.place(self, parent: Int, beside: Beside) -> Text {
-  place = json.object().put("parent", @item(parent))
+fn Ids.spot(self, beside: Beside) -> Spot {
   match beside {
-    :nothing => place.finish()
-    :before(line) => place.put("before", @line(line)).finish()
-    :after(line) => place.put("after", @line(line)).finish()
+    :nothing => :last
+    :before(line) => :before(@line(line))
+    :after(line) => :after(@line(line))
   }
 }
 
-fn Ids.body(self, step: Step) -> Text {
+fn Ids.change(self, step: Step) -> Text {
   match step {
-    :add(parent, beside, is_task) =>
-      fill(`{"type":"add","text":"new","to":$,"task":$}`, [@place(parent, beside), "{is_task}"])
-    :mirror(item, parent, beside) =>
-      fill(`{"type":"mirror","item":"$","to":$}`, [@item(item), @place(parent, beside)])
-    :move(line, parent, beside) =>
-      fill(`{"type":"move","appearance":"$","to":$}`, [@line(line), @place(parent, beside)])
-    :indent(line, under) =>
-      fill(`{"type":"indent","appearance":"$","under":"$"}`, [@line(line), @line(under)])
-    :outdent(line, out_of) =>
-      fill(`{"type":"outdent","appearance":"$","out_of":"$"}`, [@line(line), @line(out_of)])
-    :collapse(line, is_on) =>
-      fill(`{"type":"collapse","appearance":"$","collapsed":$}`, [@line(line), "{is_on}"])
+    :add(parent, beside, is_task) => requests.add("new", @item(parent), @spot(beside), is_task)
+    :mirror(item, parent, beside) => requests.mirror(@item(item), @item(parent), @spot(beside))
+    :move(line, parent, beside) => requests.move(@line(line), @item(parent), @spot(beside))
+    :indent(line, under) => requests.indent(@line(line), @line(under))
+    :outdent(line, out_of) => requests.outdent(@line(line), @line(out_of))
+    :collapse(line, is_on) => requests.collapse(@line(line), is_on)
     :rewrite(item, text, version) => requests.rewrite(@item(item), text, version)
-    :complete(item, is_on) =>
-      fill(`{"type":"complete","item":"$","done":$}`, [@item(item), "{is_on}"])
-    :convert(item, is_on) =>
-      fill(`{"type":"convert","item":"$","task":$}`, [@item(item), "{is_on}"])
+    :complete(item, is_on) => requests.complete(@item(item), is_on)
+    :convert(item, is_on) => requests.convert(@item(item), is_on)
     :delete(line) => requests.delete(@line(line))
     :delete_everywhere(item) => requests.delete_everywhere(@item(item))
-    :batch(steps) => {
-      changes = List.filled_by(steps.size, at => {
-        is_named = steps[at] is :add(_, _, _) | :mirror(_, _, _)
-        if is_named { requests.named("{at}", @body(steps[at])) } else { @body(steps[at]) }
-      })
-
-      json.object().raw_list("changes", changes).finish()
-    }
+    :batch(_) => panic("a batch isn't one change")
   }
+}
+
+// In a batch, each new line's `ref` is its step's position.
+fn Ids.send(self, plan: Plan, step: Step) -> Reply {
+  :batch(steps) = step else return plan.send(@change(step))
+  plan.batch(List.filled_by(steps.size, at => {
+    change = @change(steps[at])
+    is_named = steps[at] is :add(_, _, _) | :mirror(_, _, _)
+    if is_named { requests.named("{at}", change) } else { change }
+  }))
 }
 
 // Notes the ids that a step has made. `path` is where its result is in the reply.
@@ -243,8 +238,7 @@ test "the server agrees with the model" with scenarios {
           and rng.below(2) == 0
           and rng.choice(model.lines.filter(line => line.is_deleted)) is some(line) {
         (parent, beside) = (rng.below(ids.items.size), draw_beside(edit rng, ids))
-        body = "\{\"to\":{ids.place(parent, beside)}}"
-        expect ann.post("/trash/{ids.lines[line.number]}/restore", body).status()
+        expect ann.restore(ids.lines[line.number], ids.items[parent], ids.spot(beside)).status()
           == model.restore_to(line.number, parent, beside)
       } else {
         is_batch = has_batches and rng.below(2) == 0
@@ -254,7 +248,7 @@ test "the server agrees with the model" with scenarios {
           draw_likely_step(edit rng, ids, model)
         }
 
-        reply = ann.post(if is_batch { "/batches" } else { "/changes" }, ids.body(step))
+        reply = ids.send(ann, step)
         expect reply.status() == model.send("ann", step)
         expect_same_fault(model, step, reply)
         if reply.status() == 200 { ids.record(step, reply) }

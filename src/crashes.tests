@@ -1,7 +1,7 @@
 // Sends each kind of write many times, with a crash, a power loss, a full disk or a failed sync at
 // each step of saving it.
 import server/scenarios { Reply, power_loss, start }
-import ./requests { add, complete, delete, named }
+import ./requests { add, complete, delete, mirror, named }
 import ./scenes { Placed, Plan, start_plan, with_server }
 
 with scenarios
@@ -23,20 +23,16 @@ fn paste(parent: Str) -> List<Text> { [named("x", add("x", parent)), add("y", "$
 
 fn sample(gathers_batch: Bool) -> Sample {
   ann = start_plan("ann")
-  (a, b) = (ann.add(ann.root, "a"), ann.add(ann.root, "b"))
-  c = ann.add(a.item, "c")
+  (a, b) = (ann.add("a", ann.root), ann.add("b", ann.root))
+  c = ann.add("c", a.item)
   _ = ann.mirror(c.item, b.item)
-  old_branch = ann.add(ann.root, "old")
-  inner = ann.add(old_branch.item, "inner")
+  old_branch = ann.add("old", ann.root)
+  inner = ann.add("inner", old_branch.item)
   _ = ann.mirror(c.item, old_branch.item)
   _ = ann.remove(old_branch.appearance)
 
   _ = ann.remove(a.appearance)
-  late = if gathers_batch {
-    ann.batch(paste(a.item))
-  } else {
-    ann.post("/changes", add("late", a.item))
-  }
+  late = if gathers_batch { ann.batch(paste(a.item)) } else { ann.send(add("late", a.item)) }
 
   _ = ann.restore(a.appearance)
   Sample { ann, a, b, c, old_branch, inner, entry: late.text_at("recovery") }
@@ -73,7 +69,7 @@ table Write         | status: Int | outcome: Str {
 fn Sample.send(self, write: Write) -> Reply {
   ann = Plan { ..@ann, client: @ann.client.with_header("idempotency-key", "the-key") }
   match write {
-    :mirror => ann.send(`{"type":"mirror","item":"$","to":{"parent":"$"}}`, [@c.item, ann.root])
+    :mirror => ann.send(mirror(@c.item, ann.root))
     :move => ann.move(@a.appearance, @b.item)
     :rewrite => ann.rewrite(@c.item, "new", 1)
     :complete => ann.complete(@c.item)

@@ -1,5 +1,6 @@
 import tasks
 import server/scenarios
+import ./requests
 import ./scenes { start_plan, with_server }
 
 with scenarios
@@ -7,17 +8,11 @@ with scenarios
 test "an item is added last, or beside a sibling" {
   with_server(() => {
     ann = start_plan("ann")
-    b = ann.add(ann.root, "b")
-    _ = ann.add(ann.root, "d")
-    _ = ann.add(b.item, "inner")
-    _ = ann.applied(`{"type":"add","text":"a","to":{"parent":"$","before":"$"}}`, [
-      ann.root,
-      b.appearance,
-    ])
-    _ = ann.applied(`{"type":"add","text":"c","to":{"parent":"$","after":"$"}}`, [
-      ann.root,
-      b.appearance,
-    ])
+    b = ann.add("b", ann.root)
+    _ = ann.add("d", ann.root)
+    _ = ann.add("inner", b.item)
+    _ = ann.add("a", ann.root, :before(b.appearance))
+    _ = ann.add("c", ann.root, :after(b.appearance))
     expect ann.drawing() == "a b(inner) c d"
     expect ann.get("/items/{b.item}").int_at("items.size") == 2
   })
@@ -26,16 +21,9 @@ test "an item is added last, or beside a sibling" {
 test "the order holds when there's no room left between two positions" {
   with_server(() => {
     ann = start_plan("ann")
-    _ = ann.add(ann.root, "0")
-    last = ann.add(ann.root, "60")
-    for i in 1..60 {
-      _ = ann.applied(`{"type":"add","text":"$","to":{"parent":"$","before":"$"}}`, [
-        "{i}",
-        ann.root,
-        last.appearance,
-      ])
-    }
-
+    _ = ann.add("0", ann.root)
+    last = ann.add("60", ann.root)
+    for i in 1..60 { _ = ann.add("{i}", ann.root, :before(last.appearance)) }
     expect ann.drawing() == List.filled_by(61, i => "{i}").join(" ")
   })
 }
@@ -43,13 +31,11 @@ test "the order holds when there's no room left between two positions" {
 test "an item is refused if it's malformed, from a viewer, or under another outline's item" {
   with_server(() => {
     (ann, eve) = (start_plan("ann"), start_plan("eve"))
-    add = `{"type":"add","text":"$","to":{"parent":"$"}}`
-    expect ann.send(add, ["x".repeat(1_001), ann.root]).status() == 400
-    expect ann.send(`{"type":"add","text":"","to":{"parent":"$","before":"a","after":"b"}}`, [
-      ann.root,
-    ]).status() == 400
-    expect ann.invite("bo", "viewer").send(add, ["x", ann.root]).status() == 403
-    expect eve.send(add, ["x", ann.root]).status() == 404
+    expect ann.send(requests.add("x".repeat(1_001), ann.root)).status() == 400
+    both_sides = `{"type":"add","text":"","to":{"parent":"a","before":"b","after":"c"}}`
+    expect ann.send(both_sides).status() == 400
+    expect ann.invite("bo", "viewer").send(requests.add("x", ann.root)).status() == 403
+    expect eve.send(requests.add("x", ann.root)).status() == 404
     expect eve.get("/items/{ann.root}").status() == 404
     expect ann.drawing() == ""
   })
@@ -58,13 +44,13 @@ test "an item is refused if it's malformed, from a viewer, or under another outl
 test "mirrors share their contents, and each has its own position and folding" {
   with_server(() => {
     ann = start_plan("ann")
-    (project, person) = (ann.add(ann.root, "project"), ann.add(ann.root, "person"))
-    launch = ann.add(project.item, "launch")
+    (project, person) = (ann.add("project", ann.root), ann.add("person", ann.root))
+    launch = ann.add("launch", project.item)
     mirror = ann.mirror(launch.item, person.item)
-    _ = ann.add(mirror.item, "test")
+    _ = ann.add("test", mirror.item)
     expect ann.drawing() == "project(launch(test)) person(launch(test))"
 
-    _ = ann.applied(`{"type":"collapse","appearance":"$","collapsed":true}`, [mirror.appearance])
+    _ = ann.applied(requests.collapse(mirror.appearance))
     expect ann.move(mirror.appearance, ann.root).status() == 200
     expect ann.drawing() == "project(launch(test)) person launch(test)"
     expect ann.get("").json_at("items.0.children.2.collapsed") == "true"
@@ -75,15 +61,13 @@ test "mirrors share their contents, and each has its own position and folding" {
 test "a branch can't go inside itself, even by way of a mirror" {
   with_server(() => {
     ann = start_plan("ann")
-    (a, b) = (ann.add(ann.root, "a"), ann.add(ann.root, "b"))
-    c = ann.add(b.item, "c")
+    (a, b) = (ann.add("a", ann.root), ann.add("b", ann.root))
+    c = ann.add("c", b.item)
     _ = ann.mirror(b.item, a.item)
     for inner in [a, b, c] {
       expect ann.move(a.appearance, inner.item).text_at("error") == "inside_itself"
       for outer in [a.item, ann.root] {
-        expect ann.send(`{"type":"mirror","item":"$","to":{"parent":"$"}}`, [outer, inner.item])
-            .status()
-          == 409
+        expect ann.send(requests.mirror(outer, inner.item)).status() == 409
       }
     }
 
@@ -95,7 +79,7 @@ test "when two editors move two branches into each other, only one succeeds" {
   with_server(() => {
     ann = start_plan("ann")
     bo = ann.invite("bo", "editor")
-    (a, b) = (ann.add(ann.root, "a"), ann.add(ann.root, "b"))
+    (a, b) = (ann.add("a", ann.root), ann.add("b", ann.root))
     statuses = simulate(
       only: [],
       () => tasks.all(
@@ -110,25 +94,19 @@ test "when two editors move two branches into each other, only one succeeds" {
 test "an indent or an outdent that's sent twice from the same copy moves the line once" {
   with_server(() => {
     ann = start_plan("ann")
-    (a, b) = (ann.add(ann.root, "a"), ann.add(ann.root, "b"))
-    (c, d) = (ann.add(a.item, "c"), ann.add(a.item, "d"))
-    _ = ann.add(c.item, "e")
+    (a, b) = (ann.add("a", ann.root), ann.add("b", ann.root))
+    (c, d) = (ann.add("c", a.item), ann.add("d", a.item))
+    _ = ann.add("e", c.item)
     for _ in 0..2 {
-      _ = ann.applied(`{"type":"indent","appearance":"$","under":"$"}`, [
-        d.appearance,
-        c.appearance,
-      ])
+      _ = ann.applied(requests.indent(d.appearance, under: c.appearance))
       expect ann.drawing() == "a(c(e d)) b"
     }
 
     // The line lands beside the appearance that it was taken out of.
     mirror = ann.mirror(c.item, b.item)
-    _ = ann.add(b.item, "f")
+    _ = ann.add("f", b.item)
     for _ in 0..2 {
-      _ = ann.applied(`{"type":"outdent","appearance":"$","out_of":"$"}`, [
-        d.appearance,
-        mirror.appearance,
-      ])
+      _ = ann.applied(requests.outdent(d.appearance, out_of: mirror.appearance))
       expect ann.drawing() == "a(c(e)) b(c(e) d f)"
     }
   })
@@ -137,14 +115,10 @@ test "an indent or an outdent that's sent twice from the same copy moves the lin
 test "a change goes last if the neighbor that it names has moved away" {
   with_server(() => {
     ann = start_plan("ann")
-    (a, b, c) = (ann.add(ann.root, "a"), ann.add(ann.root, "b"), ann.add(ann.root, "c"))
-    _ = ann.add(ann.root, "d")
+    (a, b, c) = (ann.add("a", ann.root), ann.add("b", ann.root), ann.add("c", ann.root))
+    _ = ann.add("d", ann.root)
     expect ann.move(a.appearance, b.item).status() == 200
-    _ = ann.applied(`{"type":"move","appearance":"$","to":{"parent":"$","before":"$"}}`, [
-      c.appearance,
-      ann.root,
-      a.appearance,
-    ])
+    _ = ann.applied(requests.move(c.appearance, ann.root, :before(a.appearance)))
     expect ann.drawing() == "b(a) d c"
   })
 }
@@ -152,7 +126,7 @@ test "a change goes last if the neighbor that it names has moved away" {
 test "a text changes in every appearance, unless its editor hasn't seen the latest" {
   with_server(() => {
     ann = start_plan("ann")
-    a = ann.add(ann.root, "a")
+    a = ann.add("a", ann.root)
     _ = ann.mirror(a.item, ann.root)
     _ = ann.complete(a.item)  // This doesn't make anyone's copy of the text stale.
     expect ann.rewrite(a.item, "b", 1).int_at("text_version") == 2
@@ -166,7 +140,7 @@ test "a change that carries no text doesn't let its sender overwrite one that th
   with_server(() => {
     ann = start_plan("ann")
     bo = ann.invite("bo", "editor")
-    a = ann.add(ann.root, "a")
+    a = ann.add("a", ann.root)
     _ = bo.rewrite(a.item, "bo", 1)
 
     // Ann's copy still says "a". Her client keeps any version that a reply gives it.
@@ -182,7 +156,7 @@ test "when two editors rewrite the same text, only one succeeds" {
   with_server(() => {
     ann = start_plan("ann")
     bo = ann.invite("bo", "editor")
-    a = ann.add(ann.root, "a")
+    a = ann.add("a", ann.root)
     statuses = simulate(
       only: [],
       () => tasks.all(
@@ -197,7 +171,7 @@ test "when two editors rewrite the same text, only one succeeds" {
 test "a task can be completed and reopened, and a heading can't" {
   with_server(() => {
     ann = start_plan("ann")
-    a = ann.add(ann.root, "a")
+    a = ann.add("a", ann.root)
     for _ in 0..2 { expect ann.complete(a.item).status() == 200 }
     expect ann.convert(a.item, task: true).status() == 200
     expect ann.get("").text_at("items.1.status") == "done"
@@ -213,9 +187,9 @@ test "a task can be completed and reopened, and a heading can't" {
 test "deleting one appearance leaves the other whole, even if it was the first" {
   with_server(() => {
     ann = start_plan("ann")
-    (project, person) = (ann.add(ann.root, "project"), ann.add(ann.root, "person"))
-    launch = ann.add(project.item, "launch")
-    step = ann.add(launch.item, "step")
+    (project, person) = (ann.add("project", ann.root), ann.add("person", ann.root))
+    launch = ann.add("launch", project.item)
+    step = ann.add("step", launch.item)
     mirror = ann.mirror(launch.item, person.item)
     for _ in 0..2 { expect ann.remove(launch.appearance).status() == 200 }
     expect ann.drawing() == "project person(launch(step))"
@@ -233,8 +207,8 @@ test "deleting one appearance leaves the other whole, even if it was the first" 
 test "deleting an item everywhere leaves what's under it wherever else that appears" {
   with_server(() => {
     ann = start_plan("ann")
-    (a, b) = (ann.add(ann.root, "a"), ann.add(ann.root, "b"))
-    _ = ann.mirror(ann.add(a.item, "c").item, b.item)
+    (a, b) = (ann.add("a", ann.root), ann.add("b", ann.root))
+    _ = ann.mirror(ann.add("c", a.item).item, b.item)
     _ = ann.mirror(a.item, b.item)
     expect start_plan("eve").remove_everywhere(a.item).status() == 404
     for _ in 0..2 { expect ann.remove_everywhere(a.item).status() == 200 }
@@ -246,16 +220,13 @@ test "deleting an item everywhere leaves what's under it wherever else that appe
 test "a deleted appearance still marks a place, but no longer blocks a move" {
   with_server(() => {
     ann = start_plan("ann")
-    (a, b) = (ann.add(ann.root, "a"), ann.add(ann.root, "b"))
+    (a, b) = (ann.add("a", ann.root), ann.add("b", ann.root))
     _ = ann.remove(ann.mirror(b.item, a.item).appearance)
     expect ann.move(a.appearance, b.item).status() == 200
 
-    _ = ann.add(ann.root, "d")
+    _ = ann.add("d", ann.root)
     _ = ann.remove(b.appearance)
-    _ = ann.applied(`{"type":"add","text":"c","to":{"parent":"$","after":"$"}}`, [
-      ann.root,
-      b.appearance,
-    ])
+    _ = ann.add("c", ann.root, :after(b.appearance))
     expect ann.drawing() == "c d"
   })
 }

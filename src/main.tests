@@ -1,5 +1,4 @@
 // Tests of every route together.
-import json
 import tasks
 import server/access_test { Customer }
 import server/request_search
@@ -7,6 +6,7 @@ import server/scenarios { Reply, anonymous }
 import server/two_worlds
 import ./requests
 import ./scenes { Placed, Plan, sign_up, start_plan, with_server }
+import ./structure { Spot }
 
 with scenarios
 
@@ -20,14 +20,14 @@ test "someone who is signed in can start an outline" {
 
 fn add_once(plan: Plan, parent: Str, key: Int) -> Reply {
   keyed = Plan { ..plan, client: plan.client.with_header("idempotency-key", "key-{key}") }
-  keyed.send(`{"type":"add","text":"new","to":{"parent":"$"}}`, [parent])
+  keyed.send(requests.add("new", parent))
 }
 
 // This runs many times, with a crash, a power loss, a full disk or a failed sync at each write.
 test "whatever fails, an acknowledged change is kept and a retry doesn't repeat it" {
   with_server(() => {
     ann = start_plan("ann")
-    old_branch = ann.add(ann.root, "old")
+    old_branch = ann.add("old", ann.root)
     _ = ann.remove(old_branch.appearance)
     parents = [ann.root, old_branch.item, ann.root]
     replies = simulate(() => tasks.map_index(3, i => add_once(ann, parents[i], i)))
@@ -43,38 +43,31 @@ test "whatever fails, an acknowledged change is kept and a retry doesn't repeat 
   })
 }
 
-// ITEM and LINE stand for the ids of another team's item and appearance, and $ for the sender's
-// own.
-const trespasses = [
-  `{"type":"add","text":"","to":{"parent":"ITEM"}}`,
-  `{"type":"mirror","item":"ITEM","to":{"parent":"$item"}}`,
-  `{"type":"mirror","item":"$item","to":{"parent":"ITEM"}}`,
-  `{"type":"move","appearance":"LINE","to":{"parent":"$item"}}`,
-  `{"type":"move","appearance":"$line","to":{"parent":"ITEM"}}`,
-  `{"type":"indent","appearance":"LINE","under":"$line"}`,
-  `{"type":"indent","appearance":"$line","under":"LINE"}`,
-  `{"type":"outdent","appearance":"LINE","out_of":"$line"}`,
-  `{"type":"outdent","appearance":"$line","out_of":"LINE"}`,
-  `{"type":"collapse","appearance":"LINE","collapsed":true}`,
-  `{"type":"rewrite","item":"ITEM","text":"","text_version":1}`,
-  `{"type":"complete","item":"ITEM","done":true}`,
-  `{"type":"convert","item":"ITEM","task":false}`,
-  `{"type":"delete","appearance":"LINE"}`,
-  `{"type":"delete_everywhere","item":"ITEM"}`,
-]
-
-fn trespass(template: Str, theirs: Placed, own: Placed) -> Text {
-  template
-    .replace("ITEM", theirs.item)
-    .replace("LINE", theirs.appearance)
-    .replace("$item", own.item)
-    .replace("$line", own.appearance)
+// Each kind of change, with another team's id in each place that names something.
+fn trespasses(theirs: Placed, own: Placed) -> List<Text> {
+  [
+    requests.add("", theirs.item),
+    requests.mirror(theirs.item, own.item),
+    requests.mirror(own.item, theirs.item),
+    requests.move(theirs.appearance, own.item),
+    requests.move(own.appearance, theirs.item),
+    requests.indent(theirs.appearance, under: own.appearance),
+    requests.indent(own.appearance, under: theirs.appearance),
+    requests.outdent(theirs.appearance, out_of: own.appearance),
+    requests.outdent(own.appearance, out_of: theirs.appearance),
+    requests.collapse(theirs.appearance),
+    requests.rewrite(theirs.item, "", 1),
+    requests.complete(theirs.item),
+    requests.convert(theirs.item, task: false),
+    requests.delete(theirs.appearance),
+    requests.delete_everywhere(theirs.item),
+  ]
 }
 
 test "no change reaches another team's outline, even beside an id that's deleted or removed" {
   with_server(() => {
     (ann, eve) = (start_plan("ann"), start_plan("eve"))
-    (theirs, own) = (ann.add(ann.root, "a"), eve.add(eve.root, "e"))
+    (theirs, own) = (ann.add("a", ann.root), eve.add("e", eve.root))
     own_fate = each("live", "deleted", "removed")
     if own_fate != "live" { _ = eve.remove(own.appearance) }
     if own_fate == "removed" { _ = eve.delete("/trash") }
@@ -84,9 +77,9 @@ test "no change reaches another team's outline, even beside an id that's deleted
     }
 
     before = ann.get("").body
-    for template in trespasses {
-      expect eve.post("/changes", trespass(template, theirs, own)).status() == 404
-      expect eve.batch([trespass(template, theirs, own)]).status() == 404
+    for change in trespasses(theirs, own) {
+      expect eve.send(change).status() == 404
+      expect eve.batch([change]).status() == 404
     }
 
     expect ann.get("").body == before
@@ -99,7 +92,7 @@ test "no reply to an outsider depends on what's in an outline" {
   is_about_deleting = each(false, true)
   two_worlds.run(with_server, worlds => {
     (ann, eve) = (start_plan("ann"), start_plan("eve"))
-    (theirs, own) = (ann.add(ann.root, "a"), eve.add(eve.root, "e"))
+    (theirs, own) = (ann.add("a", ann.root), eve.add("e", eve.root))
     _ = worlds.secretly(owner: ann.client, outsiders: [eve.client, anonymous()], () => {
       if is_about_deleting {
         ann.remove(theirs.appearance)
@@ -108,9 +101,9 @@ test "no reply to an outsider depends on what's in an outline" {
       }
     })
 
-    for template in trespasses {
-      _ = eve.post("/changes", trespass(template, theirs, own))
-      _ = eve.batch([trespass(template, theirs, own)])
+    for change in trespasses(theirs, own) {
+      _ = eve.send(change)
+      _ = eve.batch([change])
     }
 
     _ = eve.restore(theirs.appearance)
@@ -128,28 +121,21 @@ fn set_up_team(name: Str) -> Customer {
   viewer = owner.invite("{name}-viewer", "viewer")
   spare = sign_up("{name}-spare")
   spare_id = owner.set_role("{name}-spare", "owner").text_at("id")
-  project = editor.add(owner.root, "Project of {name}")
-  task = editor.add(project.item, "Task of {name}")
+  project = editor.add("Project of {name}", owner.root)
+  task = editor.add("Task of {name}", project.item)
 
   // Keep these two among the first four changes. The access test doesn't copy a later one, and
   // can't guess that `out_of` and `under` take an appearance.
-  _ = editor.applied(`{"type":"outdent","appearance":"$","out_of":"$"}`, [
-    task.appearance,
-    project.appearance,
-  ])
-  _ = editor.applied(`{"type":"indent","appearance":"$","under":"$"}`, [
-    task.appearance,
-    project.appearance,
-  ])
+  _ = editor.applied(requests.outdent(task.appearance, out_of: project.appearance))
+  _ = editor.applied(requests.indent(task.appearance, under: project.appearance))
   mirror = editor.mirror(task.item, owner.root)
   _ = editor.move(mirror.appearance, project.item)
-  _ = editor.send(`{"type":"collapse","appearance":"$","collapsed":true}`, [mirror.appearance])
+  _ = editor.send(requests.collapse(mirror.appearance))
   _ = editor.rewrite(task.item, "First task of {name}", 1)
-  for side in ["before", "after"] {
-    to = json.object().put("parent", project.item).put(side, task.appearance).finish()
-    _ = editor.applied(`{"type":"add","text":"$","task":false,"to":$}`, ["Heading of {name}", to])
-    _ = editor.applied(`{"type":"mirror","item":"$","to":$}`, [task.item, to])
-    _ = editor.applied(`{"type":"move","appearance":"$","to":$}`, [mirror.appearance, to])
+  for spot in [Spot.before(task.appearance), Spot.after(task.appearance)] {
+    _ = editor.add("Heading of {name}", project.item, spot, task: false)
+    _ = editor.mirror(task.item, project.item, spot)
+    _ = editor.applied(requests.move(mirror.appearance, project.item, spot))
   }
 
   _ = editor.complete(task.item)
@@ -157,7 +143,7 @@ fn set_up_team(name: Str) -> Customer {
   _ = editor.remove(mirror.appearance)
   for _ in 0..3 { _ = editor.move(mirror.appearance, owner.root) }
   _ = owner.restore(mirror.appearance, under: project.item)
-  _ = editor.remove_everywhere(editor.add(owner.root, "Old task of {name}").item)
+  _ = editor.remove_everywhere(editor.add("Old task of {name}", owner.root).item)
   _ = editor.batch([requests.mirror(task.item, owner.root), requests.complete(task.item)])
   Customer {
     people: [owner.client, editor.client, viewer.client],

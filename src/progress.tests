@@ -4,11 +4,11 @@ import ./scenes { start_plan, with_server }
 test "a task that's under a branch twice counts once there, and once in each part" with scenarios {
   with_server(() => {
     ann = start_plan("ann")
-    (project, person) = (ann.add(ann.root, "project"), ann.add(ann.root, "person"))
+    (project, person) = (ann.add("project", ann.root), ann.add("person", ann.root))
     for heading in [project, person] { _ = ann.convert(heading.item, task: false) }
-    launch = ann.add(project.item, "launch")
-    step = ann.add(launch.item, "step")
-    _ = ann.add(person.item, "rest")
+    launch = ann.add("launch", project.item)
+    step = ann.add("step", launch.item)
+    _ = ann.add("rest", person.item)
     for shared in [launch, step, step] { _ = ann.mirror(shared.item, person.item) }
     _ = ann.complete(step.item)
 
@@ -25,7 +25,7 @@ test "a task with 2^70 paths to it is sent once and counted once" with scenarios
     ann = start_plan("ann")
     var parent = copy ann.root
     for _ in 0..70 {
-      child = ann.add(parent, "step").item
+      child = ann.add("step", parent).item
       _ = ann.mirror(child, parent)
       parent = child
     }

@@ -2,6 +2,7 @@ import random
 import tasks
 import server/scenarios { kill, start }
 import ./model { Line, Model, Sent, Thing }
+import ./requests
 import ./scenes { DeletedSite, Plan, conflict, delete_site, entry_of, start_plan, with_server }
 
 with scenarios
@@ -10,8 +11,8 @@ test "an edit to something deleted is gathered, and an owner applies it after a 
   with_server(() => {
     ann = start_plan("ann")
     bo = ann.invite("bo", "editor")
-    a = ann.add(ann.root, "a")
-    b = ann.add(a.item, "b")
+    a = ann.add("a", ann.root)
+    b = ann.add("b", a.item)
     _ = ann.remove(a.appearance)
     late = bo.rewrite(b.item, "late", 1)
     expect late.status() == 202
@@ -34,7 +35,7 @@ test "an edit to something deleted is gathered, and an owner applies it after a 
 test "a gathered text doesn't overwrite a newer one, and stays until an owner dismisses it" {
   with_server(() => {
     ann = start_plan("ann")
-    a = ann.add(ann.root, "a")
+    a = ann.add("a", ann.root)
     _ = ann.remove(a.appearance)
     entry = "/recovery/{ann.rewrite(a.item, "late", 1).text_at("recovery")}"
     _ = ann.restore(a.appearance)
@@ -54,7 +55,7 @@ test "a gathered text doesn't overwrite a newer one, and stays until an owner di
 test "a live branch that's moved into a deleted one stays where it is" {
   with_server(() => {
     ann = start_plan("ann")
-    (a, b) = (ann.add(ann.root, "a"), ann.add(ann.root, "b"))
+    (a, b) = (ann.add("a", ann.root), ann.add("b", ann.root))
     _ = ann.remove(a.appearance)
     expect ann.move(b.appearance, a.item).status() == 202
     expect ann.move(a.appearance, "unknown").status() == 404
@@ -66,7 +67,7 @@ test "an edit that races a deletion is either applied or gathered" {
   with_server(() => {
     ann = start_plan("ann")
     bo = ann.invite("bo", "editor")
-    a = ann.add(ann.root, "a")
+    a = ann.add("a", ann.root)
     (_, status) = simulate(
       only: [],
       () => tasks.all(
@@ -189,10 +190,10 @@ test "an edit is gathered even after the trash is emptied, and stays until it's 
     start([])
 
     changes = [
-      `{"type":"add","text":"Captions","to":{"parent":"ID"},"task":true}`.replace("ID", site.item),
-      `{"type":"rewrite","item":"ID","text":"Two","text_version":1}`.replace("ID", pictures.item),
+      requests.add("Captions", site.item, task: true),
+      requests.rewrite(pictures.item, "Two", 1),
     ]
-    entries = changes.map(change => entry_of(bo.post("/changes", change)))
+    entries = changes.map(change => entry_of(bo.send(change)))
     for at, change in changes {
       expect ann.get("/recovery").json_at("entries.{at}.change") == change
     }
@@ -209,7 +210,7 @@ test "an entry that names something removed is gone, even if the rest could be r
   with_server(() => {
     DeletedSite { ann, bo, site, .. } = delete_site()
     _ = ann.delete("/trash")
-    post = ann.add(ann.root, "Post")
+    post = ann.add("Post", ann.root)
     _ = ann.remove(post.appearance)
     entry = entry_of(bo.move(post.appearance, site.item))
     expect conflict(ann.apply(entry)) == "gone"
@@ -227,7 +228,7 @@ test "what was removed can't be read, restored or deleted, and no other id is ta
       ann.restore(site.appearance),
       bo.remove(pictures.appearance),
       bo.remove_everywhere(pictures.item),
-      bo.send(`{"type":"mirror","item":"$","to":{"parent":"made-up"}}`, [pictures.item]),
+      bo.send(requests.mirror(pictures.item, "made-up")),
       other.complete(pictures.item),
 
       // These give an appearance's id for an item's, and the other way round.

@@ -14,7 +14,7 @@ fn summary(reply: Reply) -> Text { "{reply.status()} {reply.body}" }
 
 fn add_three_tasks(ann: Plan) -> List<Text> {
   [
-    summary(ann.with_key("single").post("/changes", add("Two", ann.root))),
+    summary(ann.with_key("single").send(add("Two", ann.root))),
     summary(ann.with_key("batch").batch([add("Three", ann.root), add("Four", ann.root)])),
   ]
 }
@@ -22,7 +22,7 @@ fn add_three_tasks(ann: Plan) -> List<Text> {
 test "a retry after a weekend, or nearly a week, gets the first reply" {
   with_server(() => {
     ann = start_plan("ann")
-    _ = ann.add(ann.root, "One")
+    _ = ann.add("One", ann.root)
     first = add_three_tasks(ann)
     kill()
     start([])
@@ -40,12 +40,12 @@ fn write_to_every_route(ann: Plan) -> List<Text> {
   other = Plan { ..ann, root: started.text_at("id") }
   member = ann.with_key("invite").set_role("bo", "editor")
   (a, b, c) = (
-    ann.with_key("a").add(ann.root, "a"),
-    ann.with_key("b").add(ann.root, "b"),
-    ann.with_key("c").add(ann.root, "c"),
+    ann.with_key("a").add("a", ann.root),
+    ann.with_key("b").add("b", ann.root),
+    ann.with_key("c").add("c", ann.root),
   )
   deleted = ann.with_key("delete").batch([delete(a.appearance), delete(b.appearance)])
-  late = ann.with_key("late").post("/changes", add("late", a.item))
+  late = ann.with_key("late").send(add("late", a.item))
   unwanted = ann.with_key("unwanted").batch([complete(a.item)])
   replies = [
     started,
@@ -78,7 +78,7 @@ test "a write that's repeated within seven days takes effect once" (
     first = write_to_every_route(ann)
 
     // These would be undone if emptying the trash or removing Bo were done again.
-    _ = ann.remove(ann.add(ann.root, "kept").appearance)
+    _ = ann.remove(ann.add("kept", ann.root).appearance)
     _ = ann.set_role("bo", "viewer")
 
     // It's repeated at some time in the week, and again with half a minute to go.
@@ -101,7 +101,7 @@ test "a repeat gets its first reply from a server that has since filled up" {
     ann = start_plan("ann")
     first = add_three_tasks(ann)
     runtime.simulate_memory_shortage(true)
-    expect ann.post("/changes", add("Five", ann.root)).status() == 507
+    expect ann.send(add("Five", ann.root)).status() == 507
     expect add_three_tasks(ann) == first
     runtime.simulate_memory_shortage(false)
   })

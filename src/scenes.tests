@@ -3,6 +3,8 @@ import json
 import server/scenarios { Reply, TestClient, anonymous, as_user }
 import ./branches { BranchView }
 import ./main
+import ./requests
+import ./structure { Spot }
 
 pub fn with_server(scene: fn()) { scenarios.run(main.main, scene) }
 
@@ -38,69 +40,46 @@ pub fn Plan.invite(self, name: Str, role: Str) -> Plan {
   Plan { client, root: @root }
 }
 
-// Replaces each $ in some JSON by the next value.
-pub fn fill(template: Str, values: [Str]) -> Text {
-  var body = ""
-  for index, piece in template.split('$').list() {
-    if index > 0 { body.add(values[index - 1]) }
-    body.add(piece)
-  }
-
-  body
-}
-
-pub fn Plan.send(self, template: Str, values: [Str]) -> Reply {
-  @post("/changes", fill(template, values))
-}
+pub fn Plan.send(self, change: Str) -> Reply { @post("/changes", change) }
 
 pub data Placed { item: Text, appearance: Text }
 
 // Sends a change to an appearance, which has to be applied.
-pub fn Plan.applied(self, template: Str, values: [Str]) -> Placed {
-  reply = @send(template, values)
+pub fn Plan.applied(self, change: Str) -> Placed {
+  reply = @send(change)
   expect reply.status() == 200
   Placed { item: reply.text_at("item"), appearance: reply.text_at("appearance") }
 }
 
-pub fn Plan.add(self, parent: Str, text: Str) -> Placed {
-  @applied(`{"type":"add","text":"$","to":{"parent":"$"}}`, [text, parent])
+// These are short for sending the commonest changes. src/requests.tests has them all.
+pub fn Plan.add(self, text: Str, parent: Str, spot: Spot = :last, task: Bool? = none) -> Placed {
+  @applied(requests.add(text, parent, spot, task))
 }
 
-pub fn Plan.mirror(self, item: Str, parent: Str) -> Placed {
-  @applied(`{"type":"mirror","item":"$","to":{"parent":"$"}}`, [item, parent])
+pub fn Plan.mirror(self, item: Str, parent: Str, spot: Spot = :last) -> Placed {
+  @applied(requests.mirror(item, parent, spot))
 }
 
 pub fn Plan.move(self, appearance: Str, parent: Str) -> Reply {
-  @send(`{"type":"move","appearance":"$","to":{"parent":"$"}}`, [appearance, parent])
+  @send(requests.move(appearance, parent))
 }
 
 pub fn Plan.rewrite(self, item: Str, text: Str, version: Int) -> Reply {
-  @send(`{"type":"rewrite","item":"$","text":"$","text_version":$}`, [item, text, "{version}"])
+  @send(requests.rewrite(item, text, version))
 }
 
 pub fn Plan.complete(self, item: Str, done: Bool = true) -> Reply {
-  @send(`{"type":"complete","item":"$","done":$}`, [item, "{done}"])
+  @send(requests.complete(item, done))
 }
 
-pub fn Plan.convert(self, item: Str, task: Bool) -> Reply {
-  @send(`{"type":"convert","item":"$","task":$}`, [item, "{task}"])
-}
+pub fn Plan.convert(self, item: Str, task: Bool) -> Reply { @send(requests.convert(item, task)) }
 
-pub fn Plan.remove(self, appearance: Str) -> Reply {
-  @send(`{"type":"delete","appearance":"$"}`, [appearance])
-}
+pub fn Plan.remove(self, appearance: Str) -> Reply { @send(requests.delete(appearance)) }
 
-pub fn Plan.remove_everywhere(self, item: Str) -> Reply {
-  @send(`{"type":"delete_everywhere","item":"$"}`, [item])
-}
+pub fn Plan.remove_everywhere(self, item: Str) -> Reply { @send(requests.delete_everywhere(item)) }
 
-pub fn Plan.restore(self, appearance: Str, under: Str? = none) -> Reply {
-  var body = json.object()
-  if under is some(parent) {
-    body = body.object("to", json.object().put("parent", parent))
-  }
-
-  @post("/trash/{appearance}/restore", body.finish())
+pub fn Plan.restore(self, appearance: Str, under: Str? = none, spot: Spot = :last) -> Reply {
+  @post("/trash/{appearance}/restore", requests.restore(under, spot))
 }
 
 pub fn Plan.remove_for_good(self, appearance: Str) -> Reply { @delete("/trash/{appearance}") }
@@ -134,8 +113,8 @@ pub data DeletedSite { ann: Plan, bo: Plan, cy: Plan, site: Placed, pictures: Pl
 
 pub fn delete_site() -> DeletedSite {
   ann = start_plan("ann")
-  site = ann.applied(`{"type":"add","text":"Site","task":false,"to":{"parent":"$"}}`, [ann.root])
-  pictures = ann.add(site.item, "Pictures")
+  site = ann.add("Site", ann.root, task: false)
+  pictures = ann.add("Pictures", site.item)
   expect ann.remove(site.appearance).status() == 200
   DeletedSite {
     ann,
@@ -188,14 +167,13 @@ pub data Website { ann: Plan, bo: Plan, site: Placed, people: Placed, pictures: 
 
 pub fn start_website() -> Website {
   ann = start_plan("ann")
-  heading = `{"type":"add","text":"$","task":false,"to":{"parent":"$"}}`
-  site = ann.applied(heading, ["Site", ann.root])
-  people = ann.applied(heading, ["People", ann.root])
+  site = ann.add("Site", ann.root, task: false)
+  people = ann.add("People", ann.root, task: false)
   Website {
     ann,
     bo: ann.invite("bo", "editor"),
     site,
     people,
-    pictures: ann.add(site.item, "Pictures"),
+    pictures: ann.add("Pictures", site.item),
   }
 }

@@ -43,7 +43,7 @@ test "anyone may leave, apart from the last owner" {
 test "someone whose name is an email address can be put on a team" {
   with_server(() => {
     ann = start_plan("ann")
-    one = ann.add(ann.root, "One")
+    one = ann.add("One", ann.root)
     bo = Plan { ..ann, client: sign_up("bo@example.com") }
     added = ann.set_role("BO@Example.com", "editor")
     expect added.status() == 200 and added.text_at("name") == "bo@example.com"

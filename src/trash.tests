@@ -4,6 +4,7 @@ import ./requests
 import ./scenes {
   DeletedSite, Placed, Plan, conflict, delete_site, entry_of, sign_up, start_plan, with_server,
 }
+import ./structure { Spot }
 
 with scenarios
 
@@ -11,8 +12,8 @@ test "an owner restores a branch whole, in its old place" {
   with_server(() => {
     ann = start_plan("ann")
     bo = ann.invite("bo", "editor")
-    (_, b, _) = (ann.add(ann.root, "a"), ann.add(ann.root, "b"), ann.add(ann.root, "c"))
-    _ = ann.add(b.item, "inner")
+    (_, b, _) = (ann.add("a", ann.root), ann.add("b", ann.root), ann.add("c", ann.root))
+    _ = ann.add("inner", b.item)
     _ = bo.remove(b.appearance)
     _ = ann.remove(b.appearance)
     trash = bo.get("/trash")
@@ -30,8 +31,8 @@ test "an owner restores a branch whole, in its old place" {
 test "a branch whose old place is gone, or is now inside it, can be restored elsewhere" {
   with_server(() => {
     ann = start_plan("ann")
-    a = ann.add(ann.root, "a")
-    b = ann.add(a.item, "b")
+    a = ann.add("a", ann.root)
+    b = ann.add("b", a.item)
     _ = ann.mirror(b.item, ann.root)
     _ = ann.remove(b.appearance)
     _ = ann.remove(a.appearance)
@@ -47,9 +48,9 @@ test "a branch whose old place is gone, or is now inside it, can be restored els
 test "emptying the trash keeps what still appears somewhere" {
   with_server(() => {
     ann = start_plan("ann")
-    a = ann.add(ann.root, "a")
-    (kept, lost) = (ann.add(a.item, "kept"), ann.add(a.item, "lost"))
-    _ = ann.add(kept.item, "inner")
+    a = ann.add("a", ann.root)
+    (kept, lost) = (ann.add("kept", a.item), ann.add("lost", a.item))
+    _ = ann.add("inner", kept.item)
     _ = ann.mirror(kept.item, ann.root)
     _ = ann.remove(a.appearance)
     expect ann.invite("bo", "editor").delete("/trash").status() == 403
@@ -66,7 +67,7 @@ test "emptying the trash keeps what still appears somewhere" {
 test "the trash comes in pages, with the latest first" {
   with_server(() => {
     ann = start_plan("ann")
-    (a, b) = (ann.add(ann.root, "a"), ann.add(ann.root, "b"))
+    (a, b) = (ann.add("a", ann.root), ann.add("b", ann.root))
     for each in [b, a] {
       _ = ann.remove(each.appearance)
       scenarios.wait(1s)
@@ -82,8 +83,8 @@ test "the trash comes in pages, with the latest first" {
 test "the trash is in the order of deletion, even if the clock stands still or is set back" {
   with_server(() => {
     ann = start_plan("ann")
-    outer = ann.add(ann.root, "outer")
-    inner = ann.add(outer.item, "inner")
+    outer = ann.add("outer", ann.root)
+    inner = ann.add("inner", outer.item)
     _ = ann.remove(inner.appearance)
 
     // After a small step back, the store gives both deletions the same time.
@@ -107,7 +108,7 @@ test "the trash isn't emptied while an entry names something in it, though other
     expect ann.listed("trash", "text") == ["Site"]
 
     _ = ann.restore(site.appearance)
-    unwanted = ann.add(ann.root, "Old")
+    unwanted = ann.add("Old", ann.root)
     _ = ann.remove(unwanted.appearance)
     expect ann.delete("/trash").status() == 204
     expect ann.get("/items/{unwanted.item}").status() == 404
@@ -119,7 +120,7 @@ test "the trash isn't emptied while an entry names something in it, though other
 test "a move into a deleted branch holds up emptying until it's dismissed" {
   with_server(() => {
     DeletedSite { ann, bo, site, .. } = delete_site()
-    post = ann.add(ann.root, "Post")
+    post = ann.add("Post", ann.root)
     entry = entry_of(bo.move(post.appearance, site.item))
     expect conflict(ann.delete("/trash")) == "recovery_waiting"
     expect ann.delete("/recovery/{entry}").status() == 204
@@ -147,8 +148,8 @@ test "a gathered deletion holds up emptying, even once its line is in the trash"
 test "an entry's neighbor doesn't hold up emptying" {
   with_server(() => {
     DeletedSite { ann, bo, site, pictures, .. } = delete_site()
-    add = `{"type":"add","text":"Captions","to":{"parent":"$","$":"$"}}`
-    entry = entry_of(bo.send(add, [site.item, each("before", "after"), pictures.appearance]))
+    spot = each(Spot.before(pictures.appearance), Spot.after(pictures.appearance))
+    entry = entry_of(bo.send(requests.add("Captions", site.item, spot)))
     _ = ann.restore(site.appearance)
     _ = ann.remove(pictures.appearance)
     expect ann.delete("/trash").status() == 204
@@ -191,19 +192,18 @@ data Sample {
 
 fn sample() -> Sample {
   ann = start_plan("ann")
-  heading = `{"type":"add","text":"$","task":false,"to":{"parent":"$"}}`
-  site = ann.applied(heading, ["Site", ann.root])
-  old_branch = ann.applied(heading, ["Old", ann.root])
-  pictures = ann.add(site.item, "Pictures")
+  site = ann.add("Site", ann.root, task: false)
+  old_branch = ann.add("Old", ann.root, task: false)
+  pictures = ann.add("Pictures", site.item)
   Sample {
     ann,
     bo: ann.invite("bo", "editor"),
     site,
     pictures,
-    captions: ann.add(pictures.item, "Captions"),
+    captions: ann.add("Captions", pictures.item),
     old_branch,
-    notes: ann.add(old_branch.item, "Notes"),
-    post: ann.add(ann.root, "Post"),
+    notes: ann.add("Notes", old_branch.item),
+    post: ann.add("Post", ann.root),
   }
 }
 
@@ -305,10 +305,10 @@ test "a removed branch stops counting toward the quota at once" {
 
     one_more = requests.add("More", ann.root)
     delete_each(ann, [site])
-    expect bo.post("/changes", one_more).status() == 409
+    expect bo.send(one_more).status() == 409
     expect ann.remove_for_good(site.appearance).status() == 204
     expect bo.batch(List.filled(3, one_more)).status() == 200
-    expect bo.post("/changes", one_more).status() == 409
+    expect bo.send(one_more).status() == 409
   })
 }
 
@@ -316,7 +316,7 @@ test "what also appears outside a removed branch stays whole, until that's remov
   with_server(() => {
     Sample { ann, site, pictures, captions, old_branch, .. } = sample()
     mirror = ann.mirror(pictures.item, old_branch.item)
-    credits = ann.add(pictures.item, "Credits")
+    credits = ann.add("Credits", pictures.item)
 
     // The mirror is live, is in the trash, or is inside another deleted branch.
     var others: List<Placed> = [credits]
@@ -359,8 +359,7 @@ test "a branch isn't removed while an entry names something that would go, thoug
       requests.move(site.appearance, ann.root),
       requests.delete(pictures.appearance),
     )
-    entry =
-      entry_of(if each(false, true) { bo.batch([change]) } else { bo.post("/changes", change) })
+    entry = entry_of(if each(false, true) { bo.batch([change]) } else { bo.send(change) })
     expect conflict(ann.remove_for_good(site.appearance)) == "recovery_waiting"
     expect ann.listed("trash", "text") == ["Old", "Site"] and ann.progress(site.item) == "0 of 3"
 
