@@ -87,7 +87,7 @@ test "later changes name the lines that earlier ones made, and a repeat adds not
       mirror("$c", people.item),
       complete("$d"),
     ]
-    keyed = Plan { ..bo, client: bo.client.with_header("idempotency-key", "paste") }
+    keyed = bo.with_key("paste")
     reply = keyed.batch(changes)
     expect reply.status() == 200 and reply.int_at("results.size") == 5
     expect reply.text_at("results.0.item") == reply.text_at("results.3.item")
@@ -185,7 +185,7 @@ test "a retyped text follows only the rewrite that last changed it, by whatever 
 test "a paste into a deleted branch is gathered whole, and applied whole after a restore" {
   with_server(() => {
     Website { ann, bo, site, people, pictures } = start_website()
-    _ = ann.remove(site.appearance)
+    _ = ann.delete(site.appearance)
     changes: List<Text> = [
       add("Post", people.item, task: true),
       named("c", add("Captions", pictures.item, task: true)),
@@ -193,7 +193,7 @@ test "a paste into a deleted branch is gathered whole, and applied whole after a
     ]
     entry = entry_of(bo.batch(changes))
     expect ann.drawing() == "People"
-    expect conflict(ann.delete("/trash")) == "recovery_waiting"
+    expect conflict(ann.empty_trash()) == "recovery_waiting"
     expect refusal(ann.apply(entry)) == "409 still_deleted changes[1]"
 
     kill()
@@ -211,7 +211,7 @@ test "a paste into a deleted branch is gathered whole, and applied whole after a
 test "a batch of one is listed with `changes`, and a single change with `change`" {
   with_server(() => {
     Website { ann, bo, site, pictures, .. } = start_website()
-    _ = ann.remove(site.appearance)
+    _ = ann.delete(site.appearance)
     _ = entry_of(bo.batch([complete(pictures.item)]))
     _ = entry_of(bo.complete(pictures.item))
     entries = json.parse(ann.get("/recovery").body)
@@ -224,7 +224,7 @@ test "a gathered batch's rewrites follow their sender's earlier entries, and nob
   with_server(() => {
     Website { ann, bo, site, people, pictures } = start_website()
     id = pictures.item
-    _ = ann.remove(site.appearance)
+    _ = ann.delete(site.appearance)
     entries = [
       entry_of(bo.rewrite(id, "Two", 1)),
       entry_of(bo.batch([rewrite(id, "Three", 1), rewrite(id, "Four", 1)])),
@@ -248,7 +248,7 @@ test "an entry doesn't follow a batch that was applied as it was sent" {
   with_server(() => {
     Website { ann, bo, site, pictures, .. } = start_website()
     expect bo.batch([rewrite(pictures.item, "Two", 1)]).status() == 200
-    _ = ann.remove(site.appearance)
+    _ = ann.delete(site.appearance)
     entry = entry_of(bo.batch([rewrite(pictures.item, "Three", 1)]))
     _ = ann.restore(site.appearance)
     expect refusal(ann.apply(entry)) == "409 stale_text changes[0]"
@@ -258,8 +258,8 @@ test "an entry doesn't follow a batch that was applied as it was sent" {
 test "a batch about something removed is gathered and is gone, unless it has an unknown id" {
   with_server(() => {
     Website { ann, bo, site, people, pictures } = start_website()
-    _ = ann.remove(site.appearance)
-    expect ann.delete("/trash").status() == 204
+    _ = ann.delete(site.appearance)
+    expect ann.empty_trash().status() == 204
     changes: List<Text> = [add("Post", people.item), complete(pictures.item)]
     for unknown in [complete("made-up"), delete(site.appearance), delete_everywhere(site.item)] {
       expect refusal(bo.batch(changes + [unknown])) == "404 not_found changes[2]"
@@ -270,7 +270,7 @@ test "a batch about something removed is gathered and is gone, unless it has an 
     expect refusal(ann.apply(entry)) == "409 gone changes[1]" and ann.drawing() == "People"
 
     // That comes ahead of an earlier change's `still_deleted`.
-    _ = ann.remove(people.appearance)
+    _ = ann.delete(people.appearance)
     expect refusal(ann.apply(entry)) == "409 gone changes[1]"
   })
 }
@@ -283,11 +283,11 @@ test "each change of a gathered batch counts toward the quota, and a batch that 
     expect bo.batch(full[..196]).status() == 200
     expect bo.batch(full[..2]).status() == 409 and ann.progress(ann.root) == "0 of 9997"
 
-    _ = ann.remove(site.appearance)
+    _ = ann.delete(site.appearance)
     late = List.filled(200, complete(pictures.item))
     entries = List.filled_by(50, _ => entry_of(bo.batch(late)))
     expect bo.complete(pictures.item).status() == 409
-    expect ann.delete("/recovery/{entries[0]}").status() == 204
+    expect ann.dismiss(entries[0]).status() == 204
     expect bo.complete(pictures.item).status() == 202
     expect bo.batch(late).status() == 409 and ann.listed("recovery", "id").size == 50
     expect bo.batch(late[..199]).status() == 202
@@ -319,7 +319,7 @@ test "a batch that races a deletion is applied whole or gathered whole" {
     (_, status) = simulate(
       only: [],
       () => tasks.all(
-        () => ann.remove(site.appearance).status(),
+        () => ann.delete(site.appearance).status(),
         () => bo.batch([add("Post", people.item), rewrite(pictures.item, "Two", 1)]).status(),
       ),
     )
@@ -341,7 +341,7 @@ test "a batch takes a version that's written as a float, as a single change does
     reply = ann.batch([requests.rewrite_with_raw_version(one.item, "Two", "1.0")])
     expect reply.status() == 200 and reply.int_at("results.0.text_version") == 2
 
-    _ = ann.remove(one.appearance)
+    _ = ann.delete(one.appearance)
     entry = entry_of(ann.batch([requests.rewrite_with_raw_version(one.item, "Three", "2.0")]))
     _ = ann.restore(one.appearance)
     expect ann.apply(entry).status() == 200 and ann.drawing() == "Three"

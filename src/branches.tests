@@ -196,9 +196,9 @@ test "the server agrees with the model" with scenarios {
 
         // Ann dismisses just the entries that are in the way, and tries again after each.
         loop {
-          expect ann.delete("/trash").status() == model.empty_trash()
+          expect ann.empty_trash().status() == model.empty_trash()
           at = model.recovery.find_where(entry => model.holds_up_emptying(entry)) else break
-          expect ann.delete("/recovery/{gathered.remove(at)}").status() == 204
+          expect ann.dismiss(gathered.remove(at)).status() == 204
           _ = model.recovery.remove(at)
         }
 
@@ -215,7 +215,7 @@ test "the server agrees with the model" with scenarios {
           if status != 409 { break }
           at = model.recovery.find_where(entry => model.holds_up_removing(entry, line.number))
             else panic("only an entry holds up a listed line")
-          expect ann.delete("/recovery/{gathered.remove(at)}").status() == 204
+          expect ann.dismiss(gathered.remove(at)).status() == 204
           _ = model.recovery.remove(at)
         }
 

@@ -29,9 +29,9 @@ fn sample(gathers_batch: Bool) -> Sample {
   old_branch = ann.add("old", ann.root)
   inner = ann.add("inner", old_branch.item)
   _ = ann.mirror(c.item, old_branch.item)
-  _ = ann.remove(old_branch.appearance)
+  _ = ann.delete(old_branch.appearance)
 
-  _ = ann.remove(a.appearance)
+  _ = ann.delete(a.appearance)
   late = if gathers_batch { ann.batch(paste(a.item)) } else { ann.send(add("late", a.item)) }
 
   _ = ann.restore(a.appearance)
@@ -67,21 +67,21 @@ table Write         | status: Int | outcome: Str {
 
 // It has the same idempotency key each time.
 fn Sample.send(self, write: Write) -> Reply {
-  ann = Plan { ..@ann, client: @ann.client.with_header("idempotency-key", "the-key") }
+  ann = @ann.with_key("the-key")
   match write {
     :mirror => ann.send(mirror(@c.item, ann.root))
     :move => ann.move(@a.appearance, @b.item)
     :rewrite => ann.rewrite(@c.item, "new", 1)
     :complete => ann.complete(@c.item)
-    :delete => ann.remove(@c.appearance)
-    :delete_everywhere => ann.remove_everywhere(@c.item)
+    :delete => ann.delete(@c.appearance)
+    :delete_everywhere => ann.delete_everywhere(@c.item)
     :gather => ann.rewrite(@inner.item, "new", 1)
     :restore => ann.restore(@old_branch.appearance)
-    :apply_entry | :apply_batch => ann.post("/recovery/{@entry}/apply", "")
-    :dismiss_entry => ann.delete("/recovery/{@entry}")
+    :apply_entry | :apply_batch => ann.apply(@entry)
+    :dismiss_entry => ann.dismiss(@entry)
     :batch => ann.batch(paste(@a.item) + [complete(@c.item), delete(@c.appearance)])
     :gather_batch => ann.batch(paste(@a.item) + [complete(@inner.item)])
-    :empty_trash => ann.delete("/trash")
+    :empty_trash => ann.empty_trash()
     :remove_branch => ann.remove_for_good(@old_branch.appearance)
   }
 }

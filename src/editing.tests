@@ -191,12 +191,12 @@ test "deleting one appearance leaves the other whole, even if it was the first" 
     launch = ann.add("launch", project.item)
     step = ann.add("step", launch.item)
     mirror = ann.mirror(launch.item, person.item)
-    for _ in 0..2 { expect ann.remove(launch.appearance).status() == 200 }
+    for _ in 0..2 { expect ann.delete(launch.appearance).status() == 200 }
     expect ann.drawing() == "project person(launch(step))"
     expect ann.complete(step.item).status() == 200
     expect ann.get("/items/{step.item}").json_at("deleted") == "false"
 
-    expect ann.remove(mirror.appearance).status() == 200
+    expect ann.delete(mirror.appearance).status() == 200
     expect ann.drawing() == "project person"
     expect ann.get("").json_at("items.0.progress") == `{"done":0,"total":2}`
     expect ann.get("/items/{step.item}").json_at("deleted") == "true"
@@ -210,9 +210,9 @@ test "deleting an item everywhere leaves what's under it wherever else that appe
     (a, b) = (ann.add("a", ann.root), ann.add("b", ann.root))
     _ = ann.mirror(ann.add("c", a.item).item, b.item)
     _ = ann.mirror(a.item, b.item)
-    expect start_plan("eve").remove_everywhere(a.item).status() == 404
-    for _ in 0..2 { expect ann.remove_everywhere(a.item).status() == 200 }
-    expect ann.remove_everywhere(ann.root).text_at("error") == "is_root"
+    expect start_plan("eve").delete_everywhere(a.item).status() == 404
+    for _ in 0..2 { expect ann.delete_everywhere(a.item).status() == 200 }
+    expect ann.delete_everywhere(ann.root).text_at("error") == "is_root"
     expect ann.drawing() == "b(c)"
   })
 }
@@ -221,11 +221,11 @@ test "a deleted appearance still marks a place, but no longer blocks a move" {
   with_server(() => {
     ann = start_plan("ann")
     (a, b) = (ann.add("a", ann.root), ann.add("b", ann.root))
-    _ = ann.remove(ann.mirror(b.item, a.item).appearance)
+    _ = ann.delete(ann.mirror(b.item, a.item).appearance)
     expect ann.move(a.appearance, b.item).status() == 200
 
     _ = ann.add("d", ann.root)
-    _ = ann.remove(b.appearance)
+    _ = ann.delete(b.appearance)
     _ = ann.add("c", ann.root, :after(b.appearance))
     expect ann.drawing() == "c d"
   })

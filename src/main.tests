@@ -19,8 +19,7 @@ test "someone who is signed in can start an outline" {
 }
 
 fn add_once(plan: Plan, parent: Str, key: Int) -> Reply {
-  keyed = Plan { ..plan, client: plan.client.with_header("idempotency-key", "key-{key}") }
-  keyed.send(requests.add("new", parent))
+  plan.with_key("key-{key}").send(requests.add("new", parent))
 }
 
 // This runs many times, with a crash, a power loss, a full disk or a failed sync at each write.
@@ -28,7 +27,7 @@ test "whatever fails, an acknowledged change is kept and a retry doesn't repeat 
   with_server(() => {
     ann = start_plan("ann")
     old_branch = ann.add("old", ann.root)
-    _ = ann.remove(old_branch.appearance)
+    _ = ann.delete(old_branch.appearance)
     parents = [ann.root, old_branch.item, ann.root]
     replies = simulate(() => tasks.map_index(3, i => add_once(ann, parents[i], i)))
     for reply in replies {
@@ -69,11 +68,11 @@ test "no change reaches another team's outline, even beside an id that's deleted
     (ann, eve) = (start_plan("ann"), start_plan("eve"))
     (theirs, own) = (ann.add("a", ann.root), eve.add("e", eve.root))
     own_fate = each("live", "deleted", "removed")
-    if own_fate != "live" { _ = eve.remove(own.appearance) }
-    if own_fate == "removed" { _ = eve.delete("/trash") }
+    if own_fate != "live" { _ = eve.delete(own.appearance) }
+    if own_fate == "removed" { _ = eve.empty_trash() }
     if each(false, true) {
-      _ = ann.remove(theirs.appearance)
-      _ = ann.delete("/trash")
+      _ = ann.delete(theirs.appearance)
+      _ = ann.empty_trash()
     }
 
     before = ann.get("").body
@@ -95,7 +94,7 @@ test "no reply to an outsider depends on what's in an outline" {
     (theirs, own) = (ann.add("a", ann.root), eve.add("e", eve.root))
     _ = worlds.secretly(owner: ann.client, outsiders: [eve.client, anonymous()], () => {
       if is_about_deleting {
-        ann.remove(theirs.appearance)
+        ann.delete(theirs.appearance)
       } else {
         ann.rewrite(theirs.item, "secret", 1)
       }
@@ -108,7 +107,7 @@ test "no reply to an outsider depends on what's in an outline" {
 
     _ = eve.restore(theirs.appearance)
     _ = eve.remove_for_good(theirs.appearance)
-    _ = eve.remove(own.appearance)
+    _ = eve.delete(own.appearance)
     _ = eve.restore(own.appearance, under: theirs.item)
     _ = Plan { ..ann, client: eve.client }.restore(theirs.appearance)
     _ = Plan { ..ann, client: eve.client }.remove_for_good(theirs.appearance)
@@ -140,10 +139,10 @@ fn set_up_team(name: Str) -> Customer {
 
   _ = editor.complete(task.item)
   _ = editor.convert(project.item, task: false)
-  _ = editor.remove(mirror.appearance)
+  _ = editor.delete(mirror.appearance)
   for _ in 0..3 { _ = editor.move(mirror.appearance, owner.root) }
   _ = owner.restore(mirror.appearance, under: project.item)
-  _ = editor.remove_everywhere(editor.add("Old task of {name}", owner.root).item)
+  _ = editor.delete_everywhere(editor.add("Old task of {name}", owner.root).item)
   _ = editor.batch([requests.mirror(task.item, owner.root), requests.complete(task.item)])
   Customer {
     people: [owner.client, editor.client, viewer.client],

@@ -13,20 +13,18 @@ test "an edit to something deleted is gathered, and an owner applies it after a 
     bo = ann.invite("bo", "editor")
     a = ann.add("a", ann.root)
     b = ann.add("b", a.item)
-    _ = ann.remove(a.appearance)
-    late = bo.rewrite(b.item, "late", 1)
-    expect late.status() == 202
-    entry = "/recovery/{late.text_at("recovery")}"
+    _ = ann.delete(a.appearance)
+    entry = entry_of(bo.rewrite(b.item, "late", 1))
     listed = bo.get("/recovery")
     expect listed.text_at("entries.0.by") == "bo"
       and listed.text_at("entries.0.change.text") == "late"
-    expect ann.post("{entry}/apply", "").text_at("error") == "still_deleted"
+    expect ann.apply(entry).text_at("error") == "still_deleted"
 
     _ = ann.restore(a.appearance)
     expect ann.drawing() == "a(b)"
-    expect bo.post("{entry}/apply", "").status() == 403
-    expect ann.post("{entry}/apply", "").status() == 200
-    expect ann.post("{entry}/apply", "").status() == 404
+    expect bo.apply(entry).status() == 403
+    expect ann.apply(entry).status() == 200
+    expect ann.apply(entry).status() == 404
     expect ann.drawing() == "a(late)"
     expect ann.get("/recovery").int_at("entries.size") == 0
   })
@@ -36,18 +34,18 @@ test "a gathered text doesn't overwrite a newer one, and stays until an owner di
   with_server(() => {
     ann = start_plan("ann")
     a = ann.add("a", ann.root)
-    _ = ann.remove(a.appearance)
-    entry = "/recovery/{ann.rewrite(a.item, "late", 1).text_at("recovery")}"
+    _ = ann.delete(a.appearance)
+    entry = entry_of(ann.rewrite(a.item, "late", 1))
     _ = ann.restore(a.appearance)
     _ = ann.rewrite(a.item, "newer", 1)
-    expect ann.post("{entry}/apply", "").text_at("error") == "stale_text"
+    expect ann.apply(entry).text_at("error") == "stale_text"
 
-    _ = ann.remove(a.appearance)
-    expect conflict(ann.delete("/trash")) == "recovery_waiting"
-    expect conflict(ann.post("{entry}/apply", "")) == "still_deleted"
+    _ = ann.delete(a.appearance)
+    expect conflict(ann.empty_trash()) == "recovery_waiting"
+    expect conflict(ann.apply(entry)) == "still_deleted"
     expect ann.get("/recovery").text_at("entries.0.change.text") == "late"
-    expect ann.invite("bo", "editor").delete(entry).status() == 403
-    expect ann.delete(entry).status() == 204
+    expect ann.invite("bo", "editor").dismiss(entry).status() == 403
+    expect ann.dismiss(entry).status() == 204
     expect ann.get("/recovery").int_at("entries.size") == 0
   })
 }
@@ -56,7 +54,7 @@ test "a live branch that's moved into a deleted one stays where it is" {
   with_server(() => {
     ann = start_plan("ann")
     (a, b) = (ann.add("a", ann.root), ann.add("b", ann.root))
-    _ = ann.remove(a.appearance)
+    _ = ann.delete(a.appearance)
     expect ann.move(b.appearance, a.item).status() == 202
     expect ann.move(a.appearance, "unknown").status() == 404
     expect ann.drawing() == "b"
@@ -71,7 +69,7 @@ test "an edit that races a deletion is either applied or gathered" {
     (_, status) = simulate(
       only: [],
       () => tasks.all(
-        () => ann.remove(a.appearance).status(),
+        () => ann.delete(a.appearance).status(),
         () => bo.rewrite(a.item, "new", 1).status(),
       ),
     )
@@ -149,7 +147,7 @@ test "just the rewrites that the model allows are applied, and none replaces ano
       var writer: Text = name, version = seen[name]
       match rng.below(10) {
         0 => if model.shows(2) {
-          expect ann.remove(site.appearance).status() == model.send("ann", :delete(0))
+          expect ann.delete(site.appearance).status() == model.send("ann", :delete(0))
         } else {
           expect ann.restore(site.appearance).status() == model.restore(0)
         }
@@ -185,7 +183,7 @@ test "just the rewrites that the model allows are applied, and none replaces ano
 test "an edit is gathered even after the trash is emptied, and stays until it's dismissed" {
   with_server(() => {
     DeletedSite { ann, bo, site, pictures, .. } = delete_site()
-    expect ann.delete("/trash").status() == 204
+    expect ann.empty_trash().status() == 204
     kill()
     start([])
 
@@ -201,33 +199,33 @@ test "an edit is gathered even after the trash is emptied, and stays until it's 
     expect ann.listed("recovery", "by") == ["bo", "bo"] and ann.drawing() == ""
     for entry in entries { expect conflict(ann.apply(entry)) == "gone" }
     expect ann.listed("recovery", "id") == entries
-    expect ann.delete("/trash").status() == 204
-    for entry in entries { expect ann.delete("/recovery/{entry}").status() == 204 }
+    expect ann.empty_trash().status() == 204
+    for entry in entries { expect ann.dismiss(entry).status() == 204 }
   })
 }
 
 test "an entry that names something removed is gone, even if the rest could be restored" {
   with_server(() => {
     DeletedSite { ann, bo, site, .. } = delete_site()
-    _ = ann.delete("/trash")
+    _ = ann.empty_trash()
     post = ann.add("Post", ann.root)
-    _ = ann.remove(post.appearance)
+    _ = ann.delete(post.appearance)
     entry = entry_of(bo.move(post.appearance, site.item))
     expect conflict(ann.apply(entry)) == "gone"
-    expect conflict(ann.delete("/trash")) == "recovery_waiting"
+    expect conflict(ann.empty_trash()) == "recovery_waiting"
   })
 }
 
 test "what was removed can't be read, restored or deleted, and no other id is taken for it" {
   with_server(() => {
     DeletedSite { ann, bo, site, pictures, .. } = delete_site()
-    expect ann.delete("/trash").status() == 204
+    expect ann.empty_trash().status() == 204
     other = Plan { ..ann, root: ann.client.post("/outlines", `{"title":"Other"}`).text_at("id") }
     for reply in [
       ann.get("/items/{site.item}"),
       ann.restore(site.appearance),
-      bo.remove(pictures.appearance),
-      bo.remove_everywhere(pictures.item),
+      bo.delete(pictures.appearance),
+      bo.delete_everywhere(pictures.item),
       bo.send(requests.mirror(pictures.item, "made-up")),
       other.complete(pictures.item),
 
@@ -247,10 +245,7 @@ test "an edit that races the emptying of the trash is gathered, whichever comes 
     DeletedSite { ann, bo, pictures, .. } = delete_site()
     (emptied, entry) = simulate(
       only: [],
-      () => tasks.all(
-        () => ann.delete("/trash").status(),
-        () => entry_of(bo.complete(pictures.item)),
-      ),
+      () => tasks.all(() => ann.empty_trash().status(), () => entry_of(bo.complete(pictures.item))),
     )
     expect (emptied, conflict(ann.apply(entry))) is (204, "gone") | (409, "still_deleted")
   })

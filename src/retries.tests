@@ -6,10 +6,6 @@ import ./scenes { Plan, sign_up, start_plan, with_server }
 
 with scenarios
 
-fn Plan.with_key(self, key: Str) -> Plan {
-  Plan { ..self, client: @client.with_header("idempotency-key", key) }
-}
-
 fn summary(reply: Reply) -> Text { "{reply.status()} {reply.body}" }
 
 fn add_three_tasks(ann: Plan) -> List<Text> {
@@ -54,13 +50,13 @@ fn write_to_every_route(ann: Plan) -> List<Text> {
     late,
     unwanted,
     ann.with_key("restore").restore(a.appearance),
-    ann.with_key("apply").post("/recovery/{late.text_at("recovery")}/apply", ""),
-    ann.with_key("dismiss").delete("/recovery/{unwanted.text_at("recovery")}"),
+    ann.with_key("apply").apply(late.text_at("recovery")),
+    ann.with_key("dismiss").dismiss(unwanted.text_at("recovery")),
     ann.with_key("remove-branch").remove_for_good(b.appearance),
-    ann.with_key("delete-c").remove(c.appearance),
-    ann.with_key("empty").delete("/trash"),
-    ann.with_key("expel").delete("/members/{member.text_at("id")}"),
-    other.with_key("remove-outline").delete(""),
+    ann.with_key("delete-c").delete(c.appearance),
+    ann.with_key("empty").empty_trash(),
+    ann.with_key("expel").remove_member(member.text_at("id")),
+    other.with_key("remove-outline").remove_outline(),
   ]
   expect replies.all(reply => reply.status() < 300)
   replies.map(reply => summary(reply))
@@ -78,7 +74,7 @@ test "a write that's repeated within seven days takes effect once" (
     first = write_to_every_route(ann)
 
     // These would be undone if emptying the trash or removing Bo were done again.
-    _ = ann.remove(ann.add("kept", ann.root).appearance)
+    _ = ann.delete(ann.add("kept", ann.root).appearance)
     _ = ann.set_role("bo", "viewer")
 
     // It's repeated at some time in the week, and again with half a minute to go.

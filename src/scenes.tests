@@ -27,11 +27,23 @@ pub fn Plan.get(self, path: Str) -> Reply { @client.get(@path() + path) }
 
 pub fn Plan.post(self, path: Str, body: Str) -> Reply { @client.post(@path() + path, body) }
 
-pub fn Plan.delete(self, path: Str) -> Reply { @client.delete(@path() + path) }
+// In a helper's name, "delete" puts a line in the trash, and "remove" is for good.
+fn Plan.remove_at(self, path: Str) -> Reply { @client.delete(@path() + path) }
+
+pub fn Plan.remove_outline(self) -> Reply { @remove_at("") }
+
+// Returns the same outline, for writes under that idempotency key.
+pub fn Plan.with_key(self, key: Str) -> Plan {
+  Plan { ..self, client: @client.with_header("idempotency-key", key) }
+}
+
+// ## The team
 
 pub fn Plan.set_role(self, name: Str, role: Str) -> Reply {
   @post("/members", json.object().put("name", name).put("role", role).finish())
 }
+
+pub fn Plan.remove_member(self, id: Str) -> Reply { @remove_at("/members/{id}") }
 
 // Returns the same outline as a new member uses it.
 pub fn Plan.invite(self, name: Str, role: Str) -> Plan {
@@ -40,7 +52,13 @@ pub fn Plan.invite(self, name: Str, role: Str) -> Plan {
   Plan { client, root: @root }
 }
 
+// ## Changes
+
 pub fn Plan.send(self, change: Str) -> Reply { @post("/changes", change) }
+
+pub fn Plan.batch(self, changes: [Text]) -> Reply {
+  @post("/batches", json.object().raw_list("changes", changes).finish())
+}
 
 pub data Placed { item: Text, appearance: Text }
 
@@ -74,15 +92,31 @@ pub fn Plan.complete(self, item: Str, done: Bool = true) -> Reply {
 
 pub fn Plan.convert(self, item: Str, task: Bool) -> Reply { @send(requests.convert(item, task)) }
 
-pub fn Plan.remove(self, appearance: Str) -> Reply { @send(requests.delete(appearance)) }
+pub fn Plan.delete(self, appearance: Str) -> Reply { @send(requests.delete(appearance)) }
 
-pub fn Plan.remove_everywhere(self, item: Str) -> Reply { @send(requests.delete_everywhere(item)) }
+pub fn Plan.delete_everywhere(self, item: Str) -> Reply { @send(requests.delete_everywhere(item)) }
+
+// ## The trash and the recovery list
 
 pub fn Plan.restore(self, appearance: Str, under: Str? = none, spot: Spot = :last) -> Reply {
   @post("/trash/{appearance}/restore", requests.restore(under, spot))
 }
 
-pub fn Plan.remove_for_good(self, appearance: Str) -> Reply { @delete("/trash/{appearance}") }
+pub fn Plan.remove_for_good(self, appearance: Str) -> Reply { @remove_at("/trash/{appearance}") }
+
+pub fn Plan.empty_trash(self) -> Reply { @remove_at("/trash") }
+
+// The entry's id, for a change that has to be gathered.
+pub fn entry_of(reply: Reply) -> Text {
+  expect reply.status() == 202
+  reply.text_at("recovery")
+}
+
+pub fn Plan.apply(self, entry: Str) -> Reply { @post("/recovery/{entry}/apply", "") }
+
+pub fn Plan.dismiss(self, entry: Str) -> Reply { @remove_at("/recovery/{entry}") }
+
+// ## Reading
 
 // The values of one field in the entries of the trash or the recovery list.
 pub fn Plan.listed(self, list: Str, field: Str) -> List<Text> {
@@ -107,32 +141,6 @@ fn draw(branch: BranchView, parent: Str) -> Text {
   drawn.join(" ")
 }
 
-// Ann owns an outline that Bo and Cy edit. She has deleted the heading Site, which has the task
-// Pictures under it.
-pub data DeletedSite { ann: Plan, bo: Plan, cy: Plan, site: Placed, pictures: Placed }
-
-pub fn delete_site() -> DeletedSite {
-  ann = start_plan("ann")
-  site = ann.add("Site", ann.root, task: false)
-  pictures = ann.add("Pictures", site.item)
-  expect ann.remove(site.appearance).status() == 200
-  DeletedSite {
-    ann,
-    bo: ann.invite("bo", "editor"),
-    cy: ann.invite("cy", "editor"),
-    site,
-    pictures,
-  }
-}
-
-// The entry's id, for a change that has to be gathered.
-pub fn entry_of(reply: Reply) -> Text {
-  expect reply.status() == 202
-  reply.text_at("recovery")
-}
-
-pub fn Plan.apply(self, entry: Str) -> Reply { @post("/recovery/{entry}/apply", "") }
-
 pub fn Plan.text_and_version(self, item: Str) -> (Text, Int) {
   reply = @get("/items/{item}")
   (reply.text_at("items.0.text"), reply.int_at("items.0.text_version"))
@@ -144,12 +152,6 @@ pub fn conflict(reply: Reply) -> Text {
   reply.text_at("error")
 }
 
-// ## Batches
-
-pub fn Plan.batch(self, changes: [Text]) -> Reply {
-  @post("/batches", json.object().raw_list("changes", changes).finish())
-}
-
 // The status, code and field of an error, as in "409 stale_text changes[1]".
 pub fn refusal(reply: Reply) -> Text {
   "{reply.status()} {reply.text_at("error")} {reply.text_at("field")}"
@@ -159,6 +161,26 @@ pub fn refusal(reply: Reply) -> Text {
 pub fn Plan.progress(self, item: Str) -> Text {
   reply = @get("/items/{item}")
   "{reply.int_at("items.0.progress.done")} of {reply.int_at("items.0.progress.total")}"
+}
+
+// ## Outlines to start from
+
+// Ann owns an outline that Bo and Cy edit. She has deleted the heading Site, which has the task
+// Pictures under it.
+pub data DeletedSite { ann: Plan, bo: Plan, cy: Plan, site: Placed, pictures: Placed }
+
+pub fn delete_site() -> DeletedSite {
+  ann = start_plan("ann")
+  site = ann.add("Site", ann.root, task: false)
+  pictures = ann.add("Pictures", site.item)
+  expect ann.delete(site.appearance).status() == 200
+  DeletedSite {
+    ann,
+    bo: ann.invite("bo", "editor"),
+    cy: ann.invite("cy", "editor"),
+    site,
+    pictures,
+  }
 }
 
 // Ann owns an outline that Bo edits. It has the headings Site and People, and the task Pictures is

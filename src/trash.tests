@@ -14,8 +14,8 @@ test "an owner restores a branch whole, in its old place" {
     bo = ann.invite("bo", "editor")
     (_, b, _) = (ann.add("a", ann.root), ann.add("b", ann.root), ann.add("c", ann.root))
     _ = ann.add("inner", b.item)
-    _ = bo.remove(b.appearance)
-    _ = ann.remove(b.appearance)
+    _ = bo.delete(b.appearance)
+    _ = ann.delete(b.appearance)
     trash = bo.get("/trash")
     expect trash.int_at("entries.size") == 1
     expect trash.text_at("entries.0.text") == "b" and trash.text_at("entries.0.by") == "bo"
@@ -34,8 +34,8 @@ test "a branch whose old place is gone, or is now inside it, can be restored els
     a = ann.add("a", ann.root)
     b = ann.add("b", a.item)
     _ = ann.mirror(b.item, ann.root)
-    _ = ann.remove(b.appearance)
-    _ = ann.remove(a.appearance)
+    _ = ann.delete(b.appearance)
+    _ = ann.delete(a.appearance)
     expect ann.restore(b.appearance).text_at("error") == "parent_deleted"
 
     expect ann.restore(a.appearance, under: b.item).status() == 200
@@ -52,9 +52,9 @@ test "emptying the trash keeps what still appears somewhere" {
     (kept, lost) = (ann.add("kept", a.item), ann.add("lost", a.item))
     _ = ann.add("inner", kept.item)
     _ = ann.mirror(kept.item, ann.root)
-    _ = ann.remove(a.appearance)
-    expect ann.invite("bo", "editor").delete("/trash").status() == 403
-    expect ann.delete("/trash").status() == 204
+    _ = ann.delete(a.appearance)
+    expect ann.invite("bo", "editor").empty_trash().status() == 403
+    expect ann.empty_trash().status() == 204
 
     expect ann.drawing() == "kept(inner)"
     expect ann.get("/trash").int_at("entries.size") == 0
@@ -69,7 +69,7 @@ test "the trash comes in pages, with the latest first" {
     ann = start_plan("ann")
     (a, b) = (ann.add("a", ann.root), ann.add("b", ann.root))
     for each in [b, a] {
-      _ = ann.remove(each.appearance)
+      _ = ann.delete(each.appearance)
       scenarios.wait(1s)
     }
 
@@ -85,11 +85,11 @@ test "the trash is in the order of deletion, even if the clock stands still or i
     ann = start_plan("ann")
     outer = ann.add("outer", ann.root)
     inner = ann.add("inner", outer.item)
-    _ = ann.remove(inner.appearance)
+    _ = ann.delete(inner.appearance)
 
     // After a small step back, the store gives both deletions the same time.
     scenarios.move_clock(each(-1s, -1h))
-    _ = ann.remove(outer.appearance)
+    _ = ann.delete(outer.appearance)
 
     // So an owner can undo them by going down the list.
     for appearance in ann.listed("trash", "appearance") {
@@ -104,13 +104,13 @@ test "the trash isn't emptied while an entry names something in it, though other
   with_server(() => {
     DeletedSite { ann, bo, site, pictures, .. } = delete_site()
     entry = entry_of(bo.complete(pictures.item))
-    expect conflict(ann.delete("/trash")) == "recovery_waiting"
+    expect conflict(ann.empty_trash()) == "recovery_waiting"
     expect ann.listed("trash", "text") == ["Site"]
 
     _ = ann.restore(site.appearance)
     unwanted = ann.add("Old", ann.root)
-    _ = ann.remove(unwanted.appearance)
-    expect ann.delete("/trash").status() == 204
+    _ = ann.delete(unwanted.appearance)
+    expect ann.empty_trash().status() == 204
     expect ann.get("/items/{unwanted.item}").status() == 404
     expect ann.apply(entry).status() == 200
     expect ann.get("").json_at("items.0.progress") == `{"done":1,"total":1}`
@@ -122,9 +122,9 @@ test "a move into a deleted branch holds up emptying until it's dismissed" {
     DeletedSite { ann, bo, site, .. } = delete_site()
     post = ann.add("Post", ann.root)
     entry = entry_of(bo.move(post.appearance, site.item))
-    expect conflict(ann.delete("/trash")) == "recovery_waiting"
-    expect ann.delete("/recovery/{entry}").status() == 204
-    expect ann.delete("/trash").status() == 204
+    expect conflict(ann.empty_trash()) == "recovery_waiting"
+    expect ann.dismiss(entry).status() == 204
+    expect ann.empty_trash().status() == 204
     expect ann.drawing() == "Post"
   })
 }
@@ -134,14 +134,14 @@ test "a gathered deletion holds up emptying, even once its line is in the trash"
     DeletedSite { ann, bo, site, pictures, .. } = delete_site()
     _ = entry_of(
       if each(true, false) {
-        bo.remove(pictures.appearance)
+        bo.delete(pictures.appearance)
       } else {
-        bo.remove_everywhere(pictures.item)
+        bo.delete_everywhere(pictures.item)
       }
     )
     _ = ann.restore(site.appearance)
-    _ = ann.remove(pictures.appearance)
-    expect conflict(ann.delete("/trash")) == "recovery_waiting"
+    _ = ann.delete(pictures.appearance)
+    expect conflict(ann.empty_trash()) == "recovery_waiting"
   })
 }
 
@@ -151,8 +151,8 @@ test "an entry's neighbor doesn't hold up emptying" {
     spot = each(Spot.before(pictures.appearance), Spot.after(pictures.appearance))
     entry = entry_of(bo.send(requests.add("Captions", site.item, spot)))
     _ = ann.restore(site.appearance)
-    _ = ann.remove(pictures.appearance)
-    expect ann.delete("/trash").status() == 204
+    _ = ann.delete(pictures.appearance)
+    expect ann.empty_trash().status() == 204
     expect ann.apply(entry).status() == 200
     expect ann.drawing() == "Site(Captions)"
   })
@@ -162,10 +162,10 @@ test "the text of what was removed isn't kept, and removing the outline forgets 
   with_server(() => {
     DeletedSite { ann, site, pictures, .. } = delete_site()
     expect is_in_a_row("Pictures")
-    expect ann.delete("/trash").status() == 204
+    expect ann.empty_trash().status() == 204
     expect is_in_a_row(pictures.item) and not is_in_a_row("Pictures")
 
-    expect ann.delete("").status() == 204
+    expect ann.remove_outline().status() == 204
     for id in [site.item, site.appearance, pictures.item, pictures.appearance] {
       expect not is_in_a_row(id)
     }
@@ -208,7 +208,7 @@ fn sample() -> Sample {
 }
 
 fn delete_each(plan: Plan, lines: [Placed]) {
-  for line in lines { expect plan.remove(line.appearance).status() == 200 }
+  for line in lines { expect plan.delete(line.appearance).status() == 200 }
 }
 
 test "one branch is removed for good, and the rest of the trash stays" {
@@ -273,9 +273,8 @@ test "only an owner removes a branch, and only one that the trash lists" {
 
     expect ann.listed("trash", "text") == ["Site"]
 
-    keyed = Plan { ..ann, client: ann.client.with_header("idempotency-key", "the-key") }
     for _ in 0..2 {
-      expect keyed.remove_for_good(site.appearance).status() == 204
+      expect ann.with_key("the-key").remove_for_good(site.appearance).status() == 204
     }
 
     expect ann.remove_for_good(site.appearance).status() == 404
@@ -290,7 +289,7 @@ test "a late edit to a removed branch is gathered, and is gone" {
     entry = entry_of(bo.complete(pictures.item))
     expect conflict(ann.apply(entry)) == "gone"
     expect ann.listed("recovery", "id") == [entry]
-    expect bo.remove(captions.appearance).status() == 404
+    expect bo.delete(captions.appearance).status() == 404
   })
 }
 
@@ -324,7 +323,7 @@ test "what also appears outside a removed branch stays whole, until that's remov
     if each(false, true) { others.push(old_branch) }
     delete_each(ann, others + [site])
     expect ann.remove_for_good(site.appearance).status() == 204
-    expect ann.remove(pictures.appearance).status() == 404
+    expect ann.delete(pictures.appearance).status() == 404
     expect ann.listed("trash", "appearance") == others.reversed().map(line => line.appearance)
     for line in others.reversed() { expect ann.restore(line.appearance).status() == 200 }
     expect ann.drawing() == "Old(Notes Pictures(Captions Credits)) Post"
@@ -363,7 +362,7 @@ test "a branch isn't removed while an entry names something that would go, thoug
     expect conflict(ann.remove_for_good(site.appearance)) == "recovery_waiting"
     expect ann.listed("trash", "text") == ["Old", "Site"] and ann.progress(site.item) == "0 of 3"
 
-    expect ann.delete("/recovery/{entry}").status() == 204
+    expect ann.dismiss(entry).status() == 204
     expect ann.remove_for_good(site.appearance).status() == 204
     expect ann.restore(old_branch.appearance).status() == 200
     expect ann.apply(other).status() == 200
