@@ -3,7 +3,8 @@ import tasks
 import server/scenarios { kill, start }
 import ./requests { add, complete, delete, delete_everywhere, mirror, move, named, rewrite }
 import ./scenes {
-  Plan, Website, conflict, entry_of, refusal, start_plan, start_website, with_server,
+  Plan, Website, conflict, entry_of, refusal, start_plan, start_website, start_with_site_deleted,
+  with_server,
 }
 
 with scenarios
@@ -184,8 +185,7 @@ test "a retyped text follows only the rewrite that last changed it, by whatever 
 
 test "a paste into a deleted branch is gathered whole, and applied whole after a restore" {
   with_server(() => {
-    Website { ann, bo, site, people, pictures } = start_website()
-    _ = ann.delete(site.appearance)
+    Website { ann, bo, site, people, pictures } = start_with_site_deleted()
     changes: List<Text> = [
       add("Post", people.item, task: true),
       named("c", add("Captions", pictures.item, task: true)),
@@ -210,8 +210,7 @@ test "a paste into a deleted branch is gathered whole, and applied whole after a
 
 test "a batch of one is listed with `changes`, and a single change with `change`" {
   with_server(() => {
-    Website { ann, bo, site, pictures, .. } = start_website()
-    _ = ann.delete(site.appearance)
+    Website { ann, bo, pictures, .. } = start_with_site_deleted()
     _ = entry_of(bo.batch([complete(pictures.item)]))
     _ = entry_of(bo.complete(pictures.item))
     entries = json.parse(ann.get("/recovery").body)
@@ -257,8 +256,7 @@ test "an entry doesn't follow a batch that was applied as it was sent" {
 
 test "a batch about something removed is gathered and is gone, unless it has an unknown id" {
   with_server(() => {
-    Website { ann, bo, site, people, pictures } = start_website()
-    _ = ann.delete(site.appearance)
+    Website { ann, bo, site, people, pictures } = start_with_site_deleted()
     expect ann.empty_trash().status() == 204
     changes: List<Text> = [add("Post", people.item), complete(pictures.item)]
     for unknown in [complete("made-up"), delete(site.appearance), delete_everywhere(site.item)] {

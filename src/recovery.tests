@@ -3,7 +3,9 @@ import tasks
 import server/scenarios { kill, start }
 import ./model { Line, Model, Sent, Thing }
 import ./requests
-import ./scenes { DeletedSite, Plan, conflict, delete_site, entry_of, start_plan, with_server }
+import ./scenes {
+  Plan, Website, conflict, entry_of, start_plan, start_with_site_deleted, with_server,
+}
 
 with scenarios
 
@@ -81,7 +83,7 @@ test "an edit that races a deletion is either applied or gathered" {
 
 test "an editor's rewrites from one copy are applied one after another, even across a restart" {
   with_server(() => {
-    DeletedSite { ann, bo, site, pictures, .. } = delete_site()
+    Website { ann, bo, site, pictures, .. } = start_with_site_deleted()
     entries = ["Two", "Three", "Four"].map(text => entry_of(bo.rewrite(pictures.item, text, 1)))
     _ = ann.restore(site.appearance)
     expect ann.apply(entries[0]).status() == 200
@@ -98,7 +100,8 @@ test "an editor's rewrites from one copy are applied one after another, even acr
 
 test "an entry doesn't replace another person's entry, or a later one of its sender's" {
   with_server(() => {
-    DeletedSite { ann, bo, cy, site, pictures } = delete_site()
+    Website { ann, bo, site, pictures, .. } = start_with_site_deleted()
+    cy = ann.invite("cy", "editor")
     two = entry_of(bo.rewrite(pictures.item, "Two", 1))
     cys = entry_of(cy.rewrite(pictures.item, "Cy's", 1))
     three = entry_of(bo.rewrite(pictures.item, "Three", 1))
@@ -115,7 +118,8 @@ test "an entry doesn't replace another person's entry, or a later one of its sen
 
 test "an entry doesn't replace a text that was written after its sender's earlier entry" {
   with_server(() => {
-    DeletedSite { ann, bo, cy, site, pictures } = delete_site()
+    Website { ann, bo, site, pictures, .. } = start_with_site_deleted()
+    cy = ann.invite("cy", "editor")
     entries = ["Two", "Three"].map(text => entry_of(bo.rewrite(pictures.item, text, 1)))
     _ = ann.restore(site.appearance)
     expect ann.apply(entries[0]).status() == 200
@@ -131,7 +135,8 @@ test "just the rewrites that the model allows are applied, and none replaces ano
   set_time_limit(120s)
   var rng = random.new(u64(each(0..30)))
   with_server(() => {
-    DeletedSite { ann, bo, cy, site, pictures } = delete_site()
+    Website { ann, bo, site, pictures, .. } = start_with_site_deleted()
+    cy = ann.invite("cy", "editor")
     var model = Model {
       things: ["Plan", "Site", "Pictures"].map(text => Thing { text, is_task: text == "Pictures" }),
       lines: [
@@ -182,7 +187,7 @@ test "just the rewrites that the model allows are applied, and none replaces ano
 
 test "an edit is gathered even after the trash is emptied, and stays until it's dismissed" {
   with_server(() => {
-    DeletedSite { ann, bo, site, pictures, .. } = delete_site()
+    Website { ann, bo, site, pictures, .. } = start_with_site_deleted()
     expect ann.empty_trash().status() == 204
     kill()
     start([])
@@ -196,7 +201,7 @@ test "an edit is gathered even after the trash is emptied, and stays until it's 
       expect ann.get("/recovery").json_at("entries.{at}.change") == change
     }
 
-    expect ann.listed("recovery", "by") == ["bo", "bo"] and ann.drawing() == ""
+    expect ann.listed("recovery", "by") == ["bo", "bo"] and ann.drawing() == "People"
     for entry in entries { expect conflict(ann.apply(entry)) == "gone" }
     expect ann.listed("recovery", "id") == entries
     expect ann.empty_trash().status() == 204
@@ -206,7 +211,7 @@ test "an edit is gathered even after the trash is emptied, and stays until it's 
 
 test "an entry that names something removed is gone, even if the rest could be restored" {
   with_server(() => {
-    DeletedSite { ann, bo, site, .. } = delete_site()
+    Website { ann, bo, site, .. } = start_with_site_deleted()
     _ = ann.empty_trash()
     post = ann.add("Post", ann.root)
     _ = ann.delete(post.appearance)
@@ -218,7 +223,7 @@ test "an entry that names something removed is gone, even if the rest could be r
 
 test "what was removed can't be read, restored or deleted, and no other id is taken for it" {
   with_server(() => {
-    DeletedSite { ann, bo, site, pictures, .. } = delete_site()
+    Website { ann, bo, site, pictures, .. } = start_with_site_deleted()
     expect ann.empty_trash().status() == 204
     other = Plan { ..ann, root: ann.client.post("/outlines", `{"title":"Other"}`).text_at("id") }
     for reply in [
@@ -242,7 +247,7 @@ test "what was removed can't be read, restored or deleted, and no other id is ta
 
 test "an edit that races the emptying of the trash is gathered, whichever comes first" {
   with_server(() => {
-    DeletedSite { ann, bo, pictures, .. } = delete_site()
+    Website { ann, bo, pictures, .. } = start_with_site_deleted()
     (emptied, entry) = simulate(
       only: [],
       () => tasks.all(() => ann.empty_trash().status(), () => entry_of(bo.complete(pictures.item))),
@@ -253,11 +258,11 @@ test "an edit that races the emptying of the trash is gathered, whichever comes 
 
 test "moving or completing what's in a deleted branch changes nothing" {
   with_server(() => {
-    DeletedSite { ann, bo, site, pictures, .. } = delete_site()
+    Website { ann, bo, site, pictures, .. } = start_with_site_deleted()
     before = ann.get("/items/{site.item}").body
     expect bo.move(pictures.appearance, ann.root).status() == 202
     expect bo.complete(pictures.item).status() == 202
-    expect ann.drawing() == ""
+    expect ann.drawing() == "People"
 
     branch = ann.get("/items/{site.item}")
     expect branch.text_at("items.0.children.0.item") == pictures.item

@@ -1,36 +1,15 @@
-import server/private_rows { Private }
-import ./change { Delete }
-import ./gathered { Gathered }
-import ./item { Item, ItemText }
 import ./removals { Removals }
+import ./rows { put_appearance, put_entry, put_item }
 import ./state { Outline }
-import ./structure { Appearance, Deletion }
-
-fn set_text(edit state: State, id: Str, text: ItemText) {
-  state.items.put(("plan", id), Private("plan", Item { text }))
-}
-
-fn show(edit state: State, id: Str) {
-  state.structure.place(("plan", id), Appearance { parent: "plan", item: "task" }, :last)
-}
-
-fn gather(edit state: State, id: Str) {
-  entry = Gathered {
-    by: "ann",
-    at: Moment.epoch(),
-    sent: :change(:delete(Delete { appearance: "a" })),
-  }
-
-  state.recovery.put(("plan", id), Private("plan", entry))
-}
+import ./structure { Deletion }
 
 // Lists the kinds of server that have room for the edit.
 fn room_for(make_edit: fn(edit State)) -> Text {
   var before = State {}
   before.roles.put(("plan", "ann"), :owner)
-  set_text(edit before, "task", "Task")
-  show(edit before, "line")
-  gather(edit before, "entry")
+  put_item(edit before, "task", "Task")
+  put_appearance(edit before, "line", "task")
+  put_entry(edit before, "entry", "ann")
   before.most_rows = 4
   var after = copy before, freed = copy before
   freed.most_rows = 5
@@ -49,15 +28,15 @@ fn room_for(make_edit: fn(edit State)) -> Text {
 test "a full server takes an addition only in place of what was removed" {
   expect room_for(state => state.outlines.put("new", Outline { creator: "ann" })) == "ample freed"
   expect room_for(state => state.roles.put(("plan", "bo"), :viewer)) == "ample freed"
-  expect room_for(state => set_text(edit state, "new", "")) == "ample freed"
-  expect room_for(state => set_text(edit state, "task", "Tâsk")) == "ample freed"
-  expect room_for(state => show(edit state, "new")) == "ample freed"
-  expect room_for(state => gather(edit state, "new")) == "ample freed"
+  expect room_for(state => put_item(edit state, "new", "")) == "ample freed"
+  expect room_for(state => put_item(edit state, "task", "Tâsk")) == "ample freed"
+  expect room_for(state => put_appearance(edit state, "new", "task")) == "ample freed"
+  expect room_for(state => put_entry(edit state, "new", "ann")) == "ample freed"
 }
 
 test "a write that adds nothing is refused only for its key" {
   without_key = "ample freed full overfull"
-  expect room_for(state => set_text(edit state, "task", "Test")) == without_key
+  expect room_for(state => put_item(edit state, "task", "Test")) == without_key
   expect room_for(state => state.roles.put(("plan", "ann"), :editor)) == without_key
   expect room_for(state => state.structure.set_collapsed(("plan", "line"), true)) == without_key
 }

@@ -165,24 +165,6 @@ pub fn Plan.progress(self, item: Str) -> Text {
 
 // ## Outlines to start from
 
-// Ann owns an outline that Bo and Cy edit. She has deleted the heading Site, which has the task
-// Pictures under it.
-pub data DeletedSite { ann: Plan, bo: Plan, cy: Plan, site: Placed, pictures: Placed }
-
-pub fn delete_site() -> DeletedSite {
-  ann = start_plan("ann")
-  site = ann.add("Site", ann.root, task: false)
-  pictures = ann.add("Pictures", site.item)
-  expect ann.delete(site.appearance).status() == 200
-  DeletedSite {
-    ann,
-    bo: ann.invite("bo", "editor"),
-    cy: ann.invite("cy", "editor"),
-    site,
-    pictures,
-  }
-}
-
 // Ann owns an outline that Bo edits. It has the headings Site and People, and the task Pictures is
 // under Site.
 pub data Website { ann: Plan, bo: Plan, site: Placed, people: Placed, pictures: Placed }
@@ -198,4 +180,11 @@ pub fn start_website() -> Website {
     people,
     pictures: ann.add("Pictures", site.item),
   }
+}
+
+// The same outline, once Ann has deleted Site.
+pub fn start_with_site_deleted() -> Website {
+  website = start_website()
+  expect website.ann.delete(website.site.appearance).status() == 200
+  website
 }

@@ -1,6 +1,6 @@
 // These tests break each rule in `State.rules` on purpose. The routes never do, so nothing else
 // would notice if a rule were weakened.
-import ./change { Delete }
+import ./rows { put_appearance, put_entry, put_item }
 import ./structure { Deletion }
 
 // An outline "plan", whose members are named for their roles.
@@ -8,31 +8,13 @@ fn sample() -> State {
   var state = State {}
   state.outlines.put("plan", Outline { creator: "owner" })
   for role in Role.all { state.roles.put(("plan", role.name), role) }
-  put_item(edit state, "plan", Item { text: "Plan" })
-  put_item(edit state, "task", Item { text: "Task" })
-  show(edit state, "first", "task")
-  show(edit state, "deleted", "task")
+  put_item(edit state, "plan", "Plan")
+  put_item(edit state, "task", "Task")
+  put_appearance(edit state, "first", "task")
+  put_appearance(edit state, "deleted", "task")
   state.structure.delete(("plan", "deleted"), Deletion { by: "editor", at: Moment.epoch() })
-  gather(edit state, "late", "editor")
+  put_entry(edit state, "late", "editor")
   state
-}
-
-fn put_item(edit state: State, id: Str, item: Item) {
-  state.items.put(("plan", id), Private("plan", item))
-}
-
-fn show(edit state: State, id: Str, item: Str) {
-  state.structure.place(("plan", id), Appearance { parent: "plan", item }, :last)
-}
-
-fn gather(edit state: State, id: Str, by: Str, owner: Str = "plan") {
-  entry = Gathered {
-    by,
-    at: Moment.epoch(),
-    sent: :change(:delete(Delete { appearance: "first" })),
-  }
-
-  state.recovery.put(("plan", id), Private(owner, entry))
 }
 
 fn is_allowed(member: Str, make_edit: fn(edit State)) -> Bool {
@@ -57,12 +39,12 @@ test "only an owner changes the team or removes the outline" {
 }
 
 test "only an editor or an owner changes an outline" {
-  expect who_may(state => put_item(edit state, "new", Item { text: "" })) == "owner editor"
-  expect who_may(state => show(edit state, "second", "task")) == "owner editor"
+  expect who_may(state => put_item(edit state, "new", "")) == "owner editor"
+  expect who_may(state => put_appearance(edit state, "second", "task")) == "owner editor"
 }
 
 test "only an owner restores an appearance or removes it for good" {
-  expect who_may(state => show(edit state, "deleted", "task")) == "owner"
+  expect who_may(state => put_appearance(edit state, "deleted", "task")) == "owner"
   expect who_may(state => state.structure.remove(("plan", "first"))) == "owner"
 }
 
@@ -71,7 +53,7 @@ test "only an owner changes which ids are known as removed" {
 }
 
 test "an appearance joins two items of its own outline" {
-  expect who_may(state => show(edit state, "second", "missing")) == ""
+  expect who_may(state => put_appearance(edit state, "second", "missing")) == ""
 }
 
 test "an item stays while an appearance names it, even from the trash" {
@@ -86,21 +68,23 @@ fn remove_task(edit state: State, appearances: [Str]) {
 }
 
 test "an editor's gathered change stays until an owner removes it" {
-  expect who_may(state => gather(edit state, "new", "editor")) == "owner editor"
-  expect who_may(state => gather(edit state, "late", "someone else")) == ""
+  expect who_may(state => put_entry(edit state, "new", "editor")) == "owner editor"
+  expect who_may(state => put_entry(edit state, "late", "someone else")) == ""
   expect who_may(state => state.recovery.remove(("plan", "late"))) == "owner"
 }
 
 test "a row belongs to the outline that it's in" {
-  expect who_may(state => gather(edit state, "new", "editor", owner: "other")) == ""
+  expect who_may(state => put_entry(edit state, "new", "editor", owner: "other")) == ""
   expect who_may(state => state.items.put(("plan", "new"), Private("other", Item { text: "" })))
     == ""
 }
 
 test "the quotas are exact" {
   extra = each(0, 1)
-  expect (extra == 0)
-    == is_allowed("owner", state => for i in 2..10_000 + extra { show(edit state, "{i}", "task") })
+  expect (extra == 0) == is_allowed(
+    "owner",
+    state => for i in 2..10_000 + extra { put_appearance(edit state, "{i}", "task") },
+  )
   expect (extra == 0) == is_allowed(
     "owner",
     state => for i in 1..100 + extra { state.outlines.put("{i}", Outline { creator: "owner" }) },
@@ -111,6 +95,6 @@ test "the quotas are exact" {
   )
   expect (extra == 0) == is_allowed(
     "owner",
-    state => for i in 1..10_000 + extra { gather(edit state, "{i}", "owner") },
+    state => for i in 1..10_000 + extra { put_entry(edit state, "{i}", "owner") },
   )
 }

@@ -2,7 +2,8 @@ import tasks
 import server/scenarios { kill, start }
 import ./requests
 import ./scenes {
-  DeletedSite, Placed, Plan, conflict, delete_site, entry_of, sign_up, start_plan, with_server,
+  Placed, Plan, Website, conflict, entry_of, sign_up, start_plan, start_website,
+  start_with_site_deleted, with_server,
 }
 import ./structure { Spot }
 
@@ -102,7 +103,7 @@ test "the trash is in the order of deletion, even if the clock stands still or i
 
 test "the trash isn't emptied while an entry names something in it, though other entries may wait" {
   with_server(() => {
-    DeletedSite { ann, bo, site, pictures, .. } = delete_site()
+    Website { ann, bo, site, pictures, .. } = start_with_site_deleted()
     entry = entry_of(bo.complete(pictures.item))
     expect conflict(ann.empty_trash()) == "recovery_waiting"
     expect ann.listed("trash", "text") == ["Site"]
@@ -119,19 +120,19 @@ test "the trash isn't emptied while an entry names something in it, though other
 
 test "a move into a deleted branch holds up emptying until it's dismissed" {
   with_server(() => {
-    DeletedSite { ann, bo, site, .. } = delete_site()
+    Website { ann, bo, site, .. } = start_with_site_deleted()
     post = ann.add("Post", ann.root)
     entry = entry_of(bo.move(post.appearance, site.item))
     expect conflict(ann.empty_trash()) == "recovery_waiting"
     expect ann.dismiss(entry).status() == 204
     expect ann.empty_trash().status() == 204
-    expect ann.drawing() == "Post"
+    expect ann.drawing() == "People Post"
   })
 }
 
 test "a gathered deletion holds up emptying, even once its line is in the trash" {
   with_server(() => {
-    DeletedSite { ann, bo, site, pictures, .. } = delete_site()
+    Website { ann, bo, site, pictures, .. } = start_with_site_deleted()
     _ = entry_of(
       if each(true, false) {
         bo.delete(pictures.appearance)
@@ -147,20 +148,20 @@ test "a gathered deletion holds up emptying, even once its line is in the trash"
 
 test "an entry's neighbor doesn't hold up emptying" {
   with_server(() => {
-    DeletedSite { ann, bo, site, pictures, .. } = delete_site()
+    Website { ann, bo, site, pictures, .. } = start_with_site_deleted()
     spot = each(Spot.before(pictures.appearance), Spot.after(pictures.appearance))
     entry = entry_of(bo.send(requests.add("Captions", site.item, spot)))
     _ = ann.restore(site.appearance)
     _ = ann.delete(pictures.appearance)
     expect ann.empty_trash().status() == 204
     expect ann.apply(entry).status() == 200
-    expect ann.drawing() == "Site(Captions)"
+    expect ann.drawing() == "Site(Captions) People"
   })
 }
 
 test "the text of what was removed isn't kept, and removing the outline forgets its ids" {
   with_server(() => {
-    DeletedSite { ann, site, pictures, .. } = delete_site()
+    Website { ann, site, pictures, .. } = start_with_site_deleted()
     expect is_in_a_row("Pictures")
     expect ann.empty_trash().status() == 204
     expect is_in_a_row(pictures.item) and not is_in_a_row("Pictures")
@@ -178,33 +179,23 @@ fn is_in_a_row(text: Str) -> Bool {
 
 // ## Removing one branch
 
-// Ann owns "Site(Pictures(Captions)) Old(Notes) Post", and Bo edits it. Site and Old are headings.
-data Sample {
+// A Website that has grown to "Site(Pictures(Captions)) People(Notes) Post".
+data Grown {
   ann: Plan,
   bo: Plan,
   site: Placed,
+  people: Placed,
   pictures: Placed,
   captions: Placed,
-  old_branch: Placed,
   notes: Placed,
   post: Placed,
 }
 
-fn sample() -> Sample {
-  ann = start_plan("ann")
-  site = ann.add("Site", ann.root, task: false)
-  old_branch = ann.add("Old", ann.root, task: false)
-  pictures = ann.add("Pictures", site.item)
-  Sample {
-    ann,
-    bo: ann.invite("bo", "editor"),
-    site,
-    pictures,
-    captions: ann.add("Captions", pictures.item),
-    old_branch,
-    notes: ann.add("Notes", old_branch.item),
-    post: ann.add("Post", ann.root),
-  }
+fn grow_website() -> Grown {
+  Website { ann, bo, site, people, pictures } = start_website()
+  captions = ann.add("Captions", pictures.item)
+  notes = ann.add("Notes", people.item)
+  Grown { ann, bo, site, people, pictures, captions, notes, post: ann.add("Post", ann.root) }
 }
 
 fn delete_each(plan: Plan, lines: [Placed]) {
@@ -213,17 +204,17 @@ fn delete_each(plan: Plan, lines: [Placed]) {
 
 test "one branch is removed for good, and the rest of the trash stays" {
   with_server(() => {
-    Sample { ann, site, old_branch, notes, post, .. } = sample()
-    delete_each(ann, [site, old_branch, post])
+    Grown { ann, site, people, notes, post, .. } = grow_website()
+    delete_each(ann, [site, people, post])
     expect is_in_a_row("Notes")
-    expect ann.remove_for_good(old_branch.appearance).status() == 204
+    expect ann.remove_for_good(people.appearance).status() == 204
     kill()
     start([])
 
     expect ann.listed("trash", "text") == ["Post", "Site"]
-    for line in [old_branch, notes] { expect ann.get("/items/{line.item}").status() == 404 }
+    for line in [people, notes] { expect ann.get("/items/{line.item}").status() == 404 }
     expect not is_in_a_row("Notes")
-    expect ann.restore(old_branch.appearance).status() == 404
+    expect ann.restore(people.appearance).status() == 404
     expect ann.restore(site.appearance).status() == 200
     expect ann.progress(ann.root) == "0 of 2"
   })
@@ -231,7 +222,7 @@ test "one branch is removed for good, and the rest of the trash stays" {
 
 test "lines that were deleted earlier from inside a branch are removed with it" {
   with_server(() => {
-    Sample { ann, site, pictures, captions, .. } = sample()
+    Grown { ann, site, pictures, captions, .. } = grow_website()
     delete_each(ann, [pictures, site])
     expect ann.remove_for_good(site.appearance).status() == 204
     expect ann.listed("trash", "text").is_empty()
@@ -243,19 +234,19 @@ test "lines that were deleted earlier from inside a branch are removed with it" 
 
 test "a branch is removed from inside a deleted one, which can still be restored" {
   with_server(() => {
-    Sample { ann, site, pictures, captions, .. } = sample()
+    Grown { ann, site, pictures, captions, .. } = grow_website()
     delete_each(ann, [pictures, site])
     expect ann.remove_for_good(pictures.appearance).status() == 204
     expect ann.listed("trash", "text") == ["Site"]
     expect ann.get("/items/{captions.item}").status() == 404
     expect ann.restore(site.appearance).status() == 200
-    expect ann.drawing() == "Site Old(Notes) Post"
+    expect ann.drawing() == "Site People(Notes) Post"
   })
 }
 
 test "only an owner removes a branch, and only one that the trash lists" {
   with_server(() => {
-    Sample { ann, bo, site, pictures, post, .. } = sample()
+    Grown { ann, bo, site, pictures, post, .. } = grow_website()
     delete_each(ann, [site])
     for member in [bo, ann.invite("cy", "viewer")] {
       expect member.remove_for_good(site.appearance).status() == 403
@@ -283,7 +274,7 @@ test "only an owner removes a branch, and only one that the trash lists" {
 
 test "a late edit to a removed branch is gathered, and is gone" {
   with_server(() => {
-    Sample { ann, bo, site, pictures, captions, .. } = sample()
+    Grown { ann, bo, site, pictures, captions, .. } = grow_website()
     delete_each(ann, [site])
     expect ann.remove_for_good(site.appearance).status() == 204
     entry = entry_of(bo.complete(pictures.item))
@@ -296,9 +287,9 @@ test "a late edit to a removed branch is gathered, and is gone" {
 test "a removed branch stops counting toward the quota at once" {
   set_time_limit(120s)
   with_server(() => {
-    Sample { ann, bo, site, old_branch, .. } = sample()
+    Grown { ann, bo, site, people, .. } = grow_website()
     for count in 6..10_000 by 200 {
-      adds = List.filled(min(10_000 - count, 200), requests.add("Task", old_branch.item))
+      adds = List.filled(min(10_000 - count, 200), requests.add("Task", people.item))
       expect bo.batch(adds).status() == 200
     }
 
@@ -313,20 +304,20 @@ test "a removed branch stops counting toward the quota at once" {
 
 test "what also appears outside a removed branch stays whole, until that's removed too" {
   with_server(() => {
-    Sample { ann, site, pictures, captions, old_branch, .. } = sample()
-    mirror = ann.mirror(pictures.item, old_branch.item)
+    Grown { ann, site, pictures, captions, people, .. } = grow_website()
+    mirror = ann.mirror(pictures.item, people.item)
     credits = ann.add("Credits", pictures.item)
 
     // The mirror is live, is in the trash, or is inside another deleted branch.
     var others: List<Placed> = [credits]
     if each(false, true) { others.push(mirror) }
-    if each(false, true) { others.push(old_branch) }
+    if each(false, true) { others.push(people) }
     delete_each(ann, others + [site])
     expect ann.remove_for_good(site.appearance).status() == 204
     expect ann.delete(pictures.appearance).status() == 404
     expect ann.listed("trash", "appearance") == others.reversed().map(line => line.appearance)
     for line in others.reversed() { expect ann.restore(line.appearance).status() == 200 }
-    expect ann.drawing() == "Old(Notes Pictures(Captions Credits)) Post"
+    expect ann.drawing() == "People(Notes Pictures(Captions Credits)) Post"
 
     delete_each(ann, [mirror])
     expect ann.remove_for_good(mirror.appearance).status() == 204
@@ -336,7 +327,7 @@ test "what also appears outside a removed branch stays whole, until that's remov
 
 test "a loop through the trash doesn't keep a removed branch" {
   with_server(() => {
-    Sample { ann, site, pictures, captions, .. } = sample()
+    Grown { ann, site, pictures, captions, .. } = grow_website()
     mirror = ann.mirror(pictures.item, ann.root)
     delete_each(ann, [pictures])
     expect ann.move(site.appearance, pictures.item).status() == 200
@@ -349,9 +340,9 @@ test "a loop through the trash doesn't keep a removed branch" {
 
 test "a branch isn't removed while an entry names something that would go, though others may wait" {
   with_server(() => {
-    Sample { ann, bo, site, pictures, captions, old_branch, notes, .. } = sample()
+    Grown { ann, bo, site, pictures, captions, people, notes, .. } = grow_website()
     _ = ann.mirror(notes.item, site.item)
-    delete_each(ann, [site, old_branch])
+    delete_each(ann, [site, people])
     other = entry_of(bo.complete(notes.item))
     change = each(
       requests.complete(captions.item),
@@ -360,11 +351,11 @@ test "a branch isn't removed while an entry names something that would go, thoug
     )
     entry = entry_of(if each(false, true) { bo.batch([change]) } else { bo.send(change) })
     expect conflict(ann.remove_for_good(site.appearance)) == "recovery_waiting"
-    expect ann.listed("trash", "text") == ["Old", "Site"] and ann.progress(site.item) == "0 of 3"
+    expect ann.listed("trash", "text") == ["People", "Site"] and ann.progress(site.item) == "0 of 3"
 
     expect ann.dismiss(entry).status() == 204
     expect ann.remove_for_good(site.appearance).status() == 204
-    expect ann.restore(old_branch.appearance).status() == 200
+    expect ann.restore(people.appearance).status() == 200
     expect ann.apply(other).status() == 200
     expect ann.progress(ann.root) == "1 of 2"
   })
@@ -372,7 +363,7 @@ test "a branch isn't removed while an entry names something that would go, thoug
 
 test "a removal that races a restore and an edit either takes the whole branch or leaves it whole" {
   with_server(() => {
-    Sample { ann, bo, site, pictures, .. } = sample()
+    Grown { ann, bo, site, pictures, .. } = grow_website()
     cy = ann.invite("cy", "owner")
     delete_each(ann, [site])
     replies = simulate(only: [], () => tasks.map_index(3, i => match i {
@@ -384,13 +375,13 @@ test "a removal that races a restore and an edit either takes the whole branch o
     (removed, restored, edited) = (replies[0], replies[1], replies[2])
     if removed.status() == 204 {
       expect restored.status() == 404 and conflict(ann.apply(entry_of(edited))) == "gone"
-      expect ann.drawing() == "Old(Notes) Post"
+      expect ann.drawing() == "People(Notes) Post"
     } else {
       expect restored.status() == 200
       expect (conflict(removed), edited.status()) is ("not_in_trash", 200 | 202)
         | ("recovery_waiting", 202)
       if edited.status() == 202 { expect ann.apply(entry_of(edited)).status() == 200 }
-      expect ann.drawing() == "Site(Pictures(Captions)) Old(Notes) Post"
+      expect ann.drawing() == "Site(Pictures(Captions)) People(Notes) Post"
       expect ann.progress(site.item) == "1 of 2"
     }
   })
