@@ -5,15 +5,15 @@ import server/request_search
 import server/scenarios { Reply, anonymous }
 import server/two_worlds
 import ./requests
-import ./scenes { Placed, Plan, sign_up, start_plan, with_server }
+import ./scenes { Placed, Plan, new_outline, sign_up, start_plan, with_server }
 import ./structure { Spot }
 
 with scenarios
 
 test "someone who is signed in can start an outline" {
   with_server(() => {
-    expect anonymous().post("/outlines", `{"title":"Plan"}`).status() == 401
-    created = sign_up("ann").post("/outlines", `{"title":"Plan"}`)
+    expect new_outline(anonymous(), "Plan").status() == 401
+    created = new_outline(sign_up("ann"), "Plan")
     expect created.status() == 201 and created.text_at("title") == "Plan"
   })
 }

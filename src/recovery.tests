@@ -4,7 +4,7 @@ import server/scenarios { kill, start }
 import ./model { Line, Model, Sent, Thing }
 import ./requests
 import ./scenes {
-  Plan, Website, conflict, entry_of, start_plan, start_with_site_deleted, with_server,
+  Plan, Website, conflict, entry_of, new_outline, start_plan, start_with_site_deleted, with_server,
 }
 
 with scenarios
@@ -129,6 +129,28 @@ test "an entry doesn't replace a text that was written after its sender's earlie
   })
 }
 
+test "an entry that changes nothing isn't the last to change a text, and a page keeps its place" {
+  with_server(() => {
+    ann = start_plan("ann")
+    bo = ann.invite("bo", "editor")
+    one = ann.add("One", ann.root)
+    _ = ann.delete(one.appearance)
+    entries = ["Two", "Three", "Two"].map(text => entry_of(bo.rewrite(one.item, text, 1)))
+    first = ann.get("/recovery?limit=2")
+    expect first.int_at("entries.size") == 2
+    for at in 0..2 { expect first.text_at("entries.{at}.id") == entries[at] }
+
+    _ = ann.restore(one.appearance)
+    expect ann.apply(entries[0]).status() == 200
+    second = ann.get("/recovery?limit=2&from={first.text_at("next")}")
+    expect second.int_at("entries.size") == 1 and second.text_at("entries.0.id") == entries[2]
+
+    expect ann.apply(entries[2]).int_at("text_version") == 2
+    expect ann.apply(entries[1]).int_at("text_version") == 3
+    expect ann.drawing() == "Three"
+  })
+}
+
 // Bo and Cy rewrite one task from their own copies, while Ann deletes and restores it, and applies
 // their entries in any order.
 test "just the rewrites that the model allows are applied, and none replaces another's unseen text" {
@@ -225,7 +247,7 @@ test "what was removed can't be read, restored or deleted, and no other id is ta
   with_server(() => {
     Website { ann, bo, site, pictures, .. } = start_with_site_deleted()
     expect ann.empty_trash().status() == 204
-    other = Plan { ..ann, root: ann.client.post("/outlines", `{"title":"Other"}`).text_at("id") }
+    other = Plan { ..ann, root: new_outline(ann.client, "Other").text_at("id") }
     for reply in [
       ann.get("/items/{site.item}"),
       ann.restore(site.appearance),

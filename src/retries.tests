@@ -2,7 +2,7 @@
 import runtime
 import server/scenarios { Reply, day, kill, move_clock, start, wait }
 import ./requests { add, complete, delete }
-import ./scenes { Plan, sign_up, start_plan, with_server }
+import ./scenes { Plan, conflict, entry_of, new_outline, sign_up, start_plan, with_server }
 
 with scenarios
 
@@ -32,7 +32,7 @@ test "a retry after a weekend, or nearly a week, gets the first reply" {
 // Writes to every route that takes a key, and returns the replies. Each write has a key of its own,
 // and takes its ids from earlier replies, so a second call repeats them all.
 fn write_to_every_route(ann: Plan) -> List<Text> {
-  started = ann.with_key("start").client.post("/outlines", `{"title":"Other"}`)
+  started = new_outline(ann.with_key("start").client, "Other")
   other = Plan { ..ann, root: started.text_at("id") }
   member = ann.with_key("invite").set_role("bo", "editor")
   (a, b, c) = (
@@ -100,5 +100,47 @@ test "a repeat gets its first reply from a server that has since filled up" {
     expect ann.send(add("Five", ann.root)).status() == 507
     expect add_three_tasks(ann) == first
     runtime.simulate_memory_shortage(false)
+  })
+}
+
+test "a repeat gets its first reply after its sender has left the team" {
+  with_server(() => {
+    ann = start_plan("ann")
+    bo = ann.invite("bo", "editor")
+    one = ann.add("One", ann.root)
+    _ = ann.delete(one.appearance)
+    first = bo.with_key("late").send(add("Two", one.item))
+    expect bo.remove_member(ann.set_role("bo", "editor").text_at("id")).status() == 204
+    expect summary(bo.with_key("late").send(add("Two", one.item))) == summary(first)
+    expect bo.get("").status() == 404
+
+    expect ann.listed("recovery", "by") == ["bo"]
+    expect ann.get("/recovery").json_at("entries.0.change.task") == "true"
+    _ = ann.restore(one.appearance)
+    expect ann.apply(entry_of(first)).status() == 200 and ann.progress(ann.root) == "0 of 2"
+  })
+}
+
+test "a key is one person's, and is for one request" {
+  with_server(() => {
+    ann = start_plan("ann")
+    bo = ann.invite("bo", "editor")
+    _ = ann.add("One", ann.root)
+    expect ann.with_key("same").add("Two", ann.root).item
+      != bo.with_key("same").add("Two", ann.root).item
+    expect conflict(ann.with_key("same").send(add("Three", ann.root))) == "key_reused"
+    expect ann.progress(ann.root) == "0 of 3"
+  })
+}
+
+test "a write that's refused doesn't use up its key" {
+  with_server(() => {
+    ann = start_plan("ann")
+    one = ann.add("One", ann.root).item
+    _ = ann.convert(one, task: false)
+    expect conflict(ann.with_key("finish").complete(one)) == "not_a_task"
+    _ = ann.convert(one, task: true)
+    expect ann.with_key("finish").complete(one).status() == 200
+    expect ann.progress(ann.root) == "1 of 1"
   })
 }

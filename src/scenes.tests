@@ -12,13 +12,16 @@ pub fn sign_up(name: Str) -> TestClient {
   as_user(name).with_login(anonymous().post("/join", "name={name}&password={name}+password", :form))
 }
 
+pub fn new_outline(client: TestClient, title: Str) -> Reply {
+  client.post("/outlines", json.object().put("title", title).finish())
+}
+
 // An outline, as one person uses it.
 pub data Plan { client: TestClient, root: Text }
 
 pub fn start_plan(name: Str) -> Plan {
   client = sign_up(name)
-  body = json.object().put("title", "Plan of {name}").finish()
-  Plan { client, root: client.post("/outlines", body).text_at("id") }
+  Plan { client, root: new_outline(client, "Plan of {name}").text_at("id") }
 }
 
 pub fn Plan.path(self) -> Text { "/outlines/{@root}" }

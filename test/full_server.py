@@ -31,6 +31,19 @@ def fill(server):
     return outlines
 
 
+def edit_while_full(outline, one):
+    """Only what adds nothing is accepted."""
+    add_two = {"type": "add", "text": "Two", "to": {"parent": outline.root}}
+    outline.batch([{"type": "delete", "appearance": one["appearance"]}, add_two], 507)
+    assert outline.call("GET", "/trash")["entries"] == []
+    outline.change("rewrite", item=one["item"], text="Uno", text_version=1)
+    outline.change("rewrite", 507, item=one["item"], text="Eins", text_version=2)
+    outline.delete(one)
+    outline.change("complete", 507, item=one["item"], done=True)
+    assert outline.call("GET", "/recovery")["entries"] == []
+    outline.restore(one)
+
+
 def make_room(outlines):
     assert len(outlines[4].call("GET")["items"]) == 9_802
     outlines[3].delete(outlines[3].top)
@@ -41,9 +54,12 @@ def make_room(outlines):
 
 def with_lines(restarts):
     with Server(STET_MEMORY="256M") as server:
+        small = Outline(server)
+        one = small.add(small.root, "One")
         outlines = fill(server)
         print(f"adding was refused in outline {len(outlines)}")
         assert len(outlines) >= 21
+        edit_while_full(small, one)
         if restarts:
             server.kill()
             server.start()
