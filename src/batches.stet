@@ -12,7 +12,7 @@ import ./batch { Batch, Body, Line, Step, blame }
 import ./change { Change, Target }
 import ./editing { Applied, Receipt }
 import ./effects
-import ./item { Entry }
+import ./item { Delivery, Entry }
 import ./room
 import ./state { edits_nothing_deleted, Key, State }
 import ./structure
@@ -32,7 +32,7 @@ fn submit(
   sent = batch.read_body(body, source)
   room.write(request, caller, (state, tx) => {
     claim if succeeds {
-      effects.is_as_batch_asked(old state, state, outline, sent, none)
+      effects.is_as_batch_asked(old state, state, outline, sent, entry: none)
     }
 
     visit = access.enter(state, tx.user_id, outline, :change)
@@ -103,25 +103,25 @@ pub fn apply(edit state: State, edit tx: Tx, visit: Visit, sent: Batch, entry: E
 
   spec start = state
   spec outline = visit.outline()
-  var results = List<Applied>(), lines = Map<Text, Line>(), drafts = Drafts()
+  var results = List<Applied>(), lines = Map<Text, Line>(), rewritten = Rewritten()
   for index, step in sent.steps {
     invariant effects.is_as_batch_asked(start, state, outline, sent, entry)
     invariant edits_nothing_deleted(start, state) and effects.keeps_every_row(start, state)
     invariant keeps_the_rest(start, state)
     invariant are_own_lines(start, outline, sent, lines)
-    invariant are_own_drafts(start, state, outline, drafts)
+    invariant lists_own_rewrites(start, state, outline, rewritten)
 
     change = batch.resolve(step.change.value, lines)
     proof resolves_fairly(start, outline, sent, index, lines, change)
 
     spec was = state
-    spec old_drafts = drafts
-    applied = apply_next(edit state, edit tx, visit, change, entry, edit drafts) catch e {
+    spec old_rewritten = rewritten
+    applied = apply_next(edit state, edit tx, visit, change, entry, edit rewritten) catch e {
       fail batch.at_change(index, e)
     }
 
     proof leaves_whats_deleted(start, was, state, outline, change)
-    proof stays_as_asked(start, was, state, outline, sent, index, change, entry, old_drafts)
+    proof stays_as_asked(start, was, state, outline, sent, index, change, entry, old_rewritten)
     if step.name() is some(name) {
       appearance = applied.appearance else panic("only an add or a mirror gives a name")
       lines[name] = Line { item: applied.item, appearance }
@@ -134,7 +134,7 @@ pub fn apply(edit state: State, edit tx: Tx, visit: Visit, sent: Batch, entry: E
 }
 
 // For each item whose text the batch has changed, the version that the last such rewrite had.
-type Drafts = Map<Text, Int>
+type Rewritten = Map<Text, Int>
 
 fn apply_next(
   edit state: State,
@@ -142,7 +142,7 @@ fn apply_next(
   visit: Visit,
   change: Change,
   entry: Entry?,
-  edit drafts: Drafts,
+  edit rewritten: Rewritten,
 ) -> Applied {
   spec outline = visit.outline()
   claim if succeeds { is_one_step(old state, state, outline, change, result) }
@@ -152,15 +152,14 @@ fn apply_next(
       state,
       outline,
       change,
-      entry,
-      is_retyped: change is :rewrite(it) and (old drafts).has(it.item),
+      delivery_of(change, entry, old rewritten),
     )
   }
 
   claim if succeeds {
     every id: Text {
-      if drafts.has(id) {
-        (old drafts).has(id) or effects.is_reworded(old state, state, (outline, id))
+      if rewritten.has(id) {
+        (old rewritten).has(id) or effects.is_reworded(old state, state, (outline, id))
       }
     }
   }
@@ -169,11 +168,13 @@ fn apply_next(
     fail error.conflict("An earlier change deletes what it's about.", code: "deleted_in_batch")
   }
 
-  var is_retyped = false
-  if change is :rewrite(rewrite) and rewrite.text != visit.item(state, rewrite.item).text {
-    is_retyped = drafts.get(rewrite.item) == rewrite.text_version
-    drafts[rewrite.item] = rewrite.text_version
+  var delivery = Delivery { entry }
+  if change is :rewrite(rewrite) {
+    delivery.version_in_batch = rewritten.get(rewrite.item)
+    if rewrite.text != visit.item(state, rewrite.item).text {
+      rewritten[rewrite.item] = rewrite.text_version
+    }
   }
 
-  editing.apply(edit state, edit tx, visit, change, entry, is_retyped)
+  editing.apply(edit state, edit tx, visit, change, delivery)
 }

@@ -141,7 +141,7 @@ test "a name is given once, by an earlier add or mirror" {
   })
 }
 
-test "a batch may retype a line from one copy, but a later batch may not" {
+test "a rewrite may follow up one in its own batch, but not one in an earlier batch" {
   with_server(() => {
     Website { ann, bo, pictures, .. } = start_website()
     first = bo.batch([rewrite(pictures.item, "Two", 1), rewrite(pictures.item, "Three", 1)])
@@ -156,7 +156,7 @@ test "a batch may retype a line from one copy, but a later batch may not" {
   })
 }
 
-test "a retyped text follows only the rewrite that last changed it, by whatever name" {
+test "a follow-up in a batch is only to the rewrite that last changed the text, by whatever name" {
   with_server(() => {
     Website { ann, bo, site, pictures, .. } = start_website()
     id = pictures.item

@@ -12,7 +12,7 @@ import ./change {
 }
 import ./effects
 import ./gathered { Gathered, Sent }
-import ./item { Entry, Item }
+import ./item { Delivery, Item, direct }
 import ./room
 import ./state { edits_nothing_deleted, Key, State }
 import ./structure { Appearance, Deletion, Spot }
@@ -25,7 +25,7 @@ pub fn add_routes(edit router: http.Router<Text>) {
 
 fn submit(caller: SignedIn<Text>, request: Request, outline: Str, change: Change) -> Response {
   room.write(request, caller, (state, tx) => {
-    claim effects.is_as_asked(old state, state, outline, change, none, is_retyped: false)
+    claim effects.is_as_asked(old state, state, outline, change, direct)
 
     visit = access.enter(state, tx.user_id, outline, :change)
     match apply_or_gather(edit state, edit tx, visit, change) {
@@ -51,7 +51,7 @@ pub fn apply_or_gather(edit state: State, edit tx: Tx, visit: Visit, change: Cha
   }
 
   // Applying one does just what it asks.
-  claim effects.is_as_asked(old state, state, visit.outline(), change, none, is_retyped: false)
+  claim effects.is_as_asked(old state, state, visit.outline(), change, direct)
   claim if succeeds and not is_late and change is :delete(it) {
     effects.is_one_deletion(old state, state, visit.key(it.appearance))
   }
@@ -62,7 +62,7 @@ pub fn apply_or_gather(edit state: State, edit tx: Tx, visit: Visit, change: Cha
   }
 
   if not targets.has_deleted_target(state, visit, change) {
-    return :applied(apply(edit state, edit tx, visit, change, entry: none))
+    return :applied(apply(edit state, edit tx, visit, change, direct))
   }
 
   :gathered(gather(edit state, edit tx, visit, :change(change)))
@@ -80,19 +80,16 @@ pub fn gather(edit state: State, edit tx: Tx, visit: Visit, take sent: Sent) -> 
 pub data Applied { item: Text, appearance: Text? = none, text_version: Int? = none }
 pub Applied is Json
 
-// `entry` is none unless the change comes from the recovery list. `is_retyped` is only for a
-// rewrite that follows an earlier one in its batch.
 pub fn apply(
   edit state: State,
   edit tx: Tx,
   visit: Visit,
   change: Change,
-  entry: Entry?,
-  is_retyped: Bool = false,
+  delivery: Delivery,
 ) -> Applied {
   proved require not targets.is_too_late(state, visit.outline(), change)
   claim identical(state, State { ..old state, items: state.items, structure: state.structure })
-  claim effects.is_as_asked(old state, state, visit.outline(), change, entry, is_retyped)
+  claim effects.is_as_asked(old state, state, visit.outline(), change, delivery)
   claim if succeeds { edits_nothing_deleted(old state, state) }
 
   // A batch's proof adds these up over its changes.
@@ -127,10 +124,10 @@ pub fn apply(
     every parent: Text { not state.structure.has_child(parent, it.item) }
   }
 
-  // A rewrite succeeds if it's from the latest copy, or follows its sender's own entry or batch.
+  // A rewrite succeeds if it's from the latest copy, or is a follow-up.
   claim if change is :rewrite(it)
       and (old state).item_at(visit.key(it.item)) is some(item)
-      and (is_retyped or item.may_be_replaced(it.text_version, entry)) {
+      and item.may_be_replaced(it.text_version, delivery) {
     succeeds and state.item_at(visit.key(it.item))?.text == it.text
   }
 
@@ -183,8 +180,7 @@ pub fn apply(
       Applied { item, appearance }
     }
     :rewrite(Rewrite { item, text, text_version }) => {
-      rewritten =
-        edit_item(edit state, visit, item, it => it.rewrite(text, text_version, entry, is_retyped))
+      rewritten = edit_item(edit state, visit, item, it => it.rewrite(text, text_version, delivery))
       Applied { item, text_version: rewritten.text_version }
     }
     :complete(Complete { item, done }) => {

@@ -2,7 +2,7 @@
 import ./batch { Batch, is_name }
 import ./change { Change }
 import ./gathered { Gathered, Sent }
-import ./item { Entry, Source }
+import ./item { Delivery, Entry, Source }
 import ./state { Key, State }
 import ./structure { Appearance }
 
@@ -56,18 +56,17 @@ pub spec fn is_fair_rewrite(
   now: State,
   outline: Text,
   change: Change,
-  entry: Entry?,
-  is_retyped: Bool,
+  delivery: Delivery,
   key: Key,
 ) -> Bool {
   change is :rewrite(it)
     and key == (outline, it.item)
     and was.item_at(key) is some(old_item)
-    and (is_retyped or old_item.may_be_replaced(it.text_version, entry))
+    and old_item.may_be_replaced(it.text_version, delivery)
     and now.item_at(key) is some(item)
     and item.text == it.text
     and item.text_version > old_item.text_version
-    and item.source == entry.map(from => Source { entry: from, seen_version: it.text_version })
+    and item.source == delivery.entry.map(entry => Source { entry, seen_version: it.text_version })
 }
 
 pub spec fn has_new_status(was: State, now: State, key: Key) -> Bool {
@@ -88,13 +87,11 @@ pub spec fn is_as_asked(
   now: State,
   outline: Text,
   change: Change,
-  entry: Entry?,
-  is_retyped: Bool,
+  delivery: Delivery,
 ) -> Bool {
   every key: Key {
-    (if is_reworded(was, now, key) {
-      is_fair_rewrite(was, now, outline, change, entry, is_retyped, key)
-    }) and (if is_trashed(was, now, key) { asks_to_trash(was, outline, change, key) })
+    (if is_reworded(was, now, key) { is_fair_rewrite(was, now, outline, change, delivery, key) })
+      and (if is_trashed(was, now, key) { asks_to_trash(was, outline, change, key) })
   }
 }
 
@@ -189,7 +186,7 @@ pub spec fn may_mean(was: State, outline: Text, sent: Batch, id: Text, item: Tex
 
 // Whether one of the batch's rewrites was entitled to replace the text that the item had, one of
 // them has its new text, and every earlier copy is stale.
-pub spec fn is_fairly_retyped(
+pub spec fn is_fair_batch_rewrite(
   was: State,
   now: State,
   outline: Text,
@@ -202,7 +199,7 @@ pub spec fn is_fairly_retyped(
   is_entitled = any step in sent.steps {
     step.change.value is :rewrite(it)
       and may_mean(was, outline, sent, it.item, key.1)
-      and old_item.may_be_replaced(it.text_version, entry)
+      and old_item.may_be_replaced(it.text_version, Delivery { entry })
   }
 
   has_sent_text = any step in sent.steps {
@@ -235,7 +232,7 @@ pub spec fn is_as_batch_asked(
   entry: Entry?,
 ) -> Bool {
   every key: Key {
-    (if is_reworded(was, now, key) { is_fairly_retyped(was, now, outline, sent, entry, key) })
+    (if is_reworded(was, now, key) { is_fair_batch_rewrite(was, now, outline, sent, entry, key) })
       and (if is_trashed(was, now, key) { batch_asks_to_trash(was, outline, sent, key) })
   }
 }
@@ -250,7 +247,7 @@ pub spec fn is_as_gathered(
 ) -> Bool {
   entry = Entry { id, by: gathered.by }
   match gathered.sent {
-    :change(change) => is_as_asked(was, now, outline, change, entry, is_retyped: false)
+    :change(change) => is_as_asked(was, now, outline, change, Delivery { entry })
     :batch(sent) => is_as_batch_asked(was, now, outline, sent, entry)
   }
 }

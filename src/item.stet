@@ -20,45 +20,55 @@ pub data Item {
   source: Source? = none,
 }
 
-// `seen_version` is the version in the editor's copy, and `entry` is none unless the rewrite was
-// gathered. `is_retyped` says that its own batch last changed the text, from that same version.
-pub fn Item.rewrite(edit self, text: ItemText, seen_version: Int, entry: Entry?, is_retyped: Bool) {
-  claim succeeds
-    == (text == old @text or is_retyped or (old self).may_be_replaced(seen_version, entry))
+// How a change arrived, which decides what a rewrite may follow up. `entry` is none unless it comes
+// from the recovery list. If its own batch has already changed that text, `version_in_batch` is the
+// version that the last such rewrite was sent with.
+pub data Delivery { entry: Entry? = none, version_in_batch: Int? = none }
+
+// A change that's sent alone, and applied at once.
+pub const direct = Delivery {}
+
+// `seen_version` is the version in the editor's copy.
+pub fn Item.rewrite(edit self, text: ItemText, seen_version: Int, delivery: Delivery) {
+  claim succeeds == (text == old @text or (old self).may_be_replaced(seen_version, delivery))
   claim if succeeds { @text == text and @status == old @status } else { self == old self }
 
   // New text makes every earlier copy stale.
   claim if @text != old @text { @text_version > old @text_version } else { self == old self }
 
   // Someone who hasn't seen the latest text replaces only their own words.
-  claim if @text != old @text and seen_version != old @text_version and not is_retyped {
-    entry is some(it) and (old @source)?.entry.by == it.by
+  claim if @text != old @text and seen_version != old @text_version {
+    delivery.version_in_batch == seen_version
+      or (delivery.entry is some(it) and (old @source)?.entry.by == it.by)
   }
 
   if text == @text { return }
-  if seen_version != @text_version
-      and not is_retyped
-      and not @is_earlier_draft(seen_version, entry) {
+  if seen_version != @text_version and not @is_follow_up(seen_version, delivery) {
     fail error.conflict("Someone has changed that text since you read it.", code: "stale_text")
   }
 
   @text = text
   @text_version += 1
-  @source = entry.map(it => Source { entry: it, seen_version })
+  @source = delivery.entry.map(entry => Source { entry, seen_version })
 }
 
-// A gathered rewrite gets no new version, so its sender's next one has the same `seen_version`.
-fn Item.is_earlier_draft(self, seen_version: Int, entry: Entry?) -> Bool {
-  draft = @source else return false
-  next = entry else return false
-  draft.entry.by == next.by and draft.seen_version == seen_version and draft.entry.id < next.id
+// Whether a rewrite follows up the one that wrote the text, from the same editor's same copy. They
+// couldn't have been told a newer version, since that rewrite was in the same batch or was
+// gathered.
+fn Item.is_follow_up(self, seen_version: Int, delivery: Delivery) -> Bool {
+  if delivery.version_in_batch == seen_version { return true }
+
+  source = @source else return false
+  next = delivery.entry else return false
+  source.entry.by == next.by and source.seen_version == seen_version and source.entry.id < next.id
 }
 
-// Whether a rewrite has the latest version, or else the text came from an earlier entry with the
-// same sender and the same version.
-pub spec fn Item.may_be_replaced(self, seen_version: Int, entry: Entry?) -> Bool {
+// Whether a rewrite has the latest version, or else the text came from one with the same version
+// that was earlier in its batch, or was in an earlier entry with the same sender.
+pub spec fn Item.may_be_replaced(self, seen_version: Int, delivery: Delivery) -> Bool {
   seen_version == @text_version
-    or (entry is some(later)
+    or delivery.version_in_batch == seen_version
+    or (delivery.entry is some(later)
       and @source is some(earlier)
       and earlier.entry.id < later.id
       and (earlier.entry.by, earlier.seen_version) == (later.by, seen_version))

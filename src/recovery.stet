@@ -12,7 +12,7 @@ import ./change { Change, Target }
 import ./editing { Applied }
 import ./effects
 import ./gathered { Gathered }
-import ./item { Entry }
+import ./item { Delivery, Entry }
 import ./paging { Page, Wanted }
 import ./room
 import ./saving
@@ -88,7 +88,7 @@ fn apply_change(
   refuse_if_gone(state, visit, change.targets())
   if targets.has_deleted_target(state, visit, change) { fail still_deleted() }
 
-  editing.apply(edit state, edit tx, visit, change, entry)
+  editing.apply(edit state, edit tx, visit, change, Delivery { entry })
 }
 
 fn apply_batch(edit state: State, edit tx: Tx, visit: Visit, sent: Batch, entry: Entry) -> Results {

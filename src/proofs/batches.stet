@@ -109,10 +109,15 @@ proof fn leaves_whats_deleted(start: State, was: State, now: State, outline: Tex
   }
 }
 
-// Whether the batch has rewritten each item that it has a draft for, unless that's new.
-spec fn are_own_drafts(start: State, now: State, outline: Text, drafts: Drafts) -> Bool {
+spec fn delivery_of(change: Change, entry: Entry?, rewritten: Rewritten) -> Delivery {
+  :rewrite(it) = change else return Delivery { entry }
+  Delivery { entry, version_in_batch: rewritten.get(it.item) }
+}
+
+// Whether the batch has changed the text of each item in `rewritten`, unless that item is new.
+spec fn lists_own_rewrites(start: State, now: State, outline: Text, rewritten: Rewritten) -> Bool {
   every id: Text {
-    if drafts.has(id) and start.item_at((outline, id)) is not none {
+    if rewritten.has(id) and start.item_at((outline, id)) is not none {
       effects.is_reworded(start, now, (outline, id))
     }
   }
@@ -127,21 +132,14 @@ proof fn stays_as_asked(
   index: Int,
   change: Change,
   entry: Entry?,
-  drafts: Drafts,
+  rewritten: Rewritten,
 ) {
   require 0 <= index < sent.steps.size
   require is_resolved(start, outline, sent, sent.steps[index], change)
   require effects.keeps_every_row(start, was), effects.keeps_every_row(was, now)
   require effects.is_as_batch_asked(start, was, outline, sent, entry)
-  require are_own_drafts(start, was, outline, drafts)
-  require effects.is_as_asked(
-    was,
-    now,
-    outline,
-    change,
-    entry,
-    is_retyped: change is :rewrite(it) and drafts.has(it.item),
-  )
+  require lists_own_rewrites(start, was, outline, rewritten)
+  require effects.is_as_asked(was, now, outline, change, delivery_of(change, entry, rewritten))
   claim effects.is_as_batch_asked(start, now, outline, sent, entry)
   claim every key: Key {
     if start.item_at(key) is not none
