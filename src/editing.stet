@@ -6,10 +6,7 @@ import server/private_rows { Private }
 import server/saved_state { Tx }
 import server/verbs { Verbs }
 import ./access { Visit }
-import ./change {
-  Add, Change, Collapse, Complete, Convert, Delete, DeleteEverywhere, Indent, Mirror, Move, Outdent,
-  Place, Rewrite,
-}
+import ./change { Add, Change, Collapse, Complete, Convert, Indent, Outdent, Place, Rewrite }
 import ./effects
 import ./gathered { Gathered, Sent }
 import ./item { Delivery, Item, direct }
@@ -88,147 +85,52 @@ pub fn apply(
   delivery: Delivery,
 ) -> Applied {
   proved require not targets.is_too_late(state, visit.outline(), change)
-  claim identical(state, State { ..old state, items: state.items, structure: state.structure })
-  claim effects.is_as_asked(old state, state, visit.outline(), change, delivery)
-  claim if succeeds { edits_nothing_deleted(old state, state) }
+  spec outline = visit.outline()
 
-  // A batch's proof adds these up over its changes.
+  // It does nothing that the change doesn't ask for, even if it's refused.
+  claim effects.is_as_asked(old state, state, outline, change, delivery)
+  claim effects.keeps_to_its_part(old state, state, outline, change)
   claim if succeeds {
-    effects.edits_only_its_items(old state, state, visit.outline(), change)
+    effects.edits_only_its_rows(old state, state, outline, change)
   }
 
+  // It does what the change asks for, and says so.
+  claim if effects.must_succeed(old state, outline, change, delivery) { succeeds }
+  claim if succeeds { effects.takes_effect(old state, state, outline, change) }
+  claim if succeeds { effects.names_new_line(old state, outline, change, result) }
   claim if succeeds {
-    effects.edits_only_its_appearances(old state, state, visit.outline(), change)
-  }
-
-  claim if (old state).structure.has_no_loop() { state.structure.has_no_loop() }
-  claim if succeeds and (old state).has_no_loose_end() { state.has_no_loose_end() }
-  claim if succeeds and change is :rewrite(it) {
-    state.item_at(visit.key(it.item))?.text == it.text
-  }
-
-  claim if succeeds and change is :add(_) { (old state).items.row(visit.key(result.item)) is none }
-  claim if succeeds and change is :mirror(it) { result.item == it.item }
-  claim if succeeds and change is :add(_) | :mirror(_) {
-    result.appearance is some(id) and (old state).structure.appearances.row(visit.key(id)) is none
-  }
-
-  // A deletion of any appearance that the outline has succeeds, and does nothing else.
-  claim if change is :delete(it)
-      and (old state).structure.appearances.row(visit.key(it.appearance)) is not none {
-    succeeds and effects.is_one_deletion(old state, state, visit.key(it.appearance))
-  }
-
-  // Deleting an item everywhere leaves it under no parent.
-  claim if succeeds and change is :delete_everywhere(it) {
-    every parent: Text { not state.structure.has_child(parent, it.item) }
-  }
-
-  // A rewrite succeeds if it's from the latest copy, or is a follow-up.
-  claim if change is :rewrite(it)
-      and (old state).item_at(visit.key(it.item)) is some(item)
-      and item.may_be_replaced(it.text_version, delivery) {
-    succeeds and state.item_at(visit.key(it.item))?.text == it.text
-  }
-
-  // Completing or reopening a task takes effect, and no status changes unless a change asks for it.
-  claim if succeeds and change is :complete(it) {
-    state.item_at(visit.key(it.item))?.status == if it.done { :done } else { :open }
-  }
-
-  claim every key: Key {
-    if effects.has_new_status(old state, state, key) {
-      effects.asks_for_status(visit.outline(), change, key)
-    }
-  }
-
-  // A version lets its holder replace a text, so it's only told to someone who has that text.
-  claim if succeeds and result.text_version is some(version) {
-    change is :rewrite(it)
-      and state.item_at(visit.key(result.item)) is some(item)
-      and item.text == it.text
-      and item.text_version == version
-  }
-
-  // A change is to the shared item or to its appearances, and only `add` is to both.
-  claim match change {
-    :add(_) => true
-    :rewrite(_) | :complete(_) | :convert(_) => identical(state.structure, old state.structure)
-    else => identical(state.items, old state.items)
+    effects.tells_only_own_version(state, outline, change, result)
   }
 
   match change {
-    :add(Add { text, to, task }) => {
-      item = tx.new_id()
-      new = Item { text, status: if task { :open } else { :heading } }
-      state.items.insert(visit.key(item), Private(visit.outline(), new))
-      show(edit state, visit, tx.new_id(), item, to)
-    }
-    :mirror(Mirror { item, to }) => show(edit state, visit, tx.new_id(), item, to)
-    :move(Move { appearance, to }) => move(edit state, visit, appearance, to.parent, to.spot())
-    :indent(Indent { appearance, under }) => {
-      above = visit.appearance(state, under)
-      proof structure.contains_child(state.structure, visit.outline(), above.parent, above.item)
-      move(edit state, visit, appearance, above.item, :last)
-    }
-    :outdent(Outdent { appearance, out_of }) => {
-      move(edit state, visit, appearance, visit.appearance(state, out_of).parent, :after(out_of))
-    }
-    :collapse(Collapse { appearance, collapsed }) => {
-      item = visit.appearance(state, appearance).item
-      state.structure.set_collapsed(visit.key(appearance), collapsed)
-      Applied { item, appearance }
-    }
-    :rewrite(Rewrite { item, text, text_version }) => {
-      rewritten = edit_item(edit state, visit, item, it => it.rewrite(text, text_version, delivery))
-      Applied { item, text_version: rewritten.text_version }
-    }
-    :complete(Complete { item, done }) => {
-      _ = edit_item(edit state, visit, item, it => it.set_done(done))
-      Applied { item }
-    }
-    :convert(Convert { item, task }) => {
-      _ = edit_item(edit state, visit, item, it => it.convert(task))
-      Applied { item }
-    }
-    :delete(Delete { appearance }) => {
-      item = visit.appearance(state, appearance).item
-      state.structure.delete(visit.key(appearance), new_deletion(edit tx))
-      Applied { item, appearance }
-    }
-    :delete_everywhere(DeleteEverywhere { item }) => {
-      _ = visit.item(state, item)
-      if item == visit.root() {
-        fail error.conflict("The root can't be deleted.", code: "is_root")
-      }
-
-      deletion = new_deletion(edit tx)
-      keys = state.structure.appearances_of(item)
-      for done, key in keys {
-        // Each of its appearances that isn't in the trash is still to come.
-        invariant every each: Key {
-          if state.structure.appearances.row(each) is some(row)
-              and row.item == item
-              and row.deletion is none {
-            any i in done..keys.size { keys[i] == each }
-          }
-        }
-
-        state.structure.delete(key, deletion)
-      }
-
-      Applied { item }
-    }
+    :add(it) => add(edit state, edit tx, visit, it)
+    :mirror(it) => add_appearance(edit state, edit tx, visit, it.item, it.to)
+    :move(it) => move(edit state, visit, it.appearance, it.to.parent, it.to.spot())
+    :indent(it) => indent(edit state, visit, it)
+    :outdent(it) => outdent(edit state, visit, it)
+    :collapse(it) => collapse(edit state, visit, it)
+    :rewrite(it) => rewrite(edit state, visit, it, delivery)
+    :complete(it) => complete(edit state, visit, it)
+    :convert(it) => convert(edit state, visit, it)
+    :delete(it) => delete(edit state, edit tx, visit, it.appearance)
+    :delete_everywhere(it) => delete_everywhere(edit state, edit tx, visit, it.item)
   }
 }
 
-fn new_deletion(edit tx: Tx) -> Deletion {
-  Deletion { by: team.name_of(tx.members, tx.user_id), at: tx.now, id: tx.new_id() }
+// ## Changes to appearances
+
+fn add(edit state: State, edit tx: Tx, visit: Visit, change: Add) -> Applied {
+  item = tx.new_id()
+  new = Item { text: change.text, status: if change.task { :open } else { :heading } }
+  state.items.insert(visit.key(item), Private(visit.outline(), new))
+  add_appearance(edit state, edit tx, visit, item, change.to)
 }
 
-// Gives an item a new appearance.
-fn show(edit state: State, visit: Visit, id: Str, item: Str, to: Place) -> Applied {
-  require not state.structure.appearances.has(visit.key(id))
+fn add_appearance(edit state: State, edit tx: Tx, visit: Visit, item: Str, to: Place) -> Applied {
+  id = tx.new_id()
+
+  // The proofs need to know that `place` won't replace an appearance.
+  if state.structure.appearances.has(visit.key(id)) { panic("a new id is unused") }
 
   _ = visit.item(state, item)
   _ = visit.item(state, to.parent)
@@ -245,6 +147,79 @@ fn move(edit state: State, visit: Visit, id: Str, parent: Str, spot: Spot) -> Ap
   _ = visit.item(state, parent)
   state.structure.place(visit.key(id), Appearance { ..appearance, parent }, spot)
   Applied { item: appearance.item, appearance: id }
+}
+
+fn indent(edit state: State, visit: Visit, change: Indent) -> Applied {
+  proved require not targets.is_too_late(state, visit.outline(), :indent(change))
+
+  above = visit.appearance(state, change.under)
+  proof structure.contains_child(state.structure, visit.outline(), above.parent, above.item)
+  move(edit state, visit, change.appearance, above.item, :last)
+}
+
+fn outdent(edit state: State, visit: Visit, change: Outdent) -> Applied {
+  proved require not targets.is_too_late(state, visit.outline(), :outdent(change))
+
+  around = visit.appearance(state, change.out_of)
+  move(edit state, visit, change.appearance, around.parent, :after(change.out_of))
+}
+
+fn collapse(edit state: State, visit: Visit, change: Collapse) -> Applied {
+  item = visit.appearance(state, change.appearance).item
+  state.structure.set_collapsed(visit.key(change.appearance), change.collapsed)
+  Applied { item, appearance: change.appearance }
+}
+
+fn delete(edit state: State, edit tx: Tx, visit: Visit, appearance: Str) -> Applied {
+  item = visit.appearance(state, appearance).item
+  state.structure.delete(visit.key(appearance), new_deletion(edit tx))
+  Applied { item, appearance }
+}
+
+fn delete_everywhere(edit state: State, edit tx: Tx, visit: Visit, item: Str) -> Applied {
+  _ = visit.item(state, item)
+  if item == visit.root() {
+    fail error.conflict("The root can't be deleted.", code: "is_root")
+  }
+
+  deletion = new_deletion(edit tx)
+  keys = state.structure.appearances_of(item)
+  for done, key in keys {
+    // Each of its appearances that isn't in the trash is still to come.
+    invariant every each: Key {
+      if state.structure.appearances.row(each) is some(row)
+          and row.item == item
+          and row.deletion is none {
+        any i in done..keys.size { keys[i] == each }
+      }
+    }
+
+    state.structure.delete(key, deletion)
+  }
+
+  Applied { item }
+}
+
+fn new_deletion(edit tx: Tx) -> Deletion {
+  Deletion { by: team.name_of(tx.members, tx.user_id), at: tx.now, id: tx.new_id() }
+}
+
+// ## Changes to the shared item
+
+fn rewrite(edit state: State, visit: Visit, change: Rewrite, delivery: Delivery) -> Applied {
+  Rewrite { item, text, text_version } = change
+  rewritten = edit_item(edit state, visit, item, it => it.rewrite(text, text_version, delivery))
+  Applied { item, text_version: rewritten.text_version }
+}
+
+fn complete(edit state: State, visit: Visit, change: Complete) -> Applied {
+  _ = edit_item(edit state, visit, change.item, it => it.set_done(change.done))
+  Applied { item: change.item }
+}
+
+fn convert(edit state: State, visit: Visit, change: Convert) -> Applied {
+  _ = edit_item(edit state, visit, change.item, it => it.convert(change.task))
+  Applied { item: change.item }
 }
 
 // Returns the item as it's now stored.

@@ -1,9 +1,10 @@
 // What each change may do to the stored data, in the terms that the claims use. Nothing here runs.
 import ./batch { Batch, is_name }
 import ./change { Change }
+import ./editing { Applied }
 import ./gathered { Gathered, Sent }
 import ./item { Delivery, Entry, Source }
-import ./state { Key, State }
+import ./state { edits_nothing_deleted, Key, State }
 import ./structure { Appearance }
 
 // Whether `change` is a `delete`'s whole effect: that appearance is in the trash, and is otherwise
@@ -69,18 +70,6 @@ pub spec fn is_fair_rewrite(
     and item.source == delivery.entry.map(entry => Source { entry, seen_version: it.text_version })
 }
 
-pub spec fn has_new_status(was: State, now: State, key: Key) -> Bool {
-  was.item_at(key) is some(old_item) and now.item_at(key)?.status != old_item.status
-}
-
-pub spec fn asks_for_status(outline: Text, change: Change, key: Key) -> Bool {
-  match change {
-    :complete(it) => key == (outline, it.item)
-    :convert(it) => key == (outline, it.item)
-    else => false
-  }
-}
-
 // Whether all the texts and deletions between two states are ones that `change` asked for.
 pub spec fn is_as_asked(
   was: State,
@@ -101,7 +90,94 @@ pub spec fn rewords_and_trashes_nothing(was: State, now: State) -> Bool {
   }
 }
 
+// ## What a change has to do
+
+// Whether it's a deletion of an appearance that the outline has, or a rewrite that's from the
+// latest copy or is a follow-up.
+pub spec fn must_succeed(was: State, outline: Text, change: Change, delivery: Delivery) -> Bool {
+  match change {
+    :delete(it) => was.structure.appearances.row((outline, it.appearance)) is not none
+    :rewrite(it) => was.item_at((outline, it.item)) is some(item)
+      and item.may_be_replaced(it.text_version, delivery)
+    else => false
+  }
+}
+
+// The other kinds' effects are only tested.
+pub spec fn takes_effect(was: State, now: State, outline: Text, change: Change) -> Bool {
+  match change {
+    :rewrite(it) => now.item_at((outline, it.item))?.text == it.text
+    :complete(it) => now.item_at((outline, it.item))?.status == if it.done { :done } else { :open }
+    :delete(it) => is_one_deletion(was, now, (outline, it.appearance))
+    :delete_everywhere(it) => every parent: Text { not now.structure.has_child(parent, it.item) }
+    else => true
+  }
+}
+
+// Whether the reply to an `add` or a `mirror` has its item, and an appearance that's new.
+pub spec fn names_new_line(was: State, outline: Text, change: Change, reply: Applied) -> Bool {
+  is_new = reply.appearance is some(id) and was.structure.appearances.row((outline, id)) is none
+  match change {
+    :add(_) => is_new and was.items.row((outline, reply.item)) is none
+    :mirror(it) => is_new and reply.item == it.item
+    else => true
+  }
+}
+
+// A version lets its holder replace a text, so it's only told to someone who has that text.
+pub spec fn tells_only_own_version(
+  now: State,
+  outline: Text,
+  change: Change,
+  reply: Applied,
+) -> Bool {
+  version = reply.text_version else return true
+  change is :rewrite(it)
+    and now.item_at((outline, reply.item)) is some(item)
+    and item.text == it.text
+    and item.text_version == version
+}
+
 // ## Which rows a change may touch
+
+// Whether a change has altered only the tables and the statuses that it may, and has made no loop.
+pub spec fn keeps_to_its_part(was: State, now: State, outline: Text, change: Change) -> Bool {
+  // A change is to the shared item or to its appearances, and only `add` is to both.
+  keeps_other_tables = match change {
+    :add(_) => identical(now, State { ..was, items: now.items, structure: now.structure })
+    :rewrite(_) | :complete(_) | :convert(_) => identical(now, State { ..was, items: now.items })
+    else => identical(now, State { ..was, structure: now.structure })
+  }
+
+  keeps_other_statuses = every key: Key {
+    if has_new_status(was, now, key) { asks_for_status(outline, change, key) }
+  }
+
+  keeps_other_tables
+    and keeps_other_statuses
+    and if was.structure.has_no_loop() { now.structure.has_no_loop() }
+}
+
+spec fn has_new_status(was: State, now: State, key: Key) -> Bool {
+  was.item_at(key) is some(old_item) and now.item_at(key)?.status != old_item.status
+}
+
+spec fn asks_for_status(outline: Text, change: Change, key: Key) -> Bool {
+  match change {
+    :complete(it) => key == (outline, it.item)
+    :convert(it) => key == (outline, it.item)
+    else => false
+  }
+}
+
+// Whether a change has edited only the rows that it's about, and has left no loose end. A batch's
+// proof adds this up over its changes.
+pub spec fn edits_only_its_rows(was: State, now: State, outline: Text, change: Change) -> Bool {
+  edits_only_its_items(was, now, outline, change)
+    and edits_only_its_appearances(was, now, outline, change)
+    and edits_nothing_deleted(was, now)
+    and if was.has_no_loose_end() { now.has_no_loose_end() }
+}
 
 // The item that a change puts an appearance under.
 pub spec fn destination(was: State, outline: Text, change: Change) -> Text? {

@@ -20,11 +20,7 @@ spec fn is_one_step(
     and effects.keeps_every_row(was, now)
     and effects.edits_only_its_items(was, now, outline, change)
     and effects.edits_only_its_appearances(was, now, outline, change)
-    and (if change is :add(_) { was.items.row((outline, result.item)) is none })
-    and (if change is :mirror(it) { result.item == it.item })
-    and if change is :add(_) | :mirror(_) {
-      result.appearance is some(id) and was.structure.appearances.row((outline, id)) is none
-    }
+    and effects.names_new_line(was, outline, change, result)
 }
 
 // Whether that was in the outline before the batch, and was deleted.
