@@ -1,4 +1,5 @@
-// Several changes that an editor sends together, and the names that they give to new lines.
+// A batch as it's sent: several changes, and the names that they give to new lines. Nothing here
+// looks at an outline. src/batch_editing.stet applies one.
 import error
 import format { Flat }
 import json { Json, RawJson }

@@ -12,7 +12,7 @@ import server/private_rows
 import server/saved_state
 import ./access
 import ./accounts
-import ./batches
+import ./batch_editing
 import ./branches
 import ./editing
 import ./outlines
@@ -39,7 +39,7 @@ claim before Structure.held_items(_, top, _) { access.has_found(top) }
 claim never uses saved_state.Database.write except [
   saving.write,
   editing.submit,
-  batches.submit,
+  batch_editing.submit,
   recovery.apply,
 ]
 
@@ -53,7 +53,7 @@ fn add_routes(edit router: http.Router<Text>) {
   team.add_routes(edit router)
   branches.add_routes(edit router)
   editing.add_routes(edit router)
-  batches.add_routes(edit router)
+  batch_editing.add_routes(edit router)
   trash.add_routes(edit router)
   recovery.add_routes(edit router)
   router.health("/healthz", () => true)

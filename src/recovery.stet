@@ -7,7 +7,7 @@ import server/saved_state { Tx }
 import server/verbs { Verbs }
 import ./access { Visit }
 import ./batch { Batch, Step, blame }
-import ./batches { Results }
+import ./batch_editing { Results }
 import ./change { Change, Target }
 import ./editing { Applied }
 import ./effects
@@ -96,11 +96,11 @@ fn apply_batch(edit state: State, edit tx: Tx, visit: Visit, sent: Batch, entry:
     blame(index, () => refuse_if_gone(state, visit, step.targets()))
   }
 
-  if batches.first_late(state, visit, sent) is some(index) {
+  if batch_editing.first_late(state, visit, sent) is some(index) {
     fail batch.at_change(index, still_deleted())
   }
 
-  batches.apply(edit state, edit tx, visit, sent, entry)
+  batch_editing.apply(edit state, edit tx, visit, sent, entry)
 }
 
 // All that an entry names was in the outline once, even if its id has since been forgotten.

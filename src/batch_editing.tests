@@ -1,3 +1,4 @@
+// Tests of applying and gathering a batch.
 import json
 import tasks
 import server/scenarios { kill, start }
@@ -55,29 +56,6 @@ test "the first unknown id gets 404, ahead of an earlier change's refusal" {
   })
 }
 
-test "a batch has 1 to 200 well-formed changes, and comes from an editor" {
-  with_server(() => {
-    Website { ann, bo, pictures, .. } = start_website()
-    change = complete(pictures.item)
-    for count in [0, 201] { expect bo.batch(List.filled(count, change)).status() == 400 }
-    for (malformed, field) in [
-      ("3", "changes[1]"),
-      (`{"type":"jump"}`, "changes[1].type"),
-      (`{"type":"delete","appearance":"a","why":"b"}`, "changes[1].why"),
-      (add("x".repeat(1_001), ann.root), "changes[1].text"),
-      (add("x", ""), "changes[1].to.parent"),
-    ] {
-      reply = bo.batch([complete("made-up"), malformed, "null"])
-      expect reply.status() == 400 and reply.text_at("field") == field
-    }
-
-    expect bo.batch(List.filled(70, add("x".repeat(1_000), ann.root))).status() == 413
-    expect ann.invite("cy", "viewer").batch([change]).status() == 403
-    expect ann.progress(ann.root) == "0 of 1"
-    expect bo.batch(List.filled(200, change)).int_at("results.size") == 200
-  })
-}
-
 test "later changes name the lines that earlier ones made, and a repeat adds nothing" {
   with_server(() => {
     Website { ann, bo, site, people, .. } = start_website()
@@ -111,33 +89,6 @@ test "a mirror's name is its item or its own appearance, and not the first one" 
       move("${name}", ann.root),
     ])
     expect reply.status() == 200 and ann.drawing() == "Site(Photos) People Photos"
-  })
-}
-
-test "a name is given once, by an earlier add or mirror" {
-  with_server(() => {
-    Website { ann, bo, pictures, .. } = start_website()
-    line = add("x", ann.root)
-    for (malformed, field) in [
-      (named("a", line), "changes[1].ref"),
-      (named("", line), "changes[1].ref"),
-      (named("é", line), "changes[1].ref"),
-      (named("a-b", line), "changes[1].ref"),
-      (named("b".repeat(33), line), "changes[1].ref"),
-      (named("b", complete(pictures.item)), "changes[1]"),
-      (named("c", add("x", "$c")), "changes[1]"),
-      (complete("$later"), "changes[1]"),
-      (complete("$A"), "changes[1]"),
-      (delete("$"), "changes[1]"),
-      (move("$a", "made-up", :after("$b")), "changes[1]"),
-    ] {
-      reply = bo.batch([named("a", line), malformed, named("later", line), "null"])
-      expect reply.status() == 400 and reply.text_at("field") == field
-    }
-
-    expect bo.send(named("a", line)).status() == 400
-    expect bo.complete("$a").status() == 404
-    expect ann.drawing() == "Site(Pictures) People"
   })
 }
 
@@ -327,45 +278,5 @@ test "a batch that races a deletion is applied whole or gathered whole" {
       "Site(Two) People(Post)",
       0,
     ) | (202, "Site(Pictures) People", 1)
-  })
-}
-
-// ## Reading one
-
-test "a batch takes a version that's written as a float, as a single change does" {
-  with_server(() => {
-    ann = start_plan("ann")
-    one = ann.add("One", ann.root)
-    reply = ann.batch([requests.rewrite_with_raw_version(one.item, "Two", "1.0")])
-    expect reply.status() == 200 and reply.int_at("results.0.text_version") == 2
-
-    _ = ann.delete(one.appearance)
-    entry = entry_of(ann.batch([requests.rewrite_with_raw_version(one.item, "Three", "2.0")]))
-    _ = ann.restore(one.appearance)
-    expect ann.apply(entry).status() == 200 and ann.drawing() == "Three"
-
-    for version in ["1.5", "1e0", `"1"`] {
-      expect refusal(ann.batch([requests.rewrite_with_raw_version(one.item, "Four", version)]))
-        == "400 bad_request changes[0].text_version"
-    }
-  })
-}
-
-test "a repeated key's error says which change has it" {
-  with_server(() => {
-    ann = start_plan("ann")
-    one = ann.add("One", ann.root).item
-    done_twice = `{"type":"complete","item":"a","done":true,"done":true}`
-    parent_twice = `{"type":"add","text":"","to":{"parent":"a","parent":"a"}}`
-    for (first, second, field) in [
-      (complete(one), done_twice, "changes[1].done"),
-      (complete(one), parent_twice, "changes[1].to.parent"),
-      (`{"type":"nope"}`, done_twice, "changes[0].type"),
-      (complete("$a"), done_twice, "changes[0]"),
-    ] {
-      expect refusal(ann.batch([first, second])) == "400 bad_request {field}"
-    }
-
-    expect ann.progress(ann.root) == "0 of 1"
   })
 }

@@ -1,6 +1,6 @@
 // The lemmas that carry a batch's claims from one change to the next. `start` is the state before
 // the batch, and `was` and `now` are on either side of one of its changes.
-part of batches
+part of batch_editing
 
 // Whether only items and appearances have changed, and they're as sound as they were.
 spec fn keeps_the_rest(was: State, now: State) -> Bool {

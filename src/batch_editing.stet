@@ -1,6 +1,6 @@
-// Applies or gathers a batch. It's one change to the store, so if any part of it fails, nothing is
-// saved.
-part proofs/batches
+// Applies or gathers a batch, as src/editing.stet does a single change. It's one change to the
+// store, so if any part of it fails, nothing is saved. src/batch.stet reads one.
+part proofs/batch_editing
 
 import error
 import json { Json }
