@@ -12,7 +12,7 @@ import ./batch { Batch, Body, Line, Step, blame }
 import ./change { Change, Target }
 import ./editing { Applied, Receipt }
 import ./effects
-import ./item { Delivery, Entry }
+import ./item { Delivery, EntryStamp }
 import ./room
 import ./state { edits_nothing_deleted, Key, State }
 import ./structure
@@ -89,7 +89,13 @@ pub data Results { results: List<Applied> }
 pub Results is Json
 
 // `entry` is none unless the batch comes from the recovery list.
-pub fn apply(edit state: State, edit tx: Tx, visit: Visit, sent: Batch, entry: Entry?) -> Results {
+pub fn apply(
+  edit state: State,
+  edit tx: Tx,
+  visit: Visit,
+  sent: Batch,
+  entry: EntryStamp?,
+) -> Results {
   proved require not targets.is_batch_too_late(state, visit.outline(), sent)
   claim if succeeds {
     effects.is_as_batch_asked(old state, state, visit.outline(), sent, entry)
@@ -141,7 +147,7 @@ fn apply_next(
   edit tx: Tx,
   visit: Visit,
   change: Change,
-  entry: Entry?,
+  entry: EntryStamp?,
   edit rewritten: Rewritten,
 ) -> Applied {
   spec outline = visit.outline()

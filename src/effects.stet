@@ -3,7 +3,7 @@ import ./batch { Batch, is_name }
 import ./change { Change }
 import ./editing { Applied }
 import ./gathered { Gathered, Sent }
-import ./item { Delivery, Entry, Source }
+import ./item { Delivery, EntryStamp, Source }
 import ./state { edits_nothing_deleted, Key, State }
 import ./structure { Appearance }
 
@@ -267,7 +267,7 @@ pub spec fn is_fair_batch_rewrite(
   now: State,
   outline: Text,
   sent: Batch,
-  entry: Entry?,
+  entry: EntryStamp?,
   key: Key,
 ) -> Bool {
   old_item = was.item_at(key) else return false
@@ -305,7 +305,7 @@ pub spec fn is_as_batch_asked(
   now: State,
   outline: Text,
   sent: Batch,
-  entry: Entry?,
+  entry: EntryStamp?,
 ) -> Bool {
   every key: Key {
     (if is_reworded(was, now, key) { is_fair_batch_rewrite(was, now, outline, sent, entry, key) })
@@ -321,7 +321,7 @@ pub spec fn is_as_gathered(
   id: Text,
   gathered: Gathered,
 ) -> Bool {
-  entry = Entry { id, by: gathered.by }
+  entry = EntryStamp { id, by: gathered.by }
   match gathered.sent {
     :change(change) => is_as_asked(was, now, outline, change, Delivery { entry })
     :batch(sent) => is_as_batch_asked(was, now, outline, sent, entry)

@@ -1,4 +1,4 @@
-// An entry of the recovery list.
+// What the recovery list stores for each of its entries.
 import server/store
 import ./batch { Batch }
 import ./change { Change, Target }

@@ -6,11 +6,12 @@ pub type ItemText = Text where it.char_count() <= 1_000, "can have at most 1,000
 // A heading, such as a project or a person, isn't a task.
 pub type Status = heading | open | done
 
-// An entry of the recovery list, and the name of whoever sent it. A later one has a greater `id`.
-pub data Entry { id: Text, by: Text }
+// Says which entry of the recovery list a change came from, and who sent it, even once that entry
+// has left the list. A later entry has a greater `id`.
+pub data EntryStamp { id: Text, by: Text }
 
 // The gathered rewrite that a text came from, and the version that it was sent with.
-pub data Source { entry: Entry, seen_version: Int }
+pub data Source { entry: EntryStamp, seen_version: Int }
 
 // `text_version` goes up whenever the text changes. A text that was sent directly has no `source`.
 pub data Item {
@@ -23,7 +24,7 @@ pub data Item {
 // How a change arrived, which decides what a rewrite may follow up. `entry` is none unless it comes
 // from the recovery list. If its own batch has already changed that text, `version_in_batch` is the
 // version that the last such rewrite was sent with.
-pub data Delivery { entry: Entry? = none, version_in_batch: Int? = none }
+pub data Delivery { entry: EntryStamp? = none, version_in_batch: Int? = none }
 
 // A change that's sent alone, and applied at once.
 pub const direct = Delivery {}

@@ -32,7 +32,7 @@ claim never uses private_rows.read_as except [access.enter]
 claim before Structure.appearances_of(_, item) { access.has_found(item) }
 claim before Structure.is_within(_, item, _) { access.has_found(item) }
 claim before Structure.branch(_, top) { access.has_found(top) }
-claim before Structure.held_items(_, top, _) { access.has_found(top) }
+claim before Structure.items_through_trash(_, top, _) { access.has_found(top) }
 
 // Only the routes that apply an editor's changes may alter a text or put something in the trash.
 // Each claims that it does so only as those changes ask.

@@ -1,7 +1,7 @@
 // A slow, plain outline, written from the spec and the README. It calls nothing of the server's.
 // Items and appearances are numbered in the order that they were made, and item 0 is the root.
 
-// What was removed with the trash stays here as `is_gone`, so that the numbers don't change.
+// What was removed for good stays here as `is_gone`, so that the numbers don't change.
 // `written_by` is the step that last changed its text.
 pub data Thing {
   text: Text,

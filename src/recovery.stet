@@ -12,7 +12,7 @@ import ./change { Change, Target }
 import ./editing { Applied }
 import ./effects
 import ./gathered { Gathered }
-import ./item { Delivery, Entry }
+import ./item { Delivery, EntryStamp }
 import ./paging { Page, Wanted }
 import ./room
 import ./saving
@@ -70,7 +70,7 @@ fn apply(caller: SignedIn<Text>, request: Request, outline: Str, entry: Str) -> 
 
     visit = access.enter(state, tx.user_id, outline, :manage)
     Gathered { by, sent, .. } = take_entry(edit state, visit, entry)
-    from = Entry { id: entry, by }
+    from = EntryStamp { id: entry, by }
     match sent {
       :change(change) => http.json_of(200, apply_change(edit state, edit tx, visit, change, from))
       :batch(batch) => http.json_of(200, apply_batch(edit state, edit tx, visit, batch, from))
@@ -83,7 +83,7 @@ fn apply_change(
   edit tx: Tx,
   visit: Visit,
   change: Change,
-  entry: Entry,
+  entry: EntryStamp,
 ) -> Applied {
   refuse_if_gone(state, visit, change.targets())
   if targets.has_deleted_target(state, visit, change) { fail still_deleted() }
@@ -91,7 +91,13 @@ fn apply_change(
   editing.apply(edit state, edit tx, visit, change, Delivery { entry })
 }
 
-fn apply_batch(edit state: State, edit tx: Tx, visit: Visit, sent: Batch, entry: Entry) -> Results {
+fn apply_batch(
+  edit state: State,
+  edit tx: Tx,
+  visit: Visit,
+  sent: Batch,
+  entry: EntryStamp,
+) -> Results {
   for index, step in sent.steps {
     blame(index, () => refuse_if_gone(state, visit, step.targets()))
   }

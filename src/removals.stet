@@ -5,7 +5,7 @@ import ./change { Target }
 // One full trash has 10,000 appearances, and at most as many items.
 const max_ids = 20_000
 
-// The oldest is first. They share one row, since a row for each would take as much room as emptying
+// The oldest is first. They share one row, since a row for each would take as much room as removing
 // frees, and a server that's short of memory would then refuse it.
 pub data Removals { ids: List<Target> = [] }
 

@@ -249,11 +249,11 @@ fn guard_permissions(before: State, after: State, edit tx: Tx) {
   )
   tx.guard_rule("only an owner restores an appearance or removes it for good", is_undone_by_owner)
 
-  is_emptied_by_owner = after.removals.all_changes(before.removals, (outline, _, _) => {
+  is_recorded_by_owner = after.removals.all_changes(before.removals, (outline, _, _) => {
     acting_role(before, outline, tx.user_id) == :owner
   })
 
-  tx.guard_rule("only an owner changes which ids are known as removed", is_emptied_by_owner)
+  tx.guard_rule("only an owner changes which ids are known as removed", is_recorded_by_owner)
 
   is_kept_for_owner = after.recovery.all_changes(before.recovery, ((outline, _), old_row, row) => {
     role = acting_role(before, outline, tx.user_id)

@@ -55,6 +55,8 @@ pub fn Structure.new() -> Structure {
 
 // ## The terms that the claims use
 
+// A path never goes through an appearance that's in the trash, unless a name says `through_trash`.
+
 pub spec fn Structure.has_child(self, parent: Text, child: Text) -> Bool {
   any key: Key {
     @appearances.row(key) is some(row)
@@ -107,7 +109,12 @@ pub spec fn Structure.is_under(self, key: Key, outline: Text, parent: Text) -> B
 }
 
 // Whether an appearance other than `without` puts `child` under `parent`, even from the trash.
-pub spec fn Structure.has_link(self, parent: Text, child: Text, without: Key) -> Bool {
+pub spec fn Structure.has_child_through_trash(
+  self,
+  parent: Text,
+  child: Text,
+  without: Key,
+) -> Bool {
   any key: Key {
     key != without
       and @appearances.row(key) is some(row)
@@ -116,18 +123,25 @@ pub spec fn Structure.has_link(self, parent: Text, child: Text, without: Key) ->
   }
 }
 
-pub spec fn Structure.links_to(self, top: Text, item: Text, without: Key, levels: Int) -> Bool {
+pub spec fn Structure.leads_to_through_trash(
+  self,
+  top: Text,
+  item: Text,
+  without: Key,
+  levels: Int,
+) -> Bool {
   decreases levels
 
   item == top
     or (levels > 0 and any parent: Text {
-      @has_link(parent, item, without) and @links_to(top, parent, without, levels - 1)
+      @has_child_through_trash(parent, item, without)
+        and @leads_to_through_trash(top, parent, without, levels - 1)
     })
 }
 
-// This is `contains`, for paths that may go through the trash, but not through `without`.
-pub spec fn Structure.holds(self, top: Text, item: Text, without: Key) -> Bool {
-  any levels: Levels { @links_to(top, item, without, levels.count) }
+// Whether `item` is `top`, or is below it by a path that doesn't go through `without`.
+pub spec fn Structure.contains_through_trash(self, top: Text, item: Text, without: Key) -> Bool {
+  any levels: Levels { @leads_to_through_trash(top, item, without, levels.count) }
 }
 
 // Whether no branch is inside itself.
@@ -281,34 +295,36 @@ pub fn Structure.branch(self, top: Text) -> Branch {
 
 // `top` and the items that would still be below it without one appearance, counting what's in the
 // trash. Appearances in the trash can form loops, so it isn't enough that an item has another.
-pub fn Structure.held_items(self, top: Text, without: Key) -> Set<Text> {
-  claim every item: Text { result.has(item) == @holds(top, item, without) }
+pub fn Structure.items_through_trash(self, top: Text, without: Key) -> Set<Text> {
+  claim every item: Text {
+    result.has(item) == @contains_through_trash(top, item, without)
+  }
 
   // The items are also the queue of those to visit.
-  var held = Set.of([top]), visited = 0
-  proof has_links(self, top, top, without, Levels { count: 0 })
-  while visited < held.size {
-    invariant 0 <= visited <= held.size and held.has(top)
-    invariant every item in held { @holds(top, item, without) }
+  var found = Set.of([top]), visited = 0
+  proof has_levels_through_trash(self, top, top, without, Levels { count: 0 })
+  while visited < found.size {
+    invariant 0 <= visited <= found.size and found.has(top)
+    invariant every item in found { @contains_through_trash(top, item, without) }
     invariant every i in 0..visited {
       every child: Text {
-        if @has_link(held.keys()[i], child, without) { held.has(child) }
+        if @has_child_through_trash(found.keys()[i], child, without) { found.has(child) }
       }
     }
 
-    spec parent = held.keys()[visited]
-    spec earlier = held.keys()
-    linked = @linked_items(held.key_at(visited), without)
-    prove every child in linked { @holds(top, child, without) } by {
-      holds_child(self, top, parent, child, without)
+    spec parent = found.keys()[visited]
+    spec earlier = found.keys()
+    linked = @child_items_through_trash(found.key_at(visited), without)
+    prove every child in linked { @contains_through_trash(top, child, without) } by {
+      contains_child_through_trash(self, top, parent, child, without)
     }
 
     for done, child in linked {
-      invariant earlier.is_prefix_of(held.keys())
-      invariant every item in held { @holds(top, item, without) }
-      invariant every i in 0..done { held.has(linked[i]) }
+      invariant earlier.is_prefix_of(found.keys())
+      invariant every item in found { @contains_through_trash(top, item, without) }
+      invariant every i in 0..done { found.has(linked[i]) }
 
-      held.add(child)
+      found.add(child)
     }
 
     visited += 1
@@ -316,17 +332,19 @@ pub fn Structure.held_items(self, top: Text, without: Key) -> Set<Text> {
 
   prove every item: Text {
     every levels: Levels {
-      if @links_to(top, item, without, levels.count) { held.has(item) }
+      if @leads_to_through_trash(top, item, without, levels.count) { found.has(item) }
     }
   } by {
-    links_miss_nothing(self, held, top, item, without, levels.count)
+    descent_through_trash_misses_nothing(self, found, top, item, without, levels.count)
   }
 
-  held
+  found
 }
 
-fn Structure.linked_items(self, parent: Str, without: Key) -> List<Text> {
-  claim every child: Text { result.has(child) == @has_link(parent, child, without) }
+fn Structure.child_items_through_trash(self, parent: Str, without: Key) -> List<Text> {
+  claim every child: Text {
+    result.has(child) == @has_child_through_trash(parent, child, without)
+  }
 
   var links = @all_under(parent)
   links.retain(((key, _)) => key != without)

@@ -64,7 +64,7 @@ fn Sweep.new(state: State, outline: Str, scope: Scope) -> Sweep {
   // The root has the outline's id.
   kept = match scope {
     :whole_trash => state.structure.branch(outline).items
-    :branch(top) => state.structure.held_items(outline, without: (outline, top))
+    :branch(top) => state.structure.items_through_trash(outline, without: (outline, top))
   }
 
   Sweep { outline, scope, kept }
@@ -186,13 +186,19 @@ proof fn leaves_whats_needed(state: State, outline: Text, scope: Scope) {
     if state.structure.appearances.row(key) is some(row) {
       structure.contains_child(state.structure, outline, row.parent, row.item)
       if scope is :branch(top) {
-        structure.holds_child(state.structure, outline, row.parent, row.item, (outline, top))
+        structure.contains_child_through_trash(
+          state.structure,
+          outline,
+          row.parent,
+          row.item,
+          (outline, top),
+        )
       }
     }
   }
 
   if scope is :branch(top) {
-    structure.holds_whats_live(state.structure, outline, (outline, top))
+    structure.live_items_need_no_trash(state.structure, outline, (outline, top))
   }
 }
 
@@ -207,7 +213,7 @@ pub spec fn covers_only_trash(state: State, outline: Text, scope: Scope) -> Bool
 spec fn item_stays(state: State, outline: Text, scope: Scope, item: Text) -> Bool {
   match scope {
     :whole_trash => state.structure.contains(outline, item)
-    :branch(top) => state.structure.holds(outline, item, without: (outline, top))
+    :branch(top) => state.structure.contains_through_trash(outline, item, without: (outline, top))
   }
 }
 

@@ -105,7 +105,7 @@ proof fn leaves_whats_deleted(start: State, was: State, now: State, outline: Tex
   }
 }
 
-spec fn delivery_of(change: Change, entry: Entry?, rewritten: Rewritten) -> Delivery {
+spec fn delivery_of(change: Change, entry: EntryStamp?, rewritten: Rewritten) -> Delivery {
   :rewrite(it) = change else return Delivery { entry }
   Delivery { entry, version_in_batch: rewritten.get(it.item) }
 }
@@ -127,7 +127,7 @@ proof fn stays_as_asked(
   sent: Batch,
   index: Int,
   change: Change,
-  entry: Entry?,
+  entry: EntryStamp?,
   rewritten: Rewritten,
 ) {
   require 0 <= index < sent.steps.size

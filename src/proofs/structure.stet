@@ -293,28 +293,43 @@ pub proof fn kept_links_keep_branch(was: Structure, now: Structure, top: Text) {
 
 // ## Paths that may go through the trash
 
-pub proof fn holds_child(structure: Structure, top: Text, parent: Text, child: Text, without: Key) {
-  claim if structure.holds(top, parent, without) and structure.has_link(parent, child, without) {
-    structure.holds(top, child, without)
+pub proof fn contains_child_through_trash(
+  structure: Structure,
+  top: Text,
+  parent: Text,
+  child: Text,
+  without: Key,
+) {
+  claim if structure.contains_through_trash(top, parent, without)
+      and structure.has_child_through_trash(parent, child, without) {
+    structure.contains_through_trash(top, child, without)
   }
 
   prove every levels: Levels {
-    if structure.links_to(top, parent, without, levels.count)
-        and structure.has_link(parent, child, without) {
-      structure.holds(top, child, without)
+    if structure.leads_to_through_trash(top, parent, without, levels.count)
+        and structure.has_child_through_trash(parent, child, without) {
+      structure.contains_through_trash(top, child, without)
     }
   } by {
-    prove structure.links_to(top, parent, without, max(levels.count, 0))
-    has_links(structure, top, child, without, Levels { count: max(levels.count, 0) + 1 })
+    prove structure.leads_to_through_trash(top, parent, without, max(levels.count, 0))
+    has_levels_through_trash(structure, top, child, without, Levels {
+      count: max(levels.count, 0) + 1,
+    })
   }
 }
 
-proof fn has_links(structure: Structure, top: Text, item: Text, without: Key, levels: Levels) {
-  require structure.links_to(top, item, without, levels.count)
-  claim structure.holds(top, item, without)
+proof fn has_levels_through_trash(
+  structure: Structure,
+  top: Text,
+  item: Text,
+  without: Key,
+  levels: Levels,
+) {
+  require structure.leads_to_through_trash(top, item, without, levels.count)
+  claim structure.contains_through_trash(top, item, without)
 }
 
-proof fn links_miss_nothing(
+proof fn descent_through_trash_misses_nothing(
   structure: Structure,
   found: Set<Text>,
   top: Text,
@@ -325,53 +340,61 @@ proof fn links_miss_nothing(
   require found.has(top)
   require every parent in found {
     every child: Text {
-      if structure.has_link(parent, child, without) { found.has(child) }
+      if structure.has_child_through_trash(parent, child, without) { found.has(child) }
     }
   }
 
   decreases levels
-  claim if structure.links_to(top, item, without, levels) { found.has(item) }
+  claim if structure.leads_to_through_trash(top, item, without, levels) { found.has(item) }
 
   if levels > 0 {
     prove every parent: Text {
-      if structure.links_to(top, parent, without, levels - 1) { found.has(parent) }
+      if structure.leads_to_through_trash(top, parent, without, levels - 1) { found.has(parent) }
     } by {
-      links_miss_nothing(structure, found, top, parent, without, levels - 1)
+      descent_through_trash_misses_nothing(structure, found, top, parent, without, levels - 1)
     }
   }
 }
 
-proof fn live_path_is_held(structure: Structure, top: Text, item: Text, without: Key, levels: Int) {
+proof fn live_path_needs_no_trash(
+  structure: Structure,
+  top: Text,
+  item: Text,
+  without: Key,
+  levels: Int,
+) {
   require structure.appearances.row(without)?.deletion is not none
   decreases levels
-  claim if structure.leads_to(top, item, levels) { structure.links_to(top, item, without, levels) }
+  claim if structure.leads_to(top, item, levels) {
+    structure.leads_to_through_trash(top, item, without, levels)
+  }
 
   if levels > 0 {
     prove every parent: Text {
       if structure.has_child(parent, item) and structure.leads_to(top, parent, levels - 1) {
-        structure.has_link(parent, item, without)
-          and structure.links_to(top, parent, without, levels - 1)
+        structure.has_child_through_trash(parent, item, without)
+          and structure.leads_to_through_trash(top, parent, without, levels - 1)
       }
     } by {
-      live_path_is_held(structure, top, parent, without, levels - 1)
+      live_path_needs_no_trash(structure, top, parent, without, levels - 1)
     }
   }
 }
 
 // Nothing that's live depends on an appearance in the trash.
-pub proof fn holds_whats_live(structure: Structure, top: Text, without: Key) {
+pub proof fn live_items_need_no_trash(structure: Structure, top: Text, without: Key) {
   require structure.appearances.row(without)?.deletion is not none
   claim every item: Text {
-    if structure.contains(top, item) { structure.holds(top, item, without) }
+    if structure.contains(top, item) { structure.contains_through_trash(top, item, without) }
   }
 
   prove every item: Text {
     every levels: Levels {
       if structure.leads_to(top, item, levels.count) {
-        structure.links_to(top, item, without, levels.count)
+        structure.leads_to_through_trash(top, item, without, levels.count)
       }
     }
   } by {
-    live_path_is_held(structure, top, item, without, levels.count)
+    live_path_needs_no_trash(structure, top, item, without, levels.count)
   }
 }
