@@ -5,7 +5,7 @@ import server/request_search
 import server/scenarios { Reply, anonymous }
 import server/two_worlds
 import ./requests
-import ./scenes { Placed, Plan, new_outline, sign_up, start_plan, with_server }
+import ./scenes { Placed, Plan, new_outline, placed_in, sign_up, start_plan, with_server }
 import ./structure { Spot }
 
 with scenarios
@@ -120,11 +120,15 @@ fn set_up_team(name: Str) -> Customer {
   viewer = owner.invite("{name}-viewer", "viewer")
   spare = sign_up("{name}-spare")
   spare_id = owner.set_role("{name}-spare", "owner").text_at("id")
-  project = editor.add("Project of {name}", owner.root)
-  task = editor.add("Task of {name}", project.item)
 
-  // Keep these two among the first four changes. The access test doesn't copy a later one, and
-  // can't guess that `out_of` and `under` take an appearance.
+  // The access test can't tell that `out_of` and `under` take an appearance, so its own outdents
+  // and indents get 404, and it has to copy these. It copies a route's first request, but a later
+  // one only at times. So these are the first single changes, and their lines are added in a batch.
+  added = editor.batch([
+    requests.named("project", requests.add("Project of {name}", owner.root)),
+    requests.add("Task of {name}", "$project"),
+  ])
+  (project, task) = (placed_in(added, "results.0."), placed_in(added, "results.1."))
   _ = editor.applied(requests.outdent(task.appearance, out_of: project.appearance))
   _ = editor.applied(requests.indent(task.appearance, under: project.appearance))
   mirror = editor.mirror(task.item, owner.root)
@@ -158,14 +162,9 @@ fn set_up_team(name: Str) -> Customer {
 test "each route keeps teams apart" {
   set_time_limit(5m)
 
-  // With both of these in one run, the access test finds no working request for one type of change.
-  // So each is tested in the run that leaves out the other.
-  left_out = each("DELETE /outlines/:outline/trash/:appearance", "POST /outlines/:outline/changes")
-
   // An owner may add anyone to their team by name, and that gives them nothing of that person's.
   access_test.run(with_server, set_up_team, [
     :shared_input("POST /outlines/:outline/members", "name"),
-    :untested(left_out),
   ])
 }
 

@@ -9,10 +9,16 @@ import ./state { database, State }
 
 type Level = ample | full | overfull
 
-// `full` begins just under half, past which the store keeps no long reply for a repeat of its key.
+// This is just under half, past which the store keeps no long reply for a repeat of its key.
+const full_percent = 49
+
+// The same rows take a few percent more memory after a restart, and this leaves room for that. It
+// has to stay well short of 70%, where reading and removing a large outline begin to fail.
+const overfull_percent = 55
+
 fn measure() -> Level {
-  if not serving.lasts_past(49, 0) { return :ample }
-  if serving.lasts_past(55, 0) { :overfull } else { :full }
+  if not serving.lasts_past(full_percent, 0) { return :ample }
+  if serving.lasts_past(overfull_percent, 0) { :overfull } else { :full }
 }
 
 fn refusal() -> error.Error {
@@ -33,7 +39,7 @@ pub inline fn write(
   work: saved_state.Edit<State, Response>,
 ) -> Response {
   level = measure()
-  has_key = level == :overfull and request.header("idempotency-key") is not none
+  has_key = request.header("idempotency-key") is not none
   database.write(request, caller, (state, tx) => {
     before = copy state
     reply = work(edit state, edit tx)

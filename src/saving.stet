@@ -26,6 +26,9 @@ inline fn run_without_edits(
   reply
 }
 
+// This is how to claim something partway through a function. `write` can't claim it of every
+// `work`, but it's inlined, so each route has to prove this of its own. The body is empty on
+// purpose.
 fn holds(fact: ProofOnly<Bool>) {
   proved require fact
 }

@@ -69,7 +69,12 @@ pub data Placed { item: Text, appearance: Text }
 pub fn Plan.applied(self, change: Str) -> Placed {
   reply = @send(change)
   expect reply.status() == 200
-  Placed { item: reply.text_at("item"), appearance: reply.text_at("appearance") }
+  placed_in(reply)
+}
+
+// `path` is where a change's result is in the reply, such as "results.0." for a batch's first.
+pub fn placed_in(reply: Reply, path: Str = "") -> Placed {
+  Placed { item: reply.text_at("{path}item"), appearance: reply.text_at("{path}appearance") }
 }
 
 // These are short for sending the commonest changes. src/requests.tests has them all.
