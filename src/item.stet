@@ -29,6 +29,9 @@ pub data Delivery { entry: EntryStamp? = none, version_in_batch: Int? = none }
 // A change that's sent alone, and applied at once.
 pub const direct = Delivery {}
 
+// The code and its claims both use `direct`, so they'd agree even if it could follow something up.
+claim direct.entry is none and direct.version_in_batch is none
+
 // `seen_version` is the version in the editor's copy.
 pub fn Item.rewrite(edit self, text: ItemText, seen_version: Int, delivery: Delivery) {
   claim succeeds == (text == old @text or (old self).may_be_replaced(seen_version, delivery))
